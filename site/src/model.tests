@@ -1,0 +1,29 @@
+// A slow and obvious model of the rules, which lists every way through the links.
+import ./paths { Link }
+
+// With so few parts, generated links often meet, branch and join again.
+pub type Few = Int where 0 <= it <= 6
+
+pub fn links_of(pairs: [(Int, Int)]) -> List<Link> { pairs.map(((from, to)) => Link { from, to }) }
+
+// Each link goes from a lower number to a higher one, so there's no loop.
+pub fn rising_links(pairs: [(Few, Few)]) -> List<Link> {
+  var links = List<Link>()
+  for (a, b) in pairs {
+    link = Link { from: min(a, b), to: max(a, b) }
+    if a != b and not links.has(link) { links.push(link) }
+  }
+
+  links
+}
+
+pub fn all_ways(links: [Link], from: Int, to: Int) -> List<List<Link>> {
+  if from == to { return [[]] }
+  var ways = List<List<Link>>()
+  for link in links {
+    if link.from != from { continue }
+    for rest in all_ways(links, link.to, to) { ways.push([link] + rest) }
+  }
+
+  ways
+}

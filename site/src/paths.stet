@@ -1,0 +1,79 @@
+// What it means for a signal to get from one part to another. The claims in the other files are
+// written in these words. Only Link is built into the page.
+
+// A link carries the signal one way, between the parts that have these numbers.
+pub data Link { from: Int, to: Int }
+
+pub spec data Way { steps: [Link] }
+
+// Whether `way` is some of the links, laid end to end, from one part to the other.
+pub spec fn joins(links: [Link], way: Way, from: Int, to: Int) -> Bool {
+  steps = way.steps
+  if steps.is_empty() { return from == to }
+  steps[0].from == from
+    and steps[steps.size - 1].to == to
+    and (every link in steps { links.has(link) })
+    and (every i in 1..steps.size { steps[i - 1].to == steps[i].from })
+}
+
+pub spec fn leads(links: [Link], from: Int, to: Int) -> Bool {
+  opaque
+  any way: Way { joins(links, way, from, to) }
+}
+
+// Whether the signal can go through `link` on its way.
+pub spec fn can_cross(links: [Link], link: Link, from: Int, to: Int) -> Bool {
+  links.has(link) and leads(links, from, link.from) and leads(links, link.to, to)
+}
+
+// Whether the signal has no way round `link`.
+pub spec fn must_cross(links: [Link], link: Link, from: Int, to: Int) -> Bool {
+  opaque
+  every way: Way {
+    if joins(links, way, from, to) { way.steps.has(link) }
+  }
+}
+
+pub proof fn leads_to_itself(links: [Link], part: Int) {
+  claim leads(links, part, part)
+
+  prove joins(links, Way { steps: [] }, part, part)
+}
+
+pub proof fn leads_along(links: [Link], link: Link) {
+  require links.has(link)
+  claim leads(links, link.from, link.to)
+
+  prove joins(links, Way { steps: [link] }, link.from, link.to)
+}
+
+pub proof fn leads_onward(links: [Link], from: Int, middle: Int, to: Int) {
+  require leads(links, from, middle) and leads(links, middle, to)
+  claim leads(links, from, to)
+
+  prove every first: Way {
+    every second: Way {
+      if joins(links, first, from, middle) and joins(links, second, middle, to) {
+        leads(links, from, to)
+      }
+    }
+  } by {
+    prove joins(links, Way { steps: first.steps + second.steps }, from, to)
+  }
+}
+
+// If no link goes from one side of a border to the other, then no signal does.
+pub proof fn stays_on_its_side(links: [Link], parts: Set<Int>, inside: Bool, from: Int, to: Int) {
+  require every link in links {
+    if parts.has(link.from) == inside { parts.has(link.to) == inside }
+  }
+
+  require parts.has(from) == inside and leads(links, from, to)
+  claim parts.has(to) == inside
+
+  prove every way: Way {
+    if joins(links, way, from, to) { parts.has(to) == inside }
+  } by {
+    prove every i in 0..way.steps.size { parts.has(way.steps[i].to) == inside }
+  }
+}
