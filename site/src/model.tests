@@ -1,4 +1,5 @@
 // A slow and obvious model of the rules, which lists every way through the links.
+import ./logbook { Check, Logbook, Observation, Outcome }
 import ./paths { Link }
 
 // With so few parts, generated links often meet, branch and join again.
@@ -26,4 +27,16 @@ pub fn all_ways(links: [Link], from: Int, to: Int) -> List<List<Link>> {
   }
 
   ways
+}
+
+// Each result is a detector, a piece of equipment and what it did.
+pub fn log_of(links: [Link], results: [(Int, Int, Outcome)]) -> Logbook {
+  var log = Logbook()
+  for (detector, equipment, outcome) in results {
+    ways = all_ways(links, detector, equipment)
+    route = links.filter(link => ways.any(way => way.has(link)))
+    log.record(Check { detector, equipment }, Observation { outcome, route })
+  }
+
+  log
 }

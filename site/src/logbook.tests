@@ -1,0 +1,37 @@
+import ./model { links_of, log_of }
+
+const bell = Check { detector: 1, equipment: 4 }
+const door = Check { detector: 1, equipment: 5 }
+const links = links_of([(1, 3), (2, 3), (3, 4), (3, 5)])
+
+test "a result is about one detector and one piece of equipment" {
+  log = log_of(links, [(1, 4, :worked)])
+  expect log.reading(links, bell) == :worked
+  expect log.reading(links, door) == :untested
+  expect log.reading(links, Check { detector: 2, equipment: 4 }) == :untested
+}
+
+test "a second way to the door makes only the door's result stale" {
+  log = log_of(links, [(1, 4, :worked), (1, 5, :failed)])
+  rewired = links + links_of([(1, 5)])
+  expect (log.reading(rewired, bell), log.reading(rewired, door)) == (:worked, :stale)
+}
+
+test "cutting the door off makes its result stale" {
+  expect log_of(links, [(1, 5, :failed)]).reading(links[..3], door) == :stale
+}
+
+test "a spur, another source or another order changes no route" {
+  log = log_of(links, [(1, 5, :failed)])
+  expect log.reading(links + links_of([(3, 6), (7, 3), (7, 5)]), door) == :failed
+  expect log.reading(links.reversed(), door) == :failed
+}
+
+test "overall, a failure outweighs a success, which outweighs a stale result" {
+  expect log_of(links, [(1, 4, :worked), (2, 4, :failed)]).overall(links, 4) == :failed
+  log = log_of(links, [(1, 4, :failed), (2, 4, :worked)])
+  expect log.overall(links, 4) == :failed
+  expect log.overall(links[1..], 4) == :worked
+  expect log.overall(links[2..], 4) == :stale
+  expect log.overall(links, 5) == :untested
+}
