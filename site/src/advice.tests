@@ -1,0 +1,49 @@
+import ./model { links_of }
+
+fn checks(pairs: [(Int, Int)]) -> List<Check> {
+  pairs.map(((detector, equipment)) => Check { detector, equipment })
+}
+
+// Detector 1 feeds a chain that ends at door 20. Detectors 2, 3 and 4 join it further and further
+// along, and detector 5 only rings bell 21.
+const chain = links_of([(1, 10), (10, 11), (11, 12), (12, 20)])
+const links = chain + links_of([(2, 10), (3, 11), (4, 12), (5, 21)])
+const chain_is_suspect = Diagnosis { proved: [], suspects: chain }
+
+test "the next test cuts a chain of suspects in half" {
+  open = checks([(2, 20), (3, 20), (4, 20), (5, 21)])
+  expect suggest(links, chain_is_suspect, open)
+    == Suggestion { detector: 3, watch: [20], purpose: :narrow }
+}
+
+test "equipment that says nothing about a suspect needn't be watched" {
+  with_bell = links + links_of([(3, 21)])
+  expect suggest(with_bell, chain_is_suspect, checks([(3, 20), (3, 21)]))
+    == Suggestion { detector: 3, watch: [20], purpose: :narrow }
+}
+
+test "a test that can't tell suspects apart isn't said to" {
+  expect suggest(links, chain_is_suspect, checks([(5, 21)]))
+    == Suggestion { detector: 5, watch: [21], purpose: :survey }
+}
+
+test "with no suspects, the next test proves the most that's new" {
+  open = checks([(4, 20), (3, 20), (2, 20)])
+  expect suggest(links, Diagnosis { proved: [], suspects: [] }, open)?.detector == 2
+  proved = links_of([(2, 10), (10, 11)])
+  expect suggest(links, Diagnosis { proved, suspects: [] }, open)?.detector == 3
+}
+
+test "there's nothing to suggest once everything has been seen" {
+  expect suggest(links, chain_is_suspect, []) is none
+}
+
+test "the link that two failures share is the best lead" {
+  fork = links_of([(2, 3), (2, 4), (9, 2)])
+  leads = rank_suspects(fork, fork, checks([(9, 3), (9, 4)]))
+  expect leads.map(lead => (lead.link.to, lead.explains)) == [(2, 2), (3, 1), (4, 1)]
+}
+
+test "a failure on a proved way is a contradiction" {
+  expect contradictions(chain, checks([(1, 20), (2, 20)])) == checks([(1, 20)])
+}
