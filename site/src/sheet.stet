@@ -1,0 +1,170 @@
+// The whole document: the parts, their wiring and the results. Every edit goes through here.
+import ./logbook { Check, Logbook, Observation, Outcome, Reading, shows }
+import ./parts { Cell, Kind, Part, Role }
+import ./paths { Link, leads }
+import ./routes
+import ./wiring { Wiring }
+
+pub type Sheet {
+  pub building: Text,
+  pub readonly parts: Map<Int, Part> = Map(),
+  pub readonly wiring: Wiring = Wiring(),
+  pub readonly log: Logbook = Logbook(),
+  pub readonly next_number: Int = 1,
+}
+  // A number is never used again, so a new part can't take over the results of an old one.
+  claim every number, part in @parts { part.number == number and number < @next_number }
+  // No link or result is left hanging from a part that has gone.
+  claim every link in @wiring.links { @parts.has(link.from) and @parts.has(link.to) }
+  claim every check, _ in @log.observations {
+    @parts.has(check.detector) and @parts.has(check.equipment)
+  }
+
+pub type Refusal = no_such_part | would_loop | already_linked | from_equipment | into_detector
+
+pub fn Sheet.new(building: Str) -> Sheet { Sheet { building } }
+
+// Returns the new part's number, or none if it can't go in that cell.
+pub fn Sheet.add_part(edit self, kind: Kind, name: Str, cell: Cell) -> Int? {
+  claim identical(@log, old @log) and identical(@wiring, old @wiring)
+  claim every check, _ in @log.observations { result != check.equipment }
+
+  if not kind.fits(cell) or @part_at(cell) is not none { return none }
+  number = @next_number
+  @parts[number] = Part { number, kind, name, cell }
+  @next_number += 1
+  number
+}
+
+// Leaves a gap in the numbers, where parts were once removed.
+pub fn Sheet.skip_to_number(edit self, number: Int) { @next_number = max(@next_number, number) }
+
+// Its links go with it, and so do its own results. Results that passed through it go stale.
+pub fn Sheet.remove_part(edit self, number: Int) {
+  @wiring.remove(@wiring.links.filter(link => link.from == number or link.to == number))
+  @log.forget_part(number)
+  @parts.retain((other, _) => other != number)
+}
+
+pub fn Sheet.rename(edit self, number: Int, name: Str) {
+  claim identical(@log, old @log) and identical(@wiring, old @wiring)
+
+  if edit @parts.get(number) is some(part) { part.name = name }
+}
+
+// If another part is in that cell, the two change places.
+pub fn Sheet.move_part(edit self, number: Int, cell: Cell) {
+  claim identical(@log, old @log) and identical(@wiring, old @wiring)
+
+  part = copy (@parts.get(number) else return)
+  if not part.kind.fits(cell) { return }
+  if @part_at(cell) is some(other) { @parts[other].cell = part.cell }
+  @parts[number].cell = cell
+}
+
+pub fn Sheet.refusal(self, link: Link) -> Refusal? {
+  from = @parts.get(link.from) else return :no_such_part
+  to = @parts.get(link.to) else return :no_such_part
+  if not from.kind.sends() { return :from_equipment }
+  if not to.kind.receives() { return :into_detector }
+  match @wiring.judge(link) {
+    :would_loop => :would_loop
+    :already_linked => :already_linked
+    :allowed => none
+  }
+}
+
+spec fn has_terminals(all_parts: Map<Int, Part>, link: Link) -> Bool {
+  from = all_parts.get(link.from) else return false
+  to = all_parts.get(link.to) else return false
+  from.kind.role is not :effect and to.kind.role is not :cause
+}
+
+// Returns the reason, if the link is refused.
+pub fn Sheet.connect(edit self, link: Link) -> Refusal? {
+  spec is_loop = leads(old @wiring.links, link.to, link.from)
+  claim (result is none)
+    == (has_terminals(@parts, link) and not is_loop and not (old @wiring.links).has(link))
+  claim if result is none {
+    @wiring.links == old @wiring.links + [link]
+  } else {
+    identical(self, old self)
+  }
+
+  claim identical(@log, old @log) and identical(@parts, old @parts)
+
+  if @refusal(link) is some(refusal) { return refusal }
+  _ = @wiring.add(link)
+  none
+}
+
+pub fn Sheet.disconnect(edit self, link: Link) {
+  claim identical(@log, old @log) and identical(@parts, old @parts)
+
+  @wiring.remove([link])
+}
+
+// Does nothing unless the detector is wired to the equipment.
+pub fn Sheet.mark(edit self, check: Check, outcome: Outcome) {
+  claim identical(self, old self) or shows(@log, @wiring.links, check, outcome)
+  claim every other: Check {
+    other == check or @log.observations.get(other) == (old @log).observations.get(other)
+  }
+
+  route = @route(check)
+  if not route.is_empty() { _ = @restore(check, Observation { outcome, route }) }
+}
+
+// Enters a result with the route that it was seen on. Returns false if it's about the wrong parts.
+pub fn Sheet.restore(edit self, check: Check, take seen: Observation) -> Bool {
+  if not @has_role(check.detector, :cause) or not @has_role(check.equipment, :effect) {
+    return false
+  }
+
+  @log.record(check, seen)
+  true
+}
+
+pub fn Sheet.unmark(edit self, check: Check) { @log.forget(check) }
+
+pub fn Sheet.clear_results(edit self) { @log = Logbook() }
+
+pub fn Sheet.part_at(self, cell: Cell) -> Int? {
+  for number, part in @parts {
+    if part.cell == cell { return number }
+  }
+
+  none
+}
+
+pub fn Sheet.has_role(self, number: Int, role: Role) -> Bool {
+  @parts.get(number) is some(part) and part.kind.role == role
+}
+
+pub fn Sheet.with_role(self, role: Role) -> List<Part> {
+  @parts.values().filter(part => part.kind.role == role)
+}
+
+pub fn Sheet.route(self, check: Check) -> List<Link> {
+  routes.route(@wiring.links, check.detector, check.equipment)
+}
+
+pub fn Sheet.reading(self, check: Check) -> Reading { @log.reading(@wiring.links, check) }
+
+// Everything that a detector should operate.
+pub fn Sheet.checks_for(self, detector: Int) -> List<Check> {
+  claim every check: Check {
+    result.has(check)
+      == (check.detector == detector
+        and @has_role(check.equipment, :effect)
+        and leads(@wiring.links, detector, check.equipment))
+  }
+
+  reached = routes.downstream(@wiring.links, detector)
+  operated = @parts.keys().filter(number => reached.has(number) and @has_role(number, :effect))
+  operated.map(equipment => Check { detector, equipment })
+}
+
+pub fn Sheet.all_checks(self) -> List<Check> {
+  @with_role(:cause).flat_map(detector => @checks_for(detector.number))
+}
