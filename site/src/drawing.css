@@ -1,0 +1,2 @@
+.figure { min-width: 0; min-height: 0; background: var(--paper) }
+svg { display: block; fill: var(--ink); font-family: var(--font-narrow); user-select: none }

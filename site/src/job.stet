@@ -1,0 +1,4 @@
+// The sheet that's open.
+import ./sample
+
+pub var drawn = sample.library()

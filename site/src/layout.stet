@@ -1,0 +1,44 @@
+// Where things are on the paper, in the drawing's own units.
+import ./parts { Cell }
+import ./sheet { Sheet }
+
+pub data Point { x: F64, y: F64 }
+
+pub const width = 1180.0
+pub const column_width = 218.0
+pub const row_height = 110.0
+pub const footer_height = 66.0
+pub const margin = 12.0
+
+const first_center = Point { x: 104.0, y: 108.0 }
+const least_rows = 6
+
+pub fn center(cell: Cell) -> Point {
+  Point {
+    x: first_center.x + F64(cell.column) * column_width,
+    y: first_center.y + F64(cell.row) * row_height,
+  }
+}
+
+pub fn row_count(drawn: Sheet) -> Int {
+  max(least_rows, drawn.parts.map((_, part) => part.cell.row + 1).max() else 0)
+}
+
+pub fn height(rows: Int) -> F64 {
+  first_center.y + (F64(rows) - 0.35) * row_height + footer_height + margin
+}
+
+// Shortens a name to the room that the drawing has for it.
+pub fn clipped(name: Str, most: Int) -> Text {
+  if name.char_count() <= most { return name }
+  var start = ""
+  for letter in name.chars {
+    if start.char_count() == most - 1 { break }
+    start.push_char(letter)
+  }
+
+  "{start.trim()}…"
+}
+
+expect clipped("Café door", 9) == "Café door"
+expect clipped("Café door", 6) == "Café…"
