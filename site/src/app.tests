@@ -1,4 +1,5 @@
 import test_tabs { css, open_tab }
+import ./reading_back { links_drawn }
 
 with test_tabs
 
@@ -7,4 +8,11 @@ test "the page opens on the made-up building, with every part numbered and named
   expect tab.texts(css(".building")) == ["Alder Street Library"]
   expect tab.texts(css(".balloon")) == List.filled_by(20, i => "{i + 1}")
   expect tab.texts(css("[data-part='18'] .name")) == ["East fire door"]
+}
+
+test "the links to the two doors are hatched, apart from the one that the bells proved" {
+  tab = open_tab("/")
+  expect links_drawn(tab, "hatching") == ["10-11", "11-18", "11-19", "7-10"]
+  expect links_drawn(tab, "proved") == ["3-7", "7-9", "9-15", "9-16"]
+  expect links_drawn(tab, "unproved").size == 13
 }

@@ -5,6 +5,16 @@ import ./routes
 
 pub data Diagnosis { proved: List<Link>, suspects: List<Link> }
 
+pub table Standing | title: Str {
+  suspect          | "Suspect"
+  proved           | "Proved"
+  unproved         | "Not proved"
+}
+
+pub fn Diagnosis.standing(self, link: Link) -> Standing {
+  if @suspects.has(link) { :suspect } else if @proved.has(link) { :proved } else { :unproved }
+}
+
 spec fn is_on_route(links: [Link], link: Link, check: Check) -> Bool {
   can_cross(links, link, check.detector, check.equipment)
 }

@@ -3,9 +3,12 @@ import ./job
 import ./layout
 import ./paper { Paper }
 import ./part_view { PartView }
+import ./wire_view { Key, WireView }
+import ./wires
 
 pub view Drawing() {
   live height = layout.height(layout.row_count(job.drawn))
+  live laid = wires.lay_out(job.drawn)
 
   <div class="figure">
     <Zoomable label="Drawing" fills={true}>
@@ -16,6 +19,10 @@ pub view Drawing() {
         aria-label="Parts and links"
       >
         <Paper building={job.drawn.building} height={@height}/>
+        <Key x={34.0} y={@height - layout.margin - layout.footer_height / 2.0}/>
+        <g>
+          for wire in @laid key (wire.link.from, wire.link.to) { <WireView wire={wire}/> }
+        </g>
         for part in job.drawn.parts.values() { <PartView part={part}/> }
       </svg>
     </Zoomable>

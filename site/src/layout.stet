@@ -10,6 +10,9 @@ pub const row_height = 110.0
 pub const footer_height = 66.0
 pub const margin = 12.0
 
+// Wires end this far to each side of a part's center.
+pub const terminal = 40.0
+
 const first_center = Point { x: 104.0, y: 108.0 }
 const least_rows = 6
 
@@ -19,6 +22,9 @@ pub fn center(cell: Cell) -> Point {
     y: first_center.y + F64(cell.row) * row_height,
   }
 }
+
+pub fn outlet(cell: Cell) -> Point { Point { ..center(cell), x: center(cell).x + terminal } }
+pub fn inlet(cell: Cell) -> Point { Point { ..center(cell), x: center(cell).x - terminal } }
 
 pub fn row_count(drawn: Sheet) -> Int {
   max(least_rows, drawn.parts.map((_, part) => part.cell.row + 1).max() else 0)

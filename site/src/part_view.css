@@ -5,3 +5,5 @@ text { text-anchor: middle }
 .balloon circle { fill: var(--paper) }
 .balloon .tip { fill: var(--ink) }
 .balloon text { font-size: 13px; font-weight: 700 }
+
+.terminal { stroke: var(--ink); stroke-width: 1.2; stroke-linejoin: round }

@@ -7,6 +7,13 @@ pub view PartView(part: Part) {
   at = layout.center(part.cell)
 
   <g class="part" data-part={part.number} transform="translate({at.x} {at.y})">
+    if part.kind.receives() {
+      <path class="terminal" d="M{-layout.terminal} -5 l10 5 h14 h-14 l-10 5z"/>
+    }
+    if part.kind.sends() {
+      <path class="terminal" d="M0 0 H{layout.terminal}"/>
+      <circle class="terminal" cx={layout.terminal} r="3"/>
+    }
     <Symbol kind={part.kind}/>
     <Balloon number={part.number}/>
     <text class="name" y="46">{layout.clipped(part.name, 20)}</text>

@@ -1,0 +1,10 @@
+path { fill: none; stroke-linejoin: round }
+.line { stroke: var(--ink); stroke-width: 1.2 }
+.proved .line { stroke: var(--green); stroke-width: 3.2 }
+.suspect .line { stroke: var(--red); stroke-width: 11 }
+.hatching { stroke-width: 9 }
+.hatch { fill: var(--red) }
+.between-hatches { fill: var(--paper) }
+
+.term { font-size: 15px; font-weight: 700 }
+.meaning { fill: var(--soft-ink); font-size: 14px }

@@ -1,0 +1,45 @@
+// One link on the drawing, and the key to how links are drawn.
+import ./diagnosis { Standing }
+import ./job
+import ./wires { Wire }
+
+pub view WireView(wire: Wire) {
+  <g class="wire" data-link="{wire.link.from}-{wire.link.to}">
+    <Stroke path={wire.path()} standing={job.found.standing(wire.link)}/>
+  </g>
+}
+
+view Stroke(path: Str, standing: Standing) {
+  <g class="stroke {standing.name}">
+    <path class="line" d={path}/>
+    if standing is :suspect { <path class="hatching" d={path} stroke="url(#hatch)"/> }
+  </g>
+}
+
+pub view Key(x: F64, y: F64) {
+  <defs>
+    <pattern
+      id="hatch"
+      width="5"
+      height="5"
+      patternUnits="userSpaceOnUse"
+      patternTransform="rotate(35)"
+    >
+      <rect class="between-hatches" width="5" height="5"/>
+      <rect class="hatch" width="1.8" height="5"/>
+    </pattern>
+  </defs>
+  for i, standing in Standing.all key i {
+    <g transform="translate({x + F64(i) * 250.0} {y})">
+      <Stroke path="M0 0 h48" standing={standing}/>
+      <text class="term" x="60" y="-3">{standing.title}</text>
+      <text class="meaning" x="60" y="15">{meaning(standing)}</text>
+    </g>
+  }
+}
+
+table meaning(standing: Standing) -> Str {
+  :suspect  => "Leads to a failure, not proved"
+  :proved   => "A success had no other route"
+  :unproved => "No evidence either way"
+}
