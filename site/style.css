@@ -16,6 +16,9 @@
   --background: light-dark(#f2ecdb, #0d1b2d);
   --foreground: var(--ink);
   --muted-foreground: var(--soft-ink);
+  --secondary: var(--shade);
+  --muted: var(--shade);
+  --accent: var(--shade);
   --card: var(--paper);
   --popover: var(--paper);
   --border: light-dark(#d3cab2, #324c6b);
@@ -27,4 +30,20 @@
   --radius: 2px;
 }
 
-h1, h2, h3 { font-weight: 700; letter-spacing: 0.07em; text-transform: uppercase }
+h1, h2, h3 { font-family: var(--font-narrow); font-weight: 700; letter-spacing: 0.07em; text-transform: uppercase }
+
+/* A reading, or the standing of a link, has the same color wherever it's shown. */
+.untested, .unproved { --tone: var(--soft-ink) }
+.worked, .proved { --tone: var(--green) }
+.failed, .suspect { --tone: var(--red) }
+.stale { --tone: var(--amber) }
+
+/* The side panel is a column of short steps. */
+.step { display: grid; grid-template-columns: minmax(0, 1fr); gap: 0.5rem; padding: 0.8rem 1rem }
+.step + .step { border-top: 1px solid var(--border) }
+.step :is(h2, p, ul, ol) { margin: 0 }
+.step h2 { font-size: 0.95rem }
+.step :is(ul, ol) { padding: 0; list-style: none }
+.step li { display: flex; align-items: center; gap: 0.3rem; margin: 0; padding-block: 0.15rem }
+.step li > :first-child { flex: 1; min-width: 0 }
+.step li + li { border-top: 1px dotted var(--border) }

@@ -1,7 +1,9 @@
 header { display: flex; align-items: center; gap: 1rem; height: 3.25rem; padding: 0 1rem; border-bottom: 3px solid var(--red) }
 h1 { margin: 0; font-size: 1.35rem; white-space: nowrap }
 header p { margin: 0; color: var(--soft-ink); font: italic 1.05rem var(--font-serif) }
+.tools { display: flex; margin-left: auto }
 
+aside { overflow-y: auto; border-left: 1px solid var(--ink) }
 .bench { display: grid; grid-template: minmax(0, 1fr) / minmax(0, 1fr) 24rem; border-bottom: 1px solid var(--ink) }
 
 @media screen and (width > 60rem) {

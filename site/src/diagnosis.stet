@@ -55,8 +55,7 @@ pub fn diagnose(log: Logbook, links: [Link]) -> Diagnosis {
 pub fn checks_that(log: Logbook, links: [Link], outcome: Outcome) -> List<Check> {
   claim every check: Check { result.has(check) == shows(log, links, check, outcome) }
 
-  wanted: logbook.Reading = if outcome is :worked { :worked } else { :failed }
-  log.observations.keys().filter(check => log.reading(links, check) == wanted)
+  log.observations.keys().filter(check => log.reading(links, check) == outcome.reading())
 }
 
 // The links that are proved if this check works.

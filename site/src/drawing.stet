@@ -3,7 +3,7 @@ import ./job
 import ./layout
 import ./paper { Paper }
 import ./part_view { PartView }
-import ./wire_view { Key, WireView }
+import ./wire_view { Key, Trace, WireView }
 import ./wires
 
 pub view Drawing() {
@@ -20,6 +20,7 @@ pub view Drawing() {
       >
         <Paper building={job.drawn.building} height={@height}/>
         <Key x={34.0} y={@height - layout.margin - layout.footer_height / 2.0}/>
+        <Trace laid={@laid}/>
         <g>
           for wire in @laid key (wire.link.from, wire.link.to) { <WireView wire={wire}/> }
         </g>

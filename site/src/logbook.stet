@@ -12,6 +12,10 @@ pub data Observation { outcome: Outcome, route: List<Link> }
 
 pub type Reading = untested | stale | worked | failed
 
+pub fn Outcome.reading(self) -> Reading {
+  if self is :worked { :worked } else { :failed }
+}
+
 // Whether someone still has to go and look.
 pub fn Reading.is_open(self) -> Bool { self is :untested | :stale }
 
@@ -40,7 +44,7 @@ pub fn Logbook.reading(self, links: [Link], check: Check) -> Reading {
   seen = @observations.get(check) else return :untested
   route = routes.route(links, check.detector, check.equipment)
   if not have_same_links(seen.route, route) { return :stale }
-  if seen.outcome is :worked { :worked } else { :failed }
+  seen.outcome.reading()
 }
 
 fn have_same_links(a: [Link], b: [Link]) -> Bool {

@@ -1,5 +1,5 @@
 text { text-anchor: middle }
-.name { font-size: 16px; stroke: var(--paper); stroke-width: 4; stroke-linejoin: round; paint-order: stroke }
+.name { font-size: 16px }
 
 .balloon path, .balloon circle { fill: none; stroke: var(--ink); stroke-width: 0.6 }
 .balloon circle { fill: var(--paper) }
@@ -7,3 +7,12 @@ text { text-anchor: middle }
 .balloon text { font-size: 13px; font-weight: 700 }
 
 .terminal { stroke: var(--ink); stroke-width: 1.2; stroke-linejoin: round }
+
+.body { outline: none }
+.body[role="button"] { cursor: pointer }
+.halo { fill: transparent }
+.traced { --lamp: var(--red) }
+.traced .halo { fill: var(--highlighter) }
+.traced .name { font-weight: 700 }
+[role="button"]:hover .halo { stroke: var(--soft-ink); stroke-dasharray: 3 3 }
+.body:focus-visible .halo { stroke: var(--ink); stroke-width: 2.5 }

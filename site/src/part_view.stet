@@ -1,23 +1,61 @@
 // One part on the drawing.
+import ./job
 import ./layout
-import ./parts { Part }
+import ./parts { Kind, Part }
+import ./stamp { Stamp, TickBoxes }
 import ./symbols { Symbol }
+import ./tracing
 
 pub view PartView(part: Part) {
-  at = layout.center(part.cell)
+  live at = layout.center(part.cell)
+  live is_traced = tracing.reached.has(part.number)
+  live is_button = part.kind is :detector
 
-  <g class="part" data-part={part.number} transform="translate({at.x} {at.y})">
-    if part.kind.receives() {
-      <path class="terminal" d="M{-layout.terminal} -5 l10 5 h14 h-14 l-10 5z"/>
+  // Equipment that the traced detector operates shows that test's result, and the rest is summed
+  // up.
+  live line = tracing.lines.first_where(it => @is_traced and it.check.equipment == part.number)
+  live reading = @line?.reading else job.drawn.log.overall(job.drawn.wiring.links, part.number)
+
+  fn activate() {
+    if @is_button { tracing.choose(part.number) }
+  }
+
+  <g
+    class="part"
+    class.traced={@is_traced}
+    data-part={part.number}
+    transform="translate({@at.x} {@at.y})"
+  >
+    <g
+      class="body"
+      role={if @is_button { "button" } else { "img" }}
+      tabindex={if @is_button { some(0) } else { none }}
+      aria-label={job.drawn.label(part.number)}
+      on.click={activate()}
+      on.keydown.enter={activate()}
+      on.keydown.space.prevent={activate()}
+    >
+      <circle class="halo" r="39"/>
+      <Terminals kind={part.kind}/>
+      <Symbol kind={part.kind} has_operated={@is_traced and @reading is :worked}/>
+      <Balloon number={part.number}/>
+      <text class="name" y="46">{layout.clipped(part.name, 20)}</text>
+    </g>
+    if part.kind.role is :effect {
+      <Stamp reading={@reading} y={if @is_traced { -16 } else { 0 }}/>
     }
-    if part.kind.sends() {
-      <path class="terminal" d="M0 0 H{layout.terminal}"/>
-      <circle class="terminal" cx={layout.terminal} r="3"/>
-    }
-    <Symbol kind={part.kind}/>
-    <Balloon number={part.number}/>
-    <text class="name" y="46">{layout.clipped(part.name, 20)}</text>
+    if @line is some(line) { <TickBoxes line={line}/> }
   </g>
+}
+
+view Terminals(kind: Kind) {
+  if kind.receives() {
+    <path class="terminal" d="M{-layout.terminal} -5 l10 5 h14 h-14 l-10 5z"/>
+  }
+  if kind.sends() {
+    <path class="terminal" d="M0 0 H{layout.terminal}"/>
+    <circle class="terminal" cx={layout.terminal} r="3"/>
+  }
 }
 
 // The part's number in a circle, on a thin leader line.

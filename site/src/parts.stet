@@ -17,9 +17,6 @@ pub const max_rows = 30
 pub data Cell { column: Int, row: Int }
 pub data Part { key number: Int, kind: Kind, name: Text, cell: Cell }
 
-// The number tells apart two parts that have the same name.
-pub fn Part.label(self) -> Text { "{@name} ({@number})" }
-
 pub fn Kind.sends(self) -> Bool { @role is not :effect }
 pub fn Kind.receives(self) -> Bool { @role is not :cause }
 

@@ -1,14 +1,31 @@
 // Reads the drawing back, for the page tests.
 import test_tabs { BrowserTab, css }
 
+pub fn part(number: Int) -> Text { css("[data-part='{number}'] .symbol") }
+
 // The links that are drawn with this class, written as "7-10" and sorted as text.
 pub fn links_drawn(tab: BrowserTab, look: Str) -> List<Text> {
+  links_among(tab, ".wire", " .{look}")
+}
+
+pub fn links_traced(tab: BrowserTab) -> List<Text> { links_among(tab, ".trace", "") }
+
+fn links_among(tab: BrowserTab, siblings: Str, inside: Str) -> List<Text> {
   var found = List<Text>()
-  for place in 1..=tab.count(css(".wire")) {
-    wire = ".wire:nth-child({place})"
-    if tab.count(css("{wire} .{look}")) == 0 { continue }
+  for place in 1..=tab.count(css(siblings)) {
+    wire = "{siblings}:nth-child({place})"
+    if tab.count(css("{wire}{inside}")) == 0 { continue }
     found.push(tab.attribute(css(wire), "data-link") else panic("every wire names its link"))
   }
 
   found.sorted()
+}
+
+// What's stamped beside each piece of equipment, in the order of their numbers.
+pub fn stamps(tab: BrowserTab) -> Text { tab.texts(css(".stamp")).join(" ").lower_ascii() }
+
+pub fn checklist(tab: BrowserTab) -> List<Text> {
+  readings = tab.texts(css("#checklist .reading"))
+  names = tab.texts(css("#checklist .part-name"))
+  List.filled_by(names.size, i => "{names[i]}: {readings[i].lower_ascii()}")
 }

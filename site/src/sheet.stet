@@ -137,6 +137,11 @@ pub fn Sheet.part_at(self, cell: Cell) -> Int? {
   none
 }
 
+// The number tells apart two parts that have the same name.
+pub fn Sheet.label(self, number: Int) -> Text {
+  "{@parts.get(number)?.name else "Part"} ({number})"
+}
+
 pub fn Sheet.has_role(self, number: Int, role: Role) -> Bool {
   @parts.get(number) is some(part) and part.kind.role == role
 }

@@ -8,3 +8,11 @@ path { fill: none; stroke-linejoin: round }
 
 .term { font-size: 15px; font-weight: 700 }
 .meaning { fill: var(--soft-ink); font-size: 14px }
+
+.trace { stroke: var(--highlighter); stroke-width: 17 }
+
+@media screen and (prefers-reduced-motion: no-preference) {
+  .trace { stroke-dasharray: 1; animation: trace 220ms linear backwards }
+}
+
+@keyframes trace { from { stroke-dashoffset: 1 } }

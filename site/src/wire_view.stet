@@ -1,11 +1,28 @@
 // One link on the drawing, and the key to how links are drawn.
 import ./diagnosis { Standing }
 import ./job
+import ./tracing
 import ./wires { Wire }
 
 pub view WireView(wire: Wire) {
   <g class="wire" data-link="{wire.link.from}-{wire.link.to}">
     <Stroke path={wire.path()} standing={job.found.standing(wire.link)}/>
+  </g>
+}
+
+// A highlighter runs along everything that the chosen detector feeds, from left to right.
+pub view Trace(laid: [Wire]) {
+  <g key={tracing.detector?.number else 0}>
+    for wire in laid key (wire.link.from, wire.link.to) {
+      if not tracing.reached.has(wire.link.from) { continue }
+      <path
+        class="trace"
+        data-link="{wire.link.from}-{wire.link.to}"
+        d={wire.path()}
+        pathLength="1"
+        style.animation-delay="{wire.points[0].x - 140.0}ms"
+      />
+    }
   </g>
 }
 

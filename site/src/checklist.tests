@@ -1,0 +1,55 @@
+import test_tabs { css, open_tab }
+import ./reading_back { checklist, links_drawn, links_traced, part, stamps }
+
+with test_tabs
+
+test "the corridor's test is on show, and the fan that nobody watched is untested" {
+  tab = open_tab("/")
+  expect checklist(tab) == [
+    "15 Lobby bell: worked",
+    "16 Landing bell: worked",
+    "17 Smoke fan: untested",
+    "18 East fire door: failed",
+    "19 West fire door: failed",
+  ]
+  expect stamps(tab) == "worked worked untested failed failed untested"
+}
+
+test "choosing a detector traces just what it operates, with none of another's results" {
+  tab = open_tab("/")
+  tab.click(part(2))
+  expect links_traced(tab) == ["2-6", "6-9", "9-15", "9-16"]
+  expect tab.texts(css(".traced .balloon")) == ["2", "6", "9", "15", "16"]
+  expect checklist(tab) == ["15 Lobby bell: untested", "16 Landing bell: untested"]
+  expect stamps(tab) == "untested untested untested failed failed untested"
+}
+
+test "a success from another detector takes the hatching off the link that it proves" {
+  tab = open_tab("/")
+  tab.click("Test Stair head (5)")
+  tab.click(css("[data-part='18'] .tick-box.worked"))
+  expect links_drawn(tab, "hatching") == ["10-11", "11-19", "7-10"]
+}
+
+test "the stair fan's success proves neither its duty relay nor its standby" {
+  tab = open_tab("/")
+  tab.click("Test Stair head (5)")
+  tab.click("Stair fan (20) worked")
+  expect links_drawn(tab, "proved") == ["14-20", "3-7", "5-8", "7-9", "9-15", "9-16"]
+}
+
+test "a result that's rubbed out is untested again" {
+  tab = open_tab("/")
+  tab.click("East fire door (18) wasn't observed")
+  expect stamps(tab) == "worked worked untested untested failed untested"
+  expect links_drawn(tab, "hatching") == ["10-11", "11-19", "7-10"]
+}
+
+test "marking twice is one step to undo and to redo" {
+  tab = open_tab("/")
+  tab.double_click("Smoke fan (17) failed")
+  tab.click("Undo")
+  expect tab.is_disabled("Undo") and checklist(tab)[2] == "17 Smoke fan: untested"
+  tab.click("Redo")
+  expect checklist(tab)[2] == "17 Smoke fan: failed"
+}
