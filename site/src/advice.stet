@@ -15,9 +15,20 @@ pub fn rank_suspects(links: [Link], suspects: [Link], failures: [Check]) -> List
   leads.sorted_by(lead => (-lead.explains, lead.link.from, lead.link.to))
 }
 
+// Whether the results are just what they'd be if this part passed nothing on.
+pub fn could_be_dead(links: [Link], part: Int, failures: [Check], successes: [Check]) -> Bool {
+  rest = links.filter(link => link.from != part)
+  not failures.any(check => gets_through(rest, check))
+    and successes.all(check => gets_through(rest, check))
+}
+
+fn gets_through(links: [Link], check: Check) -> Bool {
+  routes.downstream(links, check.detector).has(check.equipment)
+}
+
 // The failures that no broken link can explain, since the signal had a way of proved links.
 pub fn contradictions(proved: [Link], failures: [Check]) -> List<Check> {
-  failures.filter(check => routes.downstream(proved, check.detector).has(check.equipment))
+  failures.filter(check => gets_through(proved, check))
 }
 
 // A test either tells suspects apart, or just carries on with the inspection.
@@ -29,9 +40,26 @@ data Probe { equipment: Int, proves: List<Link> }
 data Candidate { detector: Int, probes: List<Probe> }
 
 // `open` has the checks that are untested or stale. In a tie, the lowest detector wins.
-pub fn suggest(links: [Link], found: Diagnosis, open: [Check]) -> Suggestion? {
-  if narrowing(links, found.suspects, open) is some(suggestion) { return suggestion }
+pub fn suggest(links: [Link], found: Diagnosis, failures: [Check], open: [Check]) -> Suggestion? {
+  hopeful = could_work(links, found, failures, open)
+  if narrowing(links, found.suspects, hopeful) is some(suggestion) { return suggestion }
   surveying(links, found.proved, open)
+}
+
+// A check is bound to fail, and so would teach nothing, if its success would leave one of the
+// failures with no broken link to explain it.
+fn could_work(links: [Link], found: Diagnosis, failures: [Check], open: [Check]) -> List<Check> {
+  explained = failures.filter(failure => not gets_through(found.proved, failure))
+  sound_links = explained.map(failure => {
+    route = routes.route(links, failure.detector, failure.equipment)
+    (failure, route.filter(link => found.proved.has(link)))
+  })
+
+  open.filter(check => {
+    cleared = diagnosis.proved_by(links, check).filter(link => found.suspects.has(link))
+    cleared.is_empty()
+      or not sound_links.any(((failure, sound)) => gets_through(sound + cleared, failure))
+  })
 }
 
 // Supposes that one suspect is broken, each as likely as the next, and picks the detector whose

@@ -9,33 +9,34 @@ fn checks(pairs: [(Int, Int)]) -> List<Check> {
 const chain = links_of([(1, 10), (10, 11), (11, 12), (12, 20)])
 const links = chain + links_of([(2, 10), (3, 11), (4, 12), (5, 21)])
 const chain_is_suspect = Diagnosis { proved: [], suspects: chain }
+const failures = checks([(1, 20)])
 
 test "the next test cuts a chain of suspects in half" {
   open = checks([(2, 20), (3, 20), (4, 20), (5, 21)])
-  expect suggest(links, chain_is_suspect, open)
+  expect suggest(links, chain_is_suspect, failures, open)
     == Suggestion { detector: 3, watch: [20], purpose: :narrow }
 }
 
 test "equipment that says nothing about a suspect needn't be watched" {
   with_bell = links + links_of([(3, 21)])
-  expect suggest(with_bell, chain_is_suspect, checks([(3, 20), (3, 21)]))
+  expect suggest(with_bell, chain_is_suspect, failures, checks([(3, 20), (3, 21)]))
     == Suggestion { detector: 3, watch: [20], purpose: :narrow }
 }
 
 test "a test that can't tell suspects apart isn't said to" {
-  expect suggest(links, chain_is_suspect, checks([(5, 21)]))
+  expect suggest(links, chain_is_suspect, failures, checks([(5, 21)]))
     == Suggestion { detector: 5, watch: [21], purpose: :survey }
 }
 
 test "with no suspects, the next test proves the most that's new" {
   open = checks([(4, 20), (3, 20), (2, 20)])
-  expect suggest(links, Diagnosis { proved: [], suspects: [] }, open)?.detector == 2
+  expect suggest(links, Diagnosis { proved: [], suspects: [] }, [], open)?.detector == 2
   proved = links_of([(2, 10), (10, 11)])
-  expect suggest(links, Diagnosis { proved, suspects: [] }, open)?.detector == 3
+  expect suggest(links, Diagnosis { proved, suspects: [] }, [], open)?.detector == 3
 }
 
 test "there's nothing to suggest once everything has been seen" {
-  expect suggest(links, chain_is_suspect, []) is none
+  expect suggest(links, chain_is_suspect, failures, []) is none
 }
 
 test "the link that two failures share is the best lead" {
@@ -46,4 +47,11 @@ test "the link that two failures share is the best lead" {
 
 test "a failure on a proved way is a contradiction" {
   expect contradictions(chain, checks([(1, 20), (2, 20)])) == checks([(1, 20)])
+}
+
+test "a test that's bound to fail in the same way isn't offered as narrowing" {
+  fork = links_of([(1, 10), (2, 10), (10, 11), (11, 20), (11, 21)])
+  found = Diagnosis { proved: fork[..1], suspects: fork[2..] }
+  next = suggest(fork, found, checks([(1, 20), (1, 21)]), checks([(2, 20), (2, 21)]))
+  expect next?.purpose == :survey
 }

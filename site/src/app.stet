@@ -2,6 +2,7 @@ import icons { Icon }
 import widgets/tooltips
 import ./checklist { Checklist, DetectorPicker }
 import ./drawing { Drawing }
+import ./findings { Findings, NextTest }
 import ./job
 
 view Page() {
@@ -34,6 +35,8 @@ view Page() {
         <aside>
           <DetectorPicker/>
           <Checklist/>
+          <Findings/>
+          <NextTest/>
         </aside>
       </div>
     </main>

@@ -29,3 +29,6 @@ pub fn checklist(tab: BrowserTab) -> List<Text> {
   names = tab.texts(css("#checklist .part-name"))
   List.filled_by(names.size, i => "{names[i]}: {readings[i].lower_ascii()}")
 }
+
+pub fn verdict(tab: BrowserTab) -> Text { tab.texts(css(".verdict"))[0] }
+pub fn next_test(tab: BrowserTab) -> Text { tab.texts(css("#next p"))[0] }

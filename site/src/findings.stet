@@ -1,0 +1,81 @@
+// What the results add up to: where to look, and what to try next.
+import icons { Icon }
+import ./advice
+import ./job
+import ./labels { PartName }
+import ./tracing
+import ./wording
+
+live failures = job.lines.filter(line => line.reading is :failed).map(line => line.check)
+live successes = job.lines.filter(line => line.reading is :worked).map(line => line.check)
+
+live dead_parts = job.drawn.parts.keys()
+  .filter(part => advice.could_be_dead(job.drawn.wiring.links, part, @failures, @successes))
+
+pub view Findings() {
+  live leads = advice.rank_suspects(job.drawn.wiring.links, job.found.suspects, @failures)
+  live stale_count = job.lines.count(line => line.reading is :stale)
+
+  <section class="step" id="findings">
+    <h2>"Where to send the technician"</h2>
+    <p class="verdict" role="status">{wording.verdict(@failures.size, @leads)}</p>
+    if not @leads.is_empty() {
+      if @leads[0].explains < @failures.size {
+        <p class="verdict">{wording.other_cause(job.drawn, @dead_parts)}</p>
+      }
+      <ol>
+        for lead in @leads key (lead.link.from, lead.link.to) {
+          <li class.likely={lead.explains == @failures.size}>
+            <span class="lead">
+              <PartName number={lead.link.from}/>" → "<PartName number={lead.link.to}/>
+            </span>
+            <small data-tip="The failures that a break here would cause by itself">
+              "explains {lead.explains} of {@failures.size}"
+            </small>
+          </li>
+        }
+      </ol>
+    }
+    for check in advice.contradictions(job.found.proved, @failures)
+        key (check.detector, check.equipment) {
+      <p class="caution">{wording.contradiction(job.drawn, check)}</p>
+    }
+    if @stale_count > 0 {
+      <p class="caution">
+        "Rewiring has made {@stale_count.with_noun("result", "results")} stale. What's stale isn't counted."
+      </p>
+    }
+  </section>
+}
+
+pub view NextTest() {
+  live open =
+    job.lines.filter(line => line.is_wired and line.reading.is_open()).map(line => line.check)
+  live suggestion = advice.suggest(job.drawn.wiring.links, job.found, @failures, @open)
+
+  <section class="step" id="next">
+    <h2>"Try next"</h2>
+    if @suggestion is some(suggestion) {
+      <p>{wording.suggestion(job.drawn, suggestion, job.found.suspects.size)}</p>
+      <button
+        class="primary"
+        on.click={
+          tracing.choose(suggestion.detector)
+          Window.focus("checklist")
+        }
+      >
+        if suggestion.detector == tracing.detector?.number {
+          "Mark the results of "
+        } else {
+          "Trace "
+        }
+        <PartName number={suggestion.detector}/>
+        <Icon name={icons.arrow_right}/>
+      </button>
+    } else {
+      <p class="muted">
+        "There's nothing left to try: all that's wired to a detector has a result."
+      </p>
+    }
+  </section>
+}

@@ -1,0 +1,49 @@
+// The sentences that the page says about a sheet.
+import ./advice { Lead, Suggestion }
+import ./logbook { Check }
+import ./sheet { Sheet }
+
+pub fn verdict(failure_count: Int, leads: [Lead]) -> Text {
+  if failure_count == 0 {
+    return "No current result is a failure, so nothing is hatched."
+  }
+
+  if leads.is_empty() { return "No broken link fits these results." }
+  count = "{leads.size.with_noun("link is", "links are")} in doubt"
+  if not leads.any(lead => lead.explains == failure_count) {
+    return "{count}, but no one break explains every failure."
+  }
+
+  if leads.size == 1 {
+    return "One link is left. Check it, and the part at each end."
+  }
+
+  "{count} after {failure_count.with_noun("failure", "failures")}."
+}
+
+// `dead` has the parts that would each explain every result.
+pub fn other_cause(drawn: Sheet, dead: [Int]) -> Text {
+  if dead.is_empty() { return "Look for more than one fault." }
+  "One dead part would. Check {listed(drawn, dead)} first."
+}
+
+pub fn contradiction(drawn: Sheet, check: Check) -> Text {
+  "{drawn.label(check.equipment)} failed for {drawn.label(check.detector)} on a route that's "
+    + "been proved. The fault may come and go, or be in the programming. Test it again."
+}
+
+pub fn suggestion(drawn: Sheet, next: Suggestion, suspect_count: Int) -> Text {
+  step = "Trip {drawn.label(next.detector)}, and watch {listed(drawn, next.watch)}."
+  match next.purpose {
+    :narrow => "{step} That best tells the hatched links apart."
+    :survey if suspect_count > 1 =>
+      "No test that's left can tell the hatched links apart, so carry on with the rest. {step}"
+    :survey => "Carry on with the inspection. {step}"
+  }
+}
+
+fn listed(drawn: Sheet, numbers: [Int]) -> Text {
+  var labels = numbers.map(number => drawn.label(number))
+  last = labels.pop() else return "nothing"
+  if labels.is_empty() { last } else { "{labels.join(", ")} and {last}" }
+}
