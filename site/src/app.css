@@ -4,6 +4,10 @@ header p { margin: 0; color: var(--soft-ink); font: italic 1.05rem var(--font-se
 .tools { display: flex; margin-left: auto }
 
 aside { overflow-y: auto; border-left: 1px solid var(--ink) }
+aside :global([role="tablist"]) { position: sticky; top: 0; z-index: 1; gap: 0; margin: 0; background: var(--background) }
+aside :global([role="tab"]) { flex: 1; justify-content: center; height: 3rem; font: 700 1.05rem var(--font-narrow); letter-spacing: 0.07em; text-transform: uppercase }
+aside :global([role="tabpanel"]) { margin: 0; padding: 0 }
+
 .bench { display: grid; grid-template: minmax(0, 1fr) / minmax(0, 1fr) 24rem; border-bottom: 1px solid var(--ink) }
 
 @media screen and (width > 60rem) {

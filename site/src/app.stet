@@ -1,7 +1,11 @@
 import icons { Icon }
+import widgets/tabs
+import widgets/toasts
 import widgets/tooltips
 import ./checklist { Checklist, DetectorPicker }
 import ./drawing { Drawing }
+import ./editing { Mode }
+import ./editor { Editor }
 import ./findings { Findings, NextTest }
 import ./job
 
@@ -32,14 +36,32 @@ view Page() {
     <main>
       <div class="bench">
         <Drawing/>
-        <aside>
-          <DetectorPicker/>
-          <Checklist/>
-          <Findings/>
-          <NextTest/>
-        </aside>
+        <SidePanel/>
       </div>
     </main>
+    <toasts.ToastList/>
     <tooltips.Tooltips/>
   </div>
+}
+
+view SidePanel() {
+  <aside>
+    <tabs.Tabs
+      id="mode"
+      aria-label="Mode"
+      items={Mode.all}
+      selected={editing.mode}
+      on.select={editing.switch_to(value)}
+    >
+      view label(mode) {
+        <Icon name={if mode is :testing { icons.clipboard_check } else { icons.pencil_ruler }}/>
+        {mode.title}
+      }
+    </tabs.Tabs>
+    <tabs.Panel id="mode">
+      if editing.is_on { <Editor/> } else { <DetectorPicker/> <Checklist/> }
+      <Findings/>
+      if not editing.is_on { <NextTest/> }
+    </tabs.Panel>
+  </aside>
 }

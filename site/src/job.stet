@@ -5,6 +5,8 @@ import ./logbook { Check, Outcome }
 import ./results
 import ./sample
 import ./sheet { Sheet }
+import ./parts { Cell, Kind }
+import ./paths { Link }
 
 pub var drawn = sample.library()
 pub var history = undo.History<Sheet>.new(max_steps: 200)
@@ -12,11 +14,41 @@ pub var history = undo.History<Sheet>.new(max_steps: 200)
 pub live found = diagnosis.diagnose(@drawn.log, @drawn.wiring.links)
 pub live lines = results.lines(@drawn)
 
-// Each change is one step for Undo, unless it changes nothing.
-fn change(make_change: fn(edit Sheet)) { @history.change(edit @drawn, make_change) }
+// The name that's being typed in. A burst of typing is one step for Undo.
+type Field = building | part(Int)
+var typing_in: Field? = none
 
-pub fn step_back() { @history.undo(edit @drawn) }
-pub fn step_forward() { @history.redo(edit @drawn) }
+// Each change is one step for Undo, unless it changes nothing.
+fn change(make_change: fn(edit Sheet), field: Field? = none) {
+  var next = copy @drawn
+  make_change(edit next)
+  if next == @drawn { return }
+  if field is none or field != @typing_in { @history.record(@drawn) }
+  @typing_in = field
+  @drawn = next
+}
+
+pub fn stop_typing() { @typing_in = none }
+
+pub fn step_back() {
+  stop_typing()
+  @history.undo(edit @drawn)
+}
+
+pub fn step_forward() {
+  stop_typing()
+  @history.redo(edit @drawn)
+}
 
 pub fn mark(check: Check, outcome: Outcome) { change(it => it.mark(check, outcome)) }
 pub fn unmark(check: Check) { change(it => it.unmark(check)) }
+pub fn connect(link: Link) { change(it => _ = it.connect(link)) }
+pub fn disconnect(link: Link) { change(it => it.disconnect(link)) }
+pub fn add_part(kind: Kind, cell: Cell) { change(it => _ = it.add_part(kind, kind.title, cell)) }
+pub fn remove_part(number: Int) { change(it => it.remove_part(number)) }
+
+pub fn rename(number: Int, name: Str) {
+  change(it => it.rename(number, name), field: :part(number))
+}
+
+pub fn rename_building(name: Str) { change(it => it.building = name.trim(), field: :building) }

@@ -16,3 +16,4 @@ text { text-anchor: middle }
 .traced .name { font-weight: 700 }
 [role="button"]:hover .halo { stroke: var(--soft-ink); stroke-dasharray: 3 3 }
 .body:focus-visible .halo { stroke: var(--ink); stroke-width: 2.5 }
+.selected .body .halo { fill: var(--highlighter); stroke: var(--ink); stroke-dasharray: 6 3 }

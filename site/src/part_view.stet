@@ -1,4 +1,5 @@
 // One part on the drawing.
+import ./editing
 import ./job
 import ./layout
 import ./parts { Kind, Part }
@@ -9,7 +10,7 @@ import ./tracing
 pub view PartView(part: Part) {
   live at = layout.center(part.cell)
   live is_traced = tracing.reached.has(part.number)
-  live is_button = part.kind is :detector
+  live is_button = editing.is_on or part.kind is :detector
 
   // Equipment that the traced detector operates shows that test's result, and the rest is summed
   // up.
@@ -17,11 +18,13 @@ pub view PartView(part: Part) {
   live reading = @line?.reading else job.drawn.log.overall(job.drawn.wiring.links, part.number)
 
   fn activate() {
-    if @is_button { tracing.choose(part.number) }
+    if editing.is_on { return editing.select(:part(part.number)) }
+    if part.kind is :detector { tracing.choose(part.number) }
   }
 
   <g
     class="part"
+    class.selected={editing.part?.number == part.number}
     class.traced={@is_traced}
     data-part={part.number}
     transform="translate({@at.x} {@at.y})"

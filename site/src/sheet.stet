@@ -49,7 +49,9 @@ pub fn Sheet.remove_part(edit self, number: Int) {
 pub fn Sheet.rename(edit self, number: Int, name: Str) {
   claim identical(@log, old @log) and identical(@wiring, old @wiring)
 
-  if edit @parts.get(number) is some(part) { part.name = name }
+  if edit @parts.get(number) is some(part) {
+    part.name = if name.is_blank() { part.kind.title } else { name.trim() }
+  }
 }
 
 // If another part is in that cell, the two change places.

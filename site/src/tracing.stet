@@ -1,4 +1,5 @@
 // The detector that's being tested, and everything that it should operate.
+import ./editing
 import ./job
 import ./parts { Part }
 import ./routes
@@ -12,7 +13,7 @@ pub live detector: Part? = @detectors.min_by(part => (part.number != @chosen, pa
 
 pub live lines = job.lines.filter(line => line.check.detector == @detector?.number)
 
-pub live reached = if @detector is some(detector) {
+pub live reached = if not editing.is_on and @detector is some(detector) {
   routes.downstream(job.drawn.wiring.links, detector.number)
 } else {
   Set<Int>()

@@ -1,7 +1,8 @@
 // The sentences that the page says about a sheet.
 import ./advice { Lead, Suggestion }
 import ./logbook { Check }
-import ./sheet { Sheet }
+import ./paths { Link }
+import ./sheet { Refusal, Sheet }
 
 pub fn verdict(failure_count: Int, leads: [Lead]) -> Text {
   if failure_count == 0 {
@@ -39,6 +40,17 @@ pub fn suggestion(drawn: Sheet, next: Suggestion, suspect_count: Int) -> Text {
     :survey if suspect_count > 1 =>
       "No test that's left can tell the hatched links apart, so carry on with the rest. {step}"
     :survey => "Carry on with the inspection. {step}"
+  }
+}
+
+pub fn refusal(drawn: Sheet, link: Link, reason: Refusal) -> Text {
+  (from, to) = (drawn.label(link.from), drawn.label(link.to))
+  match reason {
+    :would_loop => "That link would form a loop, since {to} already feeds {from}."
+    :already_linked => "{from} is already linked to {to}."
+    :from_equipment => "{from} is the end of the line, so it can't feed anything."
+    :into_detector => "{to} is a detector, so nothing can feed it."
+    :no_such_part => "That part is no longer on the sheet."
   }
 }
 

@@ -1,0 +1,54 @@
+// Whether the drawing is being tested or edited, and what's selected on it.
+import widgets/toasts
+import ./job
+import ./parts { Kind, Part }
+import ./paths { Link }
+import ./placing
+import ./wording
+
+pub table Mode | title: Str {
+  testing      | "Test"
+  drawing      | "Edit"
+}
+
+pub type Selection = nothing | part(Int) | link(Link)
+
+pub var mode = Mode.testing
+var selection = Selection.nothing
+
+pub live is_on = @mode is :drawing
+
+// An Undo can take away what's selected, so these look it up afresh.
+pub live part: Part? = if @selection is :part(number) { job.drawn.parts.get(number) } else { none }
+pub live link: Link? = job.drawn.wiring.links.first_where(it => @selection == :link(it))
+
+pub fn switch_to(next: Mode) {
+  @mode = next
+  select(:nothing)
+}
+
+pub fn select(next: Selection) { @selection = next }
+
+pub fn add(kind: Kind) {
+  cell = placing.free_cell(job.drawn, kind)
+    else return toasts.show("The sheet has no room for another {kind.name}.", kind: :warning)
+
+  select(:part(job.drawn.next_number))
+  job.add_part(kind, cell)
+}
+
+pub fn connect(wanted: Link) {
+  if job.drawn.refusal(wanted) is some(refusal) {
+    return toasts.show(wording.refusal(job.drawn, wanted, refusal), kind: :warning, duration: 8s)
+  }
+
+  job.connect(wanted)
+}
+
+pub fn remove_selected() {
+  match @selection {
+    :part(number) => job.remove_part(number)
+    :link(selected) => job.disconnect(selected)
+    :nothing => {}
+  }
+}

@@ -1,0 +1,97 @@
+import test_tabs { BrowserTab, css, open_tab }
+import ./reading_back { checklist, links_drawn, part, stamps }
+
+with test_tabs
+
+fn editing_part(number: Int) -> BrowserTab {
+  tab = open_tab("/")
+  tab.click("Edit")
+  tab.click(part(number))
+  tab
+}
+
+fn link(tab: BrowserTab, menu: Str, other: Str) {
+  tab.click(menu)
+  tab.click(css("[role=menuitem]", text: other))
+}
+
+test "a new door is untested, though the relay that feeds it has been proved" {
+  tab = editing_part(9)
+  tab.click("Add a door")
+  tab.type("Name", "Yard gate")
+  link(tab, "Link from…", "9 Bell relay")
+  expect stamps(tab) == "worked worked untested failed failed untested untested"
+  tab.click("Test")
+  expect checklist(tab).last() == "21 Yard gate: untested"
+}
+
+test "rewiring the doors makes just their results stale, until it's undone" {
+  tab = editing_part(7)
+  link(tab, "Link to…", "11 Door relay")
+  expect stamps(tab) == "worked worked untested stale stale untested"
+  expect links_drawn(tab, "hatching").is_empty()
+  expect tab.has_text(css(".caution"), "Rewiring has made 2 results stale.")
+  tab.click("Undo")
+  expect stamps(tab) == "worked worked untested failed failed untested"
+  expect links_drawn(tab, "hatching").size == 4 and tab.count(css(".caution")) == 0
+}
+
+test "feeding the doors from another zone makes nothing stale" {
+  tab = editing_part(6)
+  link(tab, "Link to…", "11 Door relay")
+  expect links_drawn(tab, "unproved").has("6-11")
+  expect stamps(tab) == "worked worked untested failed failed untested"
+}
+
+test "a stale result can be tested again, unless it's no longer wired" {
+  tab = editing_part(11)
+  tab.click("Unlink West fire door (19)")
+  link(tab, "Link from…", "7 First floor")
+  tab.click("Test")
+  tab.click("East fire door (18) failed")
+  expect checklist(tab)[3..] == ["18 East fire door: failed", "19 West fire door: stale"]
+  expect tab.is_disabled("West fire door (19) worked")
+  expect links_drawn(tab, "hatching") == ["10-11", "11-18", "7-10", "7-11"]
+}
+
+test "a loop is refused, and leaves the drawing and Undo alone" {
+  tab = editing_part(11)
+  before = links_drawn(tab, "line")
+  link(tab, "Link to…", "7 First floor")
+  expect tab.is_visible(
+    "That link would form a loop, since First floor (7) already feeds Door relay (11)."
+  )
+  expect links_drawn(tab, "line") == before and tab.is_disabled("Undo")
+}
+
+test "removing the tested detector takes its results, and Undo brings them back" {
+  tab = editing_part(3)
+  tab.click("Remove part")
+  tab.click("Test")
+  expect stamps(tab) == "untested untested untested untested untested untested"
+  tab.click("Undo")
+  expect stamps(tab) == "worked worked untested failed failed untested"
+}
+
+test "a name that's left half typed is kept, as one step to undo" {
+  tab = editing_part(10)
+  tab.type("Name", "Riser re")
+  tab.click(part(11))
+  expect tab.value("Name") == "Door relay"
+  expect tab.texts(css("[data-part='10'] .name")) == ["Riser re"]
+  tab.click("Undo")
+  expect tab.texts(css("[data-part='10'] .name")) == ["Floor relay"] and tab.is_disabled("Undo")
+}
+
+test "a part with a blank name is called by its kind" {
+  tab = editing_part(10)
+  tab.type("Name", "  ")
+  expect tab.texts(css("[data-part='10'] .name")) == ["Relay"]
+}
+
+test "a full column says so" {
+  tab = editing_part(1)
+  for _ in 0..26 { tab.click("Add a detector") }
+  expect tab.count(css(".part")) == 45
+  expect tab.is_visible("The sheet has no room for another detector.")
+}
