@@ -1,4 +1,6 @@
 import extra/zoomable { Zoomable }
+import ./dragging { Ghost }
+import ./editing
 import ./job
 import ./layout
 import ./paper { Paper }
@@ -15,9 +17,20 @@ pub view Drawing() {
       <svg
         id="sheet"
         viewBox="0 0 {layout.width} {@height}"
+        on.pointermove={dragging.follow(event)}
+        on.pointerup={dragging.release(event)}
+        on.pointercancel={dragging.cancel()}
+        class.editing={editing.is_on}
         role="group"
         aria-label="Parts and links"
       >
+        <rect
+          id="paper"
+          width={layout.width}
+          height={@height}
+          aria-hidden="true"
+          on.click={editing.select(:nothing)}
+        />
         <Paper building={job.drawn.building} height={@height}/>
         <Key x={34.0} y={@height - layout.margin - layout.footer_height / 2.0}/>
         <Trace laid={@laid}/>
@@ -25,6 +38,7 @@ pub view Drawing() {
           for wire in @laid key (wire.link.from, wire.link.to) { <WireView wire={wire}/> }
         </g>
         for part in job.drawn.parts.values() { <PartView part={part}/> }
+        <Ghost/>
       </svg>
     </Zoomable>
   </div>

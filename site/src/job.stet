@@ -45,6 +45,7 @@ pub fn unmark(check: Check) { change(it => it.unmark(check)) }
 pub fn connect(link: Link) { change(it => _ = it.connect(link)) }
 pub fn disconnect(link: Link) { change(it => it.disconnect(link)) }
 pub fn add_part(kind: Kind, cell: Cell) { change(it => _ = it.add_part(kind, kind.title, cell)) }
+pub fn move_part(number: Int, cell: Cell) { change(it => it.move_part(number, cell)) }
 pub fn remove_part(number: Int) { change(it => it.remove_part(number)) }
 
 pub fn rename(number: Int, name: Str) {

@@ -26,6 +26,15 @@ pub fn center(cell: Cell) -> Point {
 pub fn outlet(cell: Cell) -> Point { Point { ..center(cell), x: center(cell).x + terminal } }
 pub fn inlet(cell: Cell) -> Point { Point { ..center(cell), x: center(cell).x - terminal } }
 
+pub fn cell_at(point: Point, rows: Int) -> Cell? {
+  column = try ((point.x - first_center.x) / column_width).round().to_int()
+  row = try ((point.y - first_center.y) / row_height).round().to_int()
+  if 0 <= column < parts.column_count and 0 <= row < rows { Cell { column, row } } else { none }
+}
+
+// Whether a point in the cell is over its part, and not in the channels to each side.
+pub fn is_on_part(point: Point, cell: Cell) -> Bool { (point.x - center(cell).x).abs() <= 70.0 }
+
 pub fn row_count(drawn: Sheet) -> Int {
   max(least_rows, drawn.parts.map((_, part) => part.cell.row + 1).max() else 0)
 }

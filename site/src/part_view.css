@@ -9,7 +9,7 @@ text { text-anchor: middle }
 .terminal { stroke: var(--ink); stroke-width: 1.2; stroke-linejoin: round }
 
 .body { outline: none }
-.body[role="button"] { cursor: pointer }
+.body[role="button"] { cursor: var(--part-cursor, pointer) }
 .halo { fill: transparent }
 .traced { --lamp: var(--red) }
 .traced .halo { fill: var(--highlighter) }
@@ -17,3 +17,10 @@ text { text-anchor: middle }
 [role="button"]:hover .halo { stroke: var(--soft-ink); stroke-dasharray: 3 3 }
 .body:focus-visible .halo { stroke: var(--ink); stroke-width: 2.5 }
 .selected .body .halo { fill: var(--highlighter); stroke: var(--ink); stroke-dasharray: 6 3 }
+
+.handle { cursor: crosshair; stroke: var(--ink); stroke-width: 1.4 }
+.reach { fill: transparent; stroke: none }
+.ring { fill: var(--paper) }
+.handle:hover .ring { fill: var(--highlighter) }
+
+@media print { .handle { display: none } }

@@ -1,8 +1,9 @@
 // One part on the drawing.
+import ./dragging
 import ./editing
 import ./job
 import ./layout
-import ./parts { Kind, Part }
+import ./parts { Cell, Kind, Part }
 import ./stamp { Stamp, TickBoxes }
 import ./symbols { Symbol }
 import ./tracing
@@ -34,11 +35,14 @@ pub view PartView(part: Part) {
       role={if @is_button { "button" } else { "img" }}
       tabindex={if @is_button { some(0) } else { none }}
       aria-label={job.drawn.label(part.number)}
+      on.pointerdown={dragging.grab(:move, part.number, event)}
+      on.pointermove={}
       on.click={activate()}
+      on.keydown={nudge(part, event)}
       on.keydown.enter={activate()}
       on.keydown.space.prevent={activate()}
     >
-      <circle class="halo" r="39"/>
+      <circle class="halo" cy="-3" r="37"/>
       <Terminals kind={part.kind}/>
       <Symbol kind={part.kind} has_operated={@is_traced and @reading is :worked}/>
       <Balloon number={part.number}/>
@@ -47,7 +51,39 @@ pub view PartView(part: Part) {
     if part.kind.role is :effect {
       <Stamp reading={@reading} y={if @is_traced { -16 } else { 0 }}/>
     }
+    if editing.is_on and part.kind.sends() { <LinkHandle number={part.number}/> }
     if @line is some(line) { <TickBoxes line={line}/> }
+  </g>
+}
+
+fn nudge(part: Part, event: KeyEvent) {
+  if not editing.is_on { return }
+  (across, down) = match event.key {
+    "ArrowLeft" => (-1, 0)
+    "ArrowRight" => (1, 0)
+    "ArrowUp" => (0, -1)
+    "ArrowDown" => (0, 1)
+    else => return
+  }
+
+  event.prevent_default()
+  event.stop_propagation()
+  editing.select(:part(part.number))
+  job.move_part(part.number, Cell { column: part.cell.column + across, row: part.cell.row + down })
+}
+
+// The empty handler makes it keep hold of the pointer, whose moves then bubble up to the drawing.
+view LinkHandle(number: Int) {
+  <g
+    class="handle"
+    transform="translate({layout.terminal + 2.0} 0)"
+    aria-hidden="true"
+    on.pointerdown={dragging.grab(:link, number, event)}
+    on.pointermove={}
+  >
+    <circle class="reach" cx="8" r="22"/>
+    <circle class="ring" r="10"/>
+    <path d="M-5 0 h10 M0 -5 v10"/>
   </g>
 }
 

@@ -1,0 +1,82 @@
+import test_tabs { BrowserTab, css, open_blank_tab, open_tab }
+import ./reading_back { links_drawn, part, stamps }
+
+with test_tabs
+
+fn editing_tab() -> BrowserTab {
+  tab = open_tab("/")
+  tab.click("Edit")
+  tab
+}
+
+fn handle(number: Int) -> Text { css("[data-part='{number}'] .handle") }
+
+fn place_of(tab: BrowserTab, number: Int) -> Text? {
+  tab.attribute(css("[data-part='{number}']"), "transform")
+}
+
+test "dragging from a terminal makes a link, and doing it again doesn't make two" {
+  tab = editing_tab()
+  tab.drag(handle(6), part(10))
+  expect links_drawn(tab, "line").has("6-10")
+  tab.drag(handle(6), part(10))
+  expect tab.count(css(".wire")) == 22
+  expect tab.is_visible("Ground floor (6) is already linked to Floor relay (10).")
+}
+
+test "a link that's dragged into a loop, to a detector or to nowhere changes nothing" {
+  tab = editing_tab()
+  tab.drag(handle(11), part(7))
+  expect tab.has_text(css(".toasts"), "would form a loop")
+  tab.drag(handle(11), part(1))
+  expect tab.is_visible("Kitchen (1) is a detector, so nothing can feed it.")
+  tab.drag(handle(11), css(".building"))
+  tab.click(handle(11))
+  expect tab.count(css(".wire")) == 21 and tab.is_disabled("Undo")
+}
+
+test "a drag lands in the right place while the drawing is zoomed" {
+  tab = editing_tab()
+  tab.click("Zoom in")
+  test_tabs.wait(1s)
+  tab.drag(handle(7), part(11))
+  expect links_drawn(tab, "line").has("7-11")
+}
+
+test "moving a part onto another swaps them, and makes nothing stale" {
+  tab = editing_tab()
+  (bell, door) = (place_of(tab, 15), place_of(tab, 18))
+  tab.drag(part(18), part(15))
+  expect (place_of(tab, 18), place_of(tab, 15)) == (bell, door)
+  expect stamps(tab) == "worked worked untested failed failed untested"
+  tab.drag(part(18), part(1))
+  expect place_of(tab, 18) == bell
+}
+
+test "the arrow keys move a part" {
+  tab = editing_tab()
+  tab.press_in("Floor relay (10)", "up")
+  tab.press("left")
+  tab.press("left")
+  expect place_of(tab, 10) == "translate(322 218)"
+}
+
+test "nothing can be dragged while testing" {
+  tab = open_tab("/")
+  tab.drag(part(18), part(15))
+  expect tab.is_disabled("Undo")
+}
+
+test "a finger draws a link, unless it's interrupted" {
+  is_interrupted = each(false, true)
+  tab = open_blank_tab()
+  tab.add_touch_screen()
+  tab.visit("/")
+  tab.tap("Edit")
+  tab.finger_down(handle(6), 5.0, 5.0)
+  tab.finger_move(part(10), 20.0, 20.0)
+  expect tab.count(css(".dragged")) == 1
+  if is_interrupted { tab.cancel_touch() } else { tab.finger_up() }
+  expect tab.count(css(".dragged")) == 0
+  expect tab.count(css(".wire")) == if is_interrupted { 21 } else { 22 }
+}
