@@ -10,6 +10,7 @@
   --soft-ink: light-dark(#625d52, #a3b5ca);
   --red: light-dark(#b92d1a, #ff9580);
   --green: light-dark(#1a6b45, #74d6a4);
+  --blue: light-dark(#3d8bd9, #9cc9ff);
   --amber: light-dark(#8a5600, #f0bd5e);
   --highlighter: light-dark(#fbe68a, #33588a);
 

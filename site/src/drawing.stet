@@ -3,6 +3,7 @@ import ./dragging { Ghost }
 import ./editing
 import ./job
 import ./layout
+import ./note { Note }
 import ./paper { Paper }
 import ./part_view { PartView }
 import ./wire_view { Key, Trace, WireView }
@@ -13,6 +14,7 @@ pub view Drawing() {
   live laid = wires.lay_out(job.drawn)
 
   <div class="figure">
+    <Note/>
     <Zoomable label="Drawing" fills={true}>
       <svg
         id="sheet"

@@ -1,6 +1,7 @@
 // What the results add up to: where to look, and what to try next.
 import icons { Icon }
 import ./advice
+import ./editing
 import ./job
 import ./labels { PartName }
 import ./tracing
@@ -26,9 +27,13 @@ pub view Findings() {
       <ol>
         for lead in @leads key (lead.link.from, lead.link.to) {
           <li class.likely={lead.explains == @failures.size}>
-            <span class="lead">
+            <button
+              class="plain lead"
+              aria-pressed={editing.link == lead.link}
+              on.click={editing.select(:link(lead.link))}
+            >
               <PartName number={lead.link.from}/>" → "<PartName number={lead.link.to}/>
-            </span>
+            </button>
             <small data-tip="The failures that a break here would cause by itself">
               "explains {lead.explains} of {@failures.size}"
             </small>

@@ -1,11 +1,22 @@
 // One link on the drawing, and the key to how links are drawn.
 import ./diagnosis { Standing }
+import ./editing
 import ./job
 import ./tracing
 import ./wires { Wire }
 
 pub view WireView(wire: Wire) {
-  <g class="wire" data-link="{wire.link.from}-{wire.link.to}">
+  <g
+    class="wire"
+    class.selected={editing.link == wire.link}
+    data-link="{wire.link.from}-{wire.link.to}"
+    role="button"
+    tabindex="-1"
+    aria-label="Link from {wire.link.from} to {wire.link.to}"
+    on.click={editing.select(:link(wire.link))}
+    on.keydown.enter={editing.select(:link(wire.link))}
+  >
+    <path class="reach" d={wire.path()}/>
     <Stroke path={wire.path()} standing={job.found.standing(wire.link)}/>
   </g>
 }

@@ -1,0 +1,40 @@
+// The line above the drawing. It explains the selected link, or else says what can be done.
+import icons { Icon }
+import ./editing
+import ./evidence
+import ./job
+import ./paths { Link }
+import ./tracing
+
+pub view Note() {
+  <div class="note" role="status">
+    if editing.link is some(link) {
+      <LinkNote link={link}/>
+    } else if job.drawn.parts.is_empty() {
+      <p>"The sheet is blank. Under Edit, add a detector and something for it to operate."</p>
+    } else if editing.is_on {
+      <p>
+        "Drag from a ⊕ to another part to link them. Drag a part to move it. Select a link to remove it."
+      </p>
+    } else if tracing.detector is some(detector) {
+      <p>
+        <mark>"Tracing {job.drawn.label(detector.number)}."</mark>
+        " Mark what it operated, choose another detector, or select a link to see its evidence."
+      </p>
+    }
+  </div>
+}
+
+view LinkNote(link: Link) {
+  standing = job.found.standing(link)
+
+  <p>
+    <strong class="standing {standing.name}">"{link.from} → {link.to} {standing.title}."</strong>
+    " {evidence.explain(job.drawn, link, standing)}"
+  </p>
+  if editing.is_on {
+    <button class="small" on.click={editing.remove_selected()}>
+      <Icon name={icons.unlink}/>"Remove link"
+    </button>
+  }
+}
