@@ -50,15 +50,14 @@ pub fn suggest(links: [Link], found: Diagnosis, failures: [Check], open: [Check]
 // failures with no broken link to explain it.
 fn could_work(links: [Link], found: Diagnosis, failures: [Check], open: [Check]) -> List<Check> {
   explained = failures.filter(failure => not gets_through(found.proved, failure))
-  sound_links = explained.map(failure => {
-    route = routes.route(links, failure.detector, failure.equipment)
-    (failure, route.filter(link => found.proved.has(link)))
-  })
-
+  failed_routes =
+    explained.map(failure => (failure, routes.route(links, failure.detector, failure.equipment)))
+  proved = Set.of(found.proved)
   open.filter(check => {
     cleared = diagnosis.proved_by(links, check).filter(link => found.suspects.has(link))
-    cleared.is_empty()
-      or not sound_links.any(((failure, sound)) => gets_through(sound + cleared, failure))
+    cleared.is_empty() or not failed_routes.any(((failure, route)) => {
+      gets_through(route.filter(link => proved.has(link) or cleared.has(link)), failure)
+    })
   })
 }
 

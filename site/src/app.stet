@@ -2,6 +2,7 @@ import icons { Icon }
 import widgets/tabs
 import widgets/toasts
 import widgets/tooltips
+import ./sheet_menu { SheetMenu }
 import ./checklist { Checklist, DetectorPicker }
 import ./drawing { Drawing }
 import ./editing { Mode }
@@ -31,9 +32,15 @@ view Page() {
         >
           <Icon name={icons.redo_2}/><span class="wide-only">"Redo"</span>
         </button>
+        <SheetMenu/>
       </div>
     </header>
     <main>
+      if job.is_unreadable {
+        <p class="alert warning" role="alert">
+          "The sheet that was saved here can't be read, so this is the example."
+        </p>
+      }
       <div class="bench">
         <Drawing/>
         <SidePanel/>

@@ -30,7 +30,7 @@ pub view Drawing() {
           id="paper"
           width={layout.width}
           height={@height}
-          aria-hidden="true"
+          role="presentation"
           on.click={editing.select(:nothing)}
         />
         <Paper building={job.drawn.building} height={@height}/>

@@ -1,14 +1,26 @@
 // The sheet that's open, what follows from it, and its history.
+import storage
 import extra/undo
 import ./diagnosis
 import ./logbook { Check, Outcome }
 import ./results
 import ./sample
+import ./saved
 import ./sheet { Sheet }
 import ./parts { Cell, Kind }
 import ./paths { Link }
 
-pub var drawn = sample.library()
+live slot = storage.slot(
+  "sheet",
+  saved.from_sheet(sample.library()),
+  from_text: saved.checked,
+  area: :unsent,
+  on.outside_change: follow_other_tab(),
+)
+
+pub live is_unreadable = @slot.is_unreadable
+
+pub var drawn = stored()
 pub var history = undo.History<Sheet>.new(max_steps: 200)
 
 pub live found = diagnosis.diagnose(@drawn.log, @drawn.wiring.links)
@@ -26,20 +38,36 @@ fn change(make_change: fn(edit Sheet), field: Field? = none) {
   if field is none or field != @typing_in { @history.record(@drawn) }
   @typing_in = field
   @drawn = next
+  store()
+}
+
+fn stored() -> Sheet {
+  @slot.value.to_sheet() else panic("the slot only takes what can be drawn")
+}
+
+fn store() { @slot.set(saved.from_sheet(@drawn)) }
+
+// The history goes, or an Undo here would erase what was done there.
+fn follow_other_tab() {
+  @drawn = stored()
+  @history.clear()
+  stop_typing()
 }
 
 pub fn stop_typing() { @typing_in = none }
 
 pub fn step_back() {
   stop_typing()
-  @history.undo(edit @drawn)
+  if @history.undo(edit @drawn) { store() }
 }
 
 pub fn step_forward() {
   stop_typing()
-  @history.redo(edit @drawn)
+  if @history.redo(edit @drawn) { store() }
 }
 
+pub fn replace_with(other: Sheet) { change(it => it = copy other) }
+pub fn clear_results() { change(it => it.clear_results()) }
 pub fn mark(check: Check, outcome: Outcome) { change(it => it.mark(check, outcome)) }
 pub fn unmark(check: Check) { change(it => it.unmark(check)) }
 pub fn connect(link: Link) { change(it => _ = it.connect(link)) }

@@ -113,16 +113,16 @@ pub fn Sheet.mark(edit self, check: Check, outcome: Outcome) {
     other == check or @log.observations.get(other) == (old @log).observations.get(other)
   }
 
-  route = @route(check)
-  if not route.is_empty() { _ = @restore(check, Observation { outcome, route }) }
+  _ = @restore(check, Observation { outcome, route: @route(check) })
 }
 
-// Enters a result with the route that it was seen on. Returns false if it's about the wrong parts.
+// Enters a result with the route that it was seen on. Returns false if nobody could have seen it.
 pub fn Sheet.restore(edit self, check: Check, take seen: Observation) -> Bool {
   if not @has_role(check.detector, :cause) or not @has_role(check.equipment, :effect) {
     return false
   }
 
+  if seen.route.is_empty() { return false }
   @log.record(check, seen)
   true
 }

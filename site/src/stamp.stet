@@ -17,7 +17,7 @@ pub view TickBoxes(line: Line) {
       class="tick-box {outcome.name}"
       class.ticked={line.reading == outcome.reading()}
       transform="translate({70 + i * 48} 2)"
-      aria-hidden="true"
+      role="presentation"
       on.pointerdown={event.stop_propagation()}
       on.click={job.mark(line.check, outcome)}
     >

@@ -1,0 +1,26 @@
+import ./sample
+
+test "a sheet reads back with its stale results and the gaps in its numbers" {
+  var drawn = sample.library()
+  drawn.remove_part(each(1..=20))
+  expect read(write(drawn)) == drawn
+}
+
+test "a file that breaks a rule is refused" {
+  var file = from_sheet(sample.library())
+  match each(0..=8) {
+    0 => file.links.push(Link { from: 11, to: 7 })
+    1 => file.links.push(Link { from: 11, to: 99 })
+    2 => file.parts[1].number = 1
+    3 => file.parts[1].cell.row = 0
+    4 => file.parts[1].cell.column = 9
+    5 => file.results[0].check.equipment = 9
+    6 => file.results[0].seen.route = []
+    7 => file.next_number = 20
+    else => file.next_number = Int.max_value()
+  }
+
+  expect read(json.encode(file)) is none
+}
+
+expect read(each("", "[]", "\{}")) is none
