@@ -2,6 +2,7 @@ import icons { Icon }
 import widgets/tabs
 import widgets/toasts
 import widgets/tooltips
+import ./schedules { Matrix, PartsList }
 import ./sheet_menu { SheetMenu }
 import ./checklist { Checklist, DetectorPicker }
 import ./drawing { Drawing }
@@ -45,6 +46,8 @@ view Page() {
         <Drawing/>
         <SidePanel/>
       </div>
+      <Matrix/>
+      <PartsList/>
     </main>
     <toasts.ToastList/>
     <tooltips.Tooltips/>

@@ -10,3 +10,4 @@
 }
 
 .reading { color: var(--tone); font: 700 0.8rem var(--font-narrow); letter-spacing: 0.07em; text-transform: uppercase }
+.untested { font-weight: 400 }

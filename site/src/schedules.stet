@@ -1,0 +1,95 @@
+// The two tables under the drawing.
+import fields
+import extra/data_table
+import ./job
+import ./labels { PartName, ReadingWord }
+import ./logbook { Check, Reading }
+import ./parts { Part }
+import ./tracing
+
+data Row { number: Int, name: Text, kind: Text, feeds: Text }
+Row is fields.Fields
+
+fn row_for(part: Part) -> Row {
+  fed = job.drawn.wiring.links.filter(link => link.from == part.number).map(link => link.to)
+  Row {
+    number: part.number,
+    name: part.name,
+    kind: part.kind.title,
+    feeds: fed.sorted().map(number => "{number}").join(", "),
+  }
+}
+
+live readings = Map.of(job.lines, line => (line.check, line.reading))
+
+pub view Matrix() {
+  live effects = job.drawn.with_role(:effect)
+    .map(part => data_table.column("{part.number}", job.drawn.label(part.number), has_data: false))
+  live columns = [data_table.column("name", "Detector")] + @effects
+  live rows = tracing.detectors.map(part => row_for(part))
+  live table = data_table.table(@rows, row => "{row.number}", @columns, is_paged: false)
+
+  <section id="matrix">
+    <h2>"Table 1 · Cause and effect"</h2>
+    <p>
+      "What each detector should operate, and what it did. A dash means that the two aren't wired together."
+    </p>
+    <data_table.Table
+      table={@table}
+      label="Cause and effect"
+      class="pin-first"
+      cards={false}
+      empty="There are no detectors yet."
+    >
+      view cell(row, field) {
+        if field.to_int() is some(equipment) {
+          if @readings.get(Check { detector: row.number, equipment }) is some(reading) {
+            <ReadingWord reading={reading}/>
+          } else {
+            "–"
+          }
+        } else {
+          <PartName number={row.number}/>
+        }
+      }
+    </data_table.Table>
+  </section>
+}
+
+pub view PartsList() {
+  live columns = [
+    data_table.column("number", "No."),
+    data_table.column("name", "Part"),
+    data_table.column("kind", "Kind"),
+    data_table.column("feeds", "Feeds", sortable: false),
+    data_table.column("results", "Results", cell_class: "wrap", has_data: false),
+  ]
+  live rows = job.drawn.parts.map((_, part) => row_for(part))
+  live table = data_table.table(@rows, row => "{row.number}", @columns, is_paged: false)
+
+  <section id="parts">
+    <h2>"Table 2 · Key to the parts"</h2>
+    <data_table.Table table={@table} label="Parts" cards={false} empty="There are no parts yet.">
+      view cell(row, field) {
+        if field == "results" {
+          <Tally number={row.number}/>
+        } else {
+          "{@table.cell_text(row, field)}"
+        }
+      }
+    </data_table.Table>
+  </section>
+}
+
+view Tally(number: Int) {
+  live own =
+    job.lines.filter(line => line.check.detector == number or line.check.equipment == number)
+
+  if @own.is_empty() and job.drawn.has_role(number, :effect) { <ReadingWord reading={:untested}/> }
+  for reading in Reading.all.reversed() {
+    count = @own.count(line => line.reading == reading)
+    if count > 0 {
+      <span class="tally">"{count} "<ReadingWord reading={reading}/>" "</span>
+    }
+  }
+}
