@@ -5,6 +5,7 @@ import widgets/tooltips
 import ./schedules { Matrix, PartsList }
 import ./sheet_menu { SheetMenu }
 import ./checklist { Checklist, DetectorPicker }
+import ./commands { Help }
 import ./drawing { Drawing }
 import ./editing { Mode }
 import ./editor { Editor }
@@ -12,7 +13,7 @@ import ./findings { Findings, NextTest }
 import ./job
 
 view Page() {
-  <div class="manual">
+  <div class="manual" on.keydown={commands.press(event)}>
     <header>
       <h1>"Alarm Cause and Effect"</h1>
       <p>"Trip a detector, mark what happened, and see where the fault lies."</p>
@@ -34,6 +35,7 @@ view Page() {
           <Icon name={icons.redo_2}/><span class="wide-only">"Redo"</span>
         </button>
         <SheetMenu/>
+        <Help/>
       </div>
     </header>
     <main>

@@ -19,4 +19,7 @@ pub live reached = if not editing.is_on and @detector is some(detector) {
   Set<Int>()
 }
 
-pub fn choose(number: Int) { @chosen = number }
+pub fn choose(number: Int) {
+  @chosen = number
+  editing.select(:nothing)
+}

@@ -1,0 +1,65 @@
+// The keyboard shortcuts, and the help that lists them.
+import icons { Icon }
+import widgets/dialog
+import widgets/shortcuts { Command }
+import ./dragging
+import ./editing
+import ./job
+
+type Action = undo | redo | switch_mode | remove | cancel | help
+
+const commands: List<Command<Action>> = [
+  Command { id: Action.undo, label: "Undo", keys: "mod+z" },
+  Command { id: Action.redo, label: "Redo", keys: "mod+shift+z" },
+  Command { id: Action.switch_mode, label: "Switch between Test and Edit", keys: "e" },
+  Command { id: Action.remove, label: "Remove what's selected, under Edit", keys: "delete" },
+  Command { id: Action.cancel, label: "Let go of a drag or a selection", keys: "escape" },
+  Command { id: Action.help, label: "Show this help", keys: "?" },
+]
+
+var listener = shortcuts.Listener()
+var shows_help = false
+
+pub fn press(event: KeyEvent) {
+  pressed = @listener.press(event, commands) else return
+  match pressed {
+    :undo => job.step_back()
+    :redo => job.step_forward()
+    :switch_mode => editing.switch_to(if editing.is_on { :testing } else { :drawing })
+    :remove => if editing.is_on { editing.remove_selected() }
+    :cancel => editing.select(:nothing)
+    :help => @shows_help = true
+  }
+
+  // Any of those may have changed what a drag was about.
+  dragging.cancel()
+}
+
+pub view Help() {
+  <button class="ghost" aria-label="Help" on.click={@shows_help = true}>
+    <Icon name={icons.book_open}/><span class="wide-only">"Help"</span>
+  </button>
+  if @shows_help {
+    <dialog.Dialog aria-label="How to read this sheet" on.close={@shows_help = false}>
+      <h2 tabindex="-1" autofocus>"How to read this sheet"</h2>
+      <p>
+        "Trip a detector in the building, choose it here, and mark what each bell, door and fan did. "
+        "Whatever nobody observed stays " <b>"untested"</b> "."
+      </p>
+      <p>
+        "A success " <b>"proves"</b> " a link only if the signal had no other route. A link is "
+        <b>"hatched"</b> " if it leads to a failure and hasn't been proved."
+      </p>
+      <p>
+        "If an edit changes the route from a detector to a piece of equipment, that result goes "
+        <b>"stale"</b> ". It counts for nothing until you test it again, or undo the edit."
+      </p>
+      <p>
+        "Highlighted equipment shows its result for the chosen detector. "
+        "The rest shows its worst current result from any detector."
+      </p>
+      <shortcuts.Sheet commands={commands}/>
+      <footer><button class="primary" on.click={@shows_help = false}>"Close"</button></footer>
+    </dialog.Dialog>
+  }
+}
