@@ -1,21 +1,30 @@
 header { display: flex; align-items: center; gap: 1rem; height: 3.25rem; padding: 0 1rem; border-bottom: 3px solid var(--red) }
-h1 { margin: 0; font-size: 1.35rem; white-space: nowrap }
+h1 { margin: 0; font-size: 1.35rem; line-height: 1 }
 header p { margin: 0; color: var(--soft-ink); font: italic 1.05rem var(--font-serif) }
 .tools { display: flex; margin-left: auto }
 
-aside { overflow-y: auto; border-left: 1px solid var(--ink) }
+.bench { border-bottom: 1px solid var(--ink) }
+
 aside :global([role="tablist"]) { position: sticky; top: 0; z-index: 1; gap: 0; margin: 0; background: var(--background) }
 aside :global([role="tab"]) { flex: 1; justify-content: center; height: 3rem; font: 700 1.05rem var(--font-narrow); letter-spacing: 0.07em; text-transform: uppercase }
 aside :global([role="tabpanel"]) { margin: 0; padding: 0 }
 
-.bench { display: grid; grid-template: minmax(0, 1fr) / minmax(0, 1fr) 24rem; border-bottom: 1px solid var(--ink) }
-
 @media screen and (width > 60rem) {
-  .bench { height: max(34rem, 100dvh - 3.25rem) }
+  .bench { display: grid; grid-template-columns: minmax(0, 1fr) 24rem; min-height: calc(100dvh - 3.25rem) }
+  .bench > :global(.figure) { border-right: 1px solid var(--ink) }
+  header { position: sticky; top: 0; z-index: 10; background: var(--background) }
+  aside { position: sticky; top: 3.25rem; align-self: start; max-height: calc(100dvh - 3.25rem); overflow-y: auto }
 }
 
-@media print, (width <= 60rem) {
+@media (width <= 76rem) {
   header p { display: none }
-  h1 { font-size: 1.05rem }
-  .bench { display: block }
+}
+
+@media (width <= 30rem) {
+  header { gap: 0; padding-right: 0.25rem }
+  h1 { font-size: 0.95rem }
+}
+
+@media print {
+  .tools, aside :global(:is([role="tablist"], .step:not(#findings, #next), #next button)) { display: none }
 }

@@ -16,3 +16,12 @@ test "the links to the two doors are hatched, apart from the one that the bells 
   expect links_drawn(tab, "proved") == ["3-7", "7-9", "9-15", "9-16"]
   expect links_drawn(tab, "unproved").size == 13
 }
+
+test "a phone shows the whole drawing, and nothing runs off the side" {
+  tab = open_tab("/")
+  tab.resize(360, 740)
+  tab.click(each("Test", "Edit"))
+  expect not tab.overflows_horizontally(css("html"))
+  drawing = tab.bounding_box(css("#sheet"))
+  expect drawing.width > 330.0 and drawing.height > 220.0
+}

@@ -73,7 +73,8 @@ test "a finger draws a link, unless it's interrupted" {
   tab.add_touch_screen()
   tab.visit("/")
   tab.tap("Edit")
-  tab.finger_down(handle(6), 5.0, 5.0)
+  middle = tab.bounding_box(handle(6)).width / 2.0
+  tab.finger_down(handle(6), middle, middle)
   tab.finger_move(part(10), 20.0, 20.0)
   expect tab.count(css(".dragged")) == 1
   if is_interrupted { tab.cancel_touch() } else { tab.finger_up() }

@@ -1,4 +1,16 @@
-.figure { display: grid; grid-template: auto minmax(0, 1fr) / minmax(0, 1fr); min-width: 0; min-height: 0; background: var(--paper) }
-svg { display: block; fill: var(--ink); font-family: var(--font-narrow); user-select: none }
+.figure { min-width: 0; background: var(--paper) }
+.figure :global(.zoomable-buttons) { inset: -2.6rem 0.6rem auto auto; z-index: 2 }
+
+svg { display: block; width: 100%; fill: var(--ink); font-family: var(--font-narrow); user-select: none }
 svg.editing { touch-action: none; --part-cursor: grab }
 #paper { fill: var(--paper) }
+
+/* Six rows fit in the window. A longer sheet keeps that scale, and the page scrolls. */
+@media screen and (width > 60rem) {
+  .mount { max-width: max(46rem, (100dvh - 6.25rem) * 1.46); margin-inline: auto }
+}
+
+@media print {
+  .figure :global(.zoomable-buttons) { display: none }
+  svg { max-height: 90vh }
+}

@@ -14,34 +14,36 @@ pub view Drawing() {
   live laid = wires.lay_out(job.drawn)
 
   <div class="figure">
-    <Note/>
-    <Zoomable label="Drawing" fills={true}>
-      <svg
-        id="sheet"
-        viewBox="0 0 {layout.width} {@height}"
-        on.pointermove={dragging.follow(event)}
-        on.pointerup={dragging.release(event)}
-        on.pointercancel={dragging.cancel()}
-        class.editing={editing.is_on}
-        role="group"
-        aria-label="Parts and links"
-      >
-        <rect
-          id="paper"
-          width={layout.width}
-          height={@height}
-          role="presentation"
-          on.click={editing.select(:nothing)}
-        />
-        <Paper building={job.drawn.building} height={@height}/>
-        <Key x={34.0} y={@height - layout.margin - layout.footer_height / 2.0}/>
-        <Trace laid={@laid}/>
-        <g>
-          for wire in @laid key (wire.link.from, wire.link.to) { <WireView wire={wire}/> }
-        </g>
-        for part in job.drawn.parts.values() { <PartView part={part}/> }
-        <Ghost/>
-      </svg>
-    </Zoomable>
+    <div class="mount">
+      <Note/>
+      <Zoomable label="Drawing">
+        <svg
+          id="sheet"
+          viewBox="0 0 {layout.width} {@height}"
+          on.pointermove={dragging.follow(event)}
+          on.pointerup={dragging.release(event)}
+          on.pointercancel={dragging.cancel()}
+          class.editing={editing.is_on}
+          role="group"
+          aria-label="Parts and links"
+        >
+          <rect
+            id="paper"
+            width={layout.width}
+            height={@height}
+            role="presentation"
+            on.click={editing.select(:nothing)}
+          />
+          <Paper building={job.drawn.building} height={@height}/>
+          <Key x={34.0} y={@height - layout.margin - layout.footer_height / 2.0}/>
+          <Trace laid={@laid}/>
+          <g>
+            for wire in @laid key (wire.link.from, wire.link.to) { <WireView wire={wire}/> }
+          </g>
+          for part in job.drawn.parts.values() { <PartView part={part}/> }
+          <Ghost/>
+        </svg>
+      </Zoomable>
+    </div>
   </div>
 }

@@ -33,8 +33,10 @@ pub fn add(kind: Kind) {
   cell = placing.free_cell(job.drawn, kind)
     else return toasts.show("The sheet has no room for another {kind.name}.", kind: :warning)
 
-  select(:part(job.drawn.next_number))
+  number = job.drawn.next_number
   job.add_part(kind, cell)
+  select(:part(number))
+  Window.scroll_into_view("part-{number}")
 }
 
 pub fn connect(wanted: Link) {

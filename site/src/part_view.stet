@@ -24,6 +24,7 @@ pub view PartView(part: Part) {
   }
 
   <g
+    id="part-{part.number}"
     class="part"
     class.selected={editing.part?.number == part.number}
     class.traced={@is_traced}
