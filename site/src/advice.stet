@@ -35,71 +35,74 @@ pub fn contradictions(proved: [Link], failures: [Check]) -> List<Check> {
 pub type Purpose = narrow | survey
 pub data Suggestion { detector: Int, watch: List<Int>, purpose: Purpose }
 
-// A piece of equipment to watch, and the links of interest that its success would prove.
-data Probe { equipment: Int, proves: List<Link> }
+// A check that could be made, and the links that its success would newly prove.
+data Probe { check: Check, proves: List<Link> }
 data Candidate { detector: Int, probes: List<Probe> }
 
 // `open` has the checks that are untested or stale. In a tie, the lowest detector wins.
 pub fn suggest(links: [Link], found: Diagnosis, failures: [Check], open: [Check]) -> Suggestion? {
-  hopeful = could_work(links, found, failures, open)
-  if narrowing(links, found.suspects, hopeful) is some(suggestion) { return suggestion }
-  surveying(links, found.proved, open)
+  proved = Set.of(found.proved)
+  probes = open.map(check => {
+    Probe { check, proves: diagnosis.proved_by(links, check).filter(link => not proved.has(link)) }
+  })
+
+  telling = probes.filter(probe => probe.proves.any(link => found.suspects.has(link)))
+  hopeful = could_work(links, proved, failures, telling)
+  if narrowing(found.suspects, hopeful) is some(suggestion) { return suggestion }
+  surveying(probes)
 }
 
 // A check is bound to fail, and so would teach nothing, if its success would leave one of the
 // failures with no broken link to explain it.
-fn could_work(links: [Link], found: Diagnosis, failures: [Check], open: [Check]) -> List<Check> {
-  explained = failures.filter(failure => not gets_through(found.proved, failure))
-  failed_routes =
-    explained.map(failure => (failure, routes.route(links, failure.detector, failure.equipment)))
-  proved = Set.of(found.proved)
-  open.filter(check => {
-    cleared = diagnosis.proved_by(links, check).filter(link => found.suspects.has(link))
-    cleared.is_empty() or not failed_routes.any(((failure, route)) => {
-      gets_through(route.filter(link => proved.has(link) or cleared.has(link)), failure)
+fn could_work(
+  links: [Link],
+  proved: Set<Link>,
+  failures: [Check],
+  take probes: List<Probe>,
+) -> List<Probe> {
+  for failure in failures {
+    route = routes.route(links, failure.detector, failure.equipment)
+    if gets_through(route.filter(link => proved.has(link)), failure) { continue }
+    probes.retain(probe => {
+      not gets_through(route.filter(link => proved.has(link) or probe.proves.has(link)), failure)
     })
-  })
+  }
+
+  probes
 }
 
 // Supposes that one suspect is broken, each as likely as the next, and picks the detector whose
 // results would leave the fewest that could be it.
-fn narrowing(links: [Link], suspects: [Link], open: [Check]) -> Suggestion? {
-  if suspects.size < 2 { return none }
-  options = candidates(links, open, suspects)
-  best = try options.min_by(option => confusion(option, suspects))
-  if confusion(best, suspects) == suspects.size * suspects.size { return none }
-  telling = best.probes.filter(probe => not probe.proves.is_empty())
-  Suggestion {
-    detector: best.detector,
-    watch: telling.map(probe => probe.equipment),
-    purpose: :narrow,
-  }
+fn narrowing(suspects: [Link], probes: [Probe]) -> Suggestion? {
+  options = candidates(probes)
+  best = try options.min_by(option => option.confusion(suspects))
+  if best.confusion(suspects) == suspects.size * suspects.size { return none }
+  best.suggestion(:narrow)
 }
 
 // Counts the pairs of suspects whose breaks would look the same in this test, each suspect and
 // itself included. Divided by the number of suspects, that's how many are expected to be left.
-fn confusion(candidate: Candidate, suspects: [Link]) -> Int {
-  symptoms = suspects.map(link => candidate.probes.map(probe => probe.proves.has(link)))
+fn Candidate.confusion(self, suspects: [Link]) -> Int {
+  symptoms = suspects.map(link => @probes.map(probe => probe.proves.has(link)))
   symptoms.sum(symptom => symptoms.count(other => other == symptom))
 }
 
 // Picks the detector that could prove the most links that aren't proved yet.
-fn surveying(links: [Link], proved: [Link], open: [Check]) -> Suggestion? {
-  options = candidates(links, open, links.filter(link => not proved.has(link)))
+fn surveying(probes: [Probe]) -> Suggestion? {
+  options = candidates(probes)
   best = try options.min_by(option => -Set.of(option.probes.flat_map(probe => probe.proves)).size)
-  Suggestion {
-    detector: best.detector,
-    watch: best.probes.map(probe => probe.equipment),
-    purpose: :survey,
-  }
+  best.suggestion(:survey)
 }
 
-fn candidates(links: [Link], open: [Check], of_interest: [Link]) -> List<Candidate> {
-  var probes = Map<Int, List<Probe>>()
-  for check in open.sorted_by(it => (it.detector, it.equipment)) {
-    proves = diagnosis.proved_by(links, check).filter(link => of_interest.has(link))
-    probes.get_or_insert(check.detector, []).push(Probe { equipment: check.equipment, proves })
+fn Candidate.suggestion(self, purpose: Purpose) -> Suggestion {
+  Suggestion { detector: @detector, watch: @probes.map(probe => probe.check.equipment), purpose }
+}
+
+fn candidates(probes: [Probe]) -> List<Candidate> {
+  var groups = Map<Int, List<Probe>>()
+  for probe in probes.sorted_by(it => (it.check.detector, it.check.equipment)) {
+    groups.get_or_insert(probe.check.detector, []).push(probe)
   }
 
-  probes.map((detector, its_probes) => Candidate { detector, probes: its_probes })
+  groups.map((detector, group) => Candidate { detector, probes: group })
 }

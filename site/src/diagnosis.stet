@@ -62,8 +62,7 @@ pub fn checks_that(log: Logbook, links: [Link], outcome: Outcome) -> List<Check>
 pub fn proved_by(links: [Link], check: Check) -> List<Link> {
   claim every link: Link { result.has(link) == is_only_way(links, link, check) }
 
-  (from, to) = (check.detector, check.equipment)
-  routes.route(links, from, to).filter(link => routes.needs(links, link, from, to))
+  routes.sole_links(links, check.detector, check.equipment)
 }
 
 fn proved_by_any(links: [Link], checks: [Check]) -> Set<Link> {

@@ -20,7 +20,7 @@ pub live is_on = @mode is :drawing
 
 // An Undo can take away what's selected, so these look it up afresh.
 pub live part: Part? = if @selection is :part(number) { job.drawn.parts.get(number) } else { none }
-pub live link: Link? = job.drawn.wiring.links.first_where(it => @selection == :link(it))
+pub live link: Link? = job.links.first_where(it => @selection == :link(it))
 
 pub fn switch_to(next: Mode) {
   @mode = next

@@ -31,8 +31,8 @@ pub view Editor() {
 }
 
 view PartDetails(part: Part) {
-  live incoming = job.drawn.wiring.links.filter(link => link.to == part.number)
-  live outgoing = job.drawn.wiring.links.filter(link => link.from == part.number)
+  live incoming = job.links.filter(link => link.to == part.number)
+  live outgoing = job.links.filter(link => link.from == part.number)
 
   <div class="row">
     <h2>"Part {part.number} · {part.kind.title}"</h2>
@@ -99,7 +99,7 @@ view LinkMenu(number: Int, is_outgoing: Bool) {
         Link { from: other.number, to: number }
       }
       has_terminal = if is_outgoing { other.kind.receives() } else { other.kind.sends() }
-      if not has_terminal or other.number == number or job.drawn.wiring.links.has(link) { continue }
+      if not has_terminal or other.number == number or job.links.has(link) { continue }
       <menus.MenuItem on.click={editing.connect(link)}>
         <PartName number={other.number}/>
       </menus.MenuItem>

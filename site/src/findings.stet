@@ -11,10 +11,10 @@ live failures = job.lines.filter(line => line.reading is :failed).map(line => li
 live successes = job.lines.filter(line => line.reading is :worked).map(line => line.check)
 
 live dead_parts = job.drawn.parts.keys()
-  .filter(part => advice.could_be_dead(job.drawn.wiring.links, part, @failures, @successes))
+  .filter(part => advice.could_be_dead(job.links, part, @failures, @successes))
 
 pub view Findings() {
-  live leads = advice.rank_suspects(job.drawn.wiring.links, job.found.suspects, @failures)
+  live leads = advice.rank_suspects(job.links, job.found.suspects, @failures)
   live stale_count = job.lines.count(line => line.reading is :stale)
 
   <section class="step" id="findings">
@@ -56,7 +56,7 @@ pub view Findings() {
 pub view NextTest() {
   live open =
     job.lines.filter(line => line.is_wired and line.reading.is_open()).map(line => line.check)
-  live suggestion = advice.suggest(job.drawn.wiring.links, job.found, @failures, @open)
+  live suggestion = advice.suggest(job.links, job.found, @failures, @open)
 
   <section class="step" id="next">
     <h2>"Try next"</h2>

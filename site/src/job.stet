@@ -23,7 +23,11 @@ pub live is_unreadable = @slot.is_unreadable
 pub var drawn = stored()
 pub var history = undo.History<Sheet>.new(max_steps: 200)
 
-pub live found = diagnosis.diagnose(@drawn.log, @drawn.wiring.links)
+// These two don't change when a part is renamed or moved, so the diagnosis isn't made again then.
+pub live links = @drawn.wiring.links
+pub live log = @drawn.log
+
+pub live found = diagnosis.diagnose(@log, @links)
 pub live lines = results.lines(@drawn)
 
 // The name that's being typed in. A burst of typing is one step for Undo.

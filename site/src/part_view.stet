@@ -16,7 +16,7 @@ pub view PartView(part: Part) {
   // Equipment that the traced detector operates shows that test's result, and the rest is summed
   // up.
   live line = tracing.lines.first_where(it => @is_traced and it.check.equipment == part.number)
-  live reading = @line?.reading else job.drawn.log.overall(job.drawn.wiring.links, part.number)
+  live reading = @line?.reading else job.log.overall(job.links, part.number)
 
   fn activate() {
     if editing.is_on { return editing.select(:part(part.number)) }

@@ -62,6 +62,16 @@ pub proof fn leads_onward(links: [Link], from: Int, middle: Int, to: Int) {
   }
 }
 
+pub proof fn crosses_each_step(links: [Link], way: Way, from: Int, to: Int) {
+  require joins(links, way, from, to)
+  claim every link in way.steps { can_cross(links, link, from, to) }
+
+  prove every at in 0..way.steps.size { can_cross(links, way.steps[at], from, to) } by {
+    prove joins(links, Way { steps: way.steps[..at] }, from, way.steps[at].from)
+    prove joins(links, Way { steps: way.steps[at + 1..] }, way.steps[at].to, to)
+  }
+}
+
 // If no link goes from one side of a border to the other, then no signal does.
 pub proof fn stays_on_its_side(links: [Link], parts: Set<Int>, inside: Bool, from: Int, to: Int) {
   require every link in links {

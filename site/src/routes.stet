@@ -7,13 +7,23 @@ pub fn downstream(links: [Link], start: Int) -> Set<Int> {
 
   var found = Set.of([start])
   proof paths.leads_to_itself(links, start)
-  loop {
+  var has_grown = true
+  while has_grown {
     invariant found.has(start) and every part in found { leads(links, start, part) }
+    invariant has_grown or every link in links { found.has(link.to) or not found.has(link.from) }
 
-    next = links.first_where(link => found.has(link.from) and not found.has(link.to)) else break
-    proof paths.leads_along(links, next)
-    proof paths.leads_onward(links, start, next.from, next.to)
-    found.add(next.to)
+    has_grown = false
+    for at, link in links {
+      invariant found.has(start) and every part in found { leads(links, start, part) }
+      invariant has_grown
+        or every done in links[..at] { found.has(done.to) or not found.has(done.from) }
+
+      if not found.has(link.from) or found.has(link.to) { continue }
+      proof paths.leads_along(links, link)
+      proof paths.leads_onward(links, start, link.from, link.to)
+      found.add(link.to)
+      has_grown = true
+    }
   }
 
   prove every part: Int {
@@ -31,13 +41,23 @@ fn upstream(links: [Link], end: Int) -> Set<Int> {
 
   var found = Set.of([end])
   proof paths.leads_to_itself(links, end)
-  loop {
+  var has_grown = true
+  while has_grown {
     invariant found.has(end) and every part in found { leads(links, part, end) }
+    invariant has_grown or every link in links { found.has(link.from) or not found.has(link.to) }
 
-    next = links.first_where(link => found.has(link.to) and not found.has(link.from)) else break
-    proof paths.leads_along(links, next)
-    proof paths.leads_onward(links, next.from, next.to, end)
-    found.add(next.from)
+    has_grown = false
+    for at, link in reverse links {
+      invariant found.has(end) and every part in found { leads(links, part, end) }
+      invariant has_grown
+        or every done in links[at..] { found.has(done.from) or not found.has(done.to) }
+
+      if not found.has(link.to) or found.has(link.from) { continue }
+      proof paths.leads_along(links, link)
+      proof paths.leads_onward(links, link.from, link.to, end)
+      found.add(link.from)
+      has_grown = true
+    }
   }
 
   prove every part: Int {
@@ -58,8 +78,27 @@ pub fn route(links: [Link], from: Int, to: Int) -> List<Link> {
   links.filter(link => fed.has(link.from) and feeding.has(link.to))
 }
 
+// The links of the route that the signal has no way round.
+pub fn sole_links(links: [Link], from: Int, to: Int) -> List<Link> {
+  claim every link: Link {
+    result.has(link) == (can_cross(links, link, from, to) and must_cross(links, link, from, to))
+  }
+
+  // A way round could only be on the route, which is much quicker to search than the whole sheet.
+  crossed = route(links, from, to)
+  prove every way: Way { joins(crossed, way, from, to) == joins(links, way, from, to) } by {
+    if joins(links, way, from, to) { paths.crosses_each_step(links, way, from, to) }
+  }
+
+  prove every link: Link {
+    must_cross(crossed, link, from, to) == must_cross(links, link, from, to)
+  }
+
+  crossed.filter(link => needs(crossed, link, from, to))
+}
+
 // Whether cutting this one link would leave the signal no way through.
-pub fn needs(links: [Link], link: Link, from: Int, to: Int) -> Bool {
+fn needs(links: [Link], link: Link, from: Int, to: Int) -> Bool {
   claim result == must_cross(links, link, from, to)
 
   others = links.filter(other => other != link)

@@ -16,7 +16,7 @@ test "a route has both branches, and neither a spur nor another source" {
 
 test "only the links before a split and after a join are needed" {
   links = diamond()
-  expect links.filter(link => needs(links, link, 1, 6)) == links_of([(1, 2), (5, 6)])
+  expect sole_links(links, 1, 6) == links_of([(1, 2), (5, 6)])
 }
 
 test "routes match a list of every way" (pairs: List<(Few, Few)>, from: Few, to: Few) {

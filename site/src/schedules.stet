@@ -11,7 +11,7 @@ data Row { number: Int, name: Text, kind: Text, feeds: Text }
 Row is fields.Fields
 
 fn row_for(part: Part) -> Row {
-  fed = job.drawn.wiring.links.filter(link => link.from == part.number).map(link => link.to)
+  fed = job.links.filter(link => link.from == part.number).map(link => link.to)
   Row {
     number: part.number,
     name: part.name,

@@ -14,7 +14,7 @@ pub live detector: Part? = @detectors.min_by(part => (part.number != @chosen, pa
 pub live lines = job.lines.filter(line => line.check.detector == @detector?.number)
 
 pub live reached = if not editing.is_on and @detector is some(detector) {
-  routes.downstream(job.drawn.wiring.links, detector.number)
+  routes.downstream(job.links, detector.number)
 } else {
   Set<Int>()
 }
