@@ -15,9 +15,9 @@ pub fn rank_suspects(links: [Link], suspects: [Link], failures: [Check]) -> List
   leads.sorted_by(lead => (-lead.explains, lead.link.from, lead.link.to))
 }
 
-// Whether the results are just what they'd be if this part passed nothing on.
+// Whether the results are just what they'd be if this part did nothing.
 pub fn could_be_dead(links: [Link], part: Int, failures: [Check], successes: [Check]) -> Bool {
-  rest = links.filter(link => link.from != part)
+  rest = links.filter(link => link.from != part and link.to != part)
   not failures.any(check => gets_through(rest, check))
     and successes.all(check => gets_through(rest, check))
 }

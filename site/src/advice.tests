@@ -1,4 +1,5 @@
-import ./model { links_of }
+import ./model { all_ways, links_of }
+import ./sample
 
 fn checks(pairs: [(Int, Int)]) -> List<Check> {
   pairs.map(((detector, equipment)) => Check { detector, equipment })
@@ -54,4 +55,36 @@ test "a test that's bound to fail in the same way isn't offered as narrowing" {
   found = Diagnosis { proved: fork[..1], suspects: fork[2..] }
   next = suggest(fork, found, checks([(1, 20), (1, 21)]), checks([(2, 20), (2, 21)]))
   expect next?.purpose == :survey
+}
+
+test "a door that fails by two separate feeds could itself be dead" {
+  feeds = links_of([(1, 3), (2, 3)])
+  expect [1, 2, 3].filter(part => could_be_dead(feeds, part, checks([(1, 3), (2, 3)]), [])) == [3]
+}
+
+test "wherever the sample is broken, following the advice makes that link a best lead" {
+  var drawn = sample.library()
+  drawn.clear_results()
+  wires = copy drawn.wiring.links
+  broken = wires[each(0..21)]
+  var failed = List<Check>()
+  loop {
+    open = drawn.all_checks().filter(check => drawn.reading(check).is_open())
+    next = suggest(wires, diagnosis.diagnose(drawn.log, wires), failed, open) else break
+    for equipment in next.watch {
+      check = Check { detector: next.detector, equipment }
+      works = all_ways(wires, next.detector, equipment).any(way => not way.has(broken))
+      drawn.mark(check, if works { :worked } else { :failed })
+      if not works { failed.push(check) }
+    }
+  }
+
+  // Each of the stair fan's two branches hides a break in the other.
+  found = diagnosis.diagnose(drawn.log, wires)
+  if links_of([(8, 12), (8, 13), (12, 14), (13, 14)]).has(broken) {
+    expect failed.is_empty() and found.standing(broken) == :unproved
+  } else {
+    expect rank_suspects(wires, found.suspects, failed)
+      .has(Lead { link: broken, explains: failed.size })
+  }
 }
