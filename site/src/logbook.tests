@@ -1,4 +1,4 @@
-import ./model { links_of, log_of }
+import ./model { Few, all_ways, links_of, log_of, rising_links }
 
 const bell = Check { detector: 1, equipment: 4 }
 const door = Check { detector: 1, equipment: 5 }
@@ -34,4 +34,15 @@ test "overall, a failure outweighs a success, which outweighs a stale result" {
   expect log.overall(links[1..], 4) == :worked
   expect log.overall(links[2..], 4) == :stale
   expect log.overall(links, 5) == :untested
+}
+
+test "a result is stale just when its list of ways has changed" (
+  kept: List<(Few, Few)>,
+  cut: (Few, Few),
+  added: (Few, Few),
+) {
+  (before, after) = (rising_links(kept + [cut]), rising_links([added] + kept))
+  is_same = Set.of(all_ways(before, 1, 5)) == Set.of(all_ways(after, 1, 5))
+  expected: Reading = if is_same { :failed } else { :stale }
+  expect log_of(before, [(1, 5, :failed)]).reading(after, door) == expected
 }

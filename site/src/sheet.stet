@@ -1,7 +1,7 @@
 // The whole document: the parts, their wiring and the results. Every edit goes through here.
 import ./logbook { Check, Logbook, Observation, Outcome, Reading, shows }
 import ./parts { Cell, Kind, Part, Role }
-import ./paths { Link, leads }
+import ./paths { Link, can_cross, leads }
 import ./routes
 import ./wiring { Wiring }
 
@@ -41,6 +41,12 @@ pub fn Sheet.skip_to_number(edit self, number: Int) { @next_number = max(@next_n
 
 // Its links go with it, and so do its own results. Results that passed through it go stale.
 pub fn Sheet.remove_part(edit self, number: Int) {
+  claim every check: Check {
+    is_its_own = check.detector == number or check.equipment == number
+    @log.observations.get(check)
+      == if is_its_own { none } else { (old @log).observations.get(check) }
+  }
+
   @wiring.remove(@wiring.links.filter(link => link.from == number or link.to == number))
   @log.forget_part(number)
   @parts.retain((other, _) => other != number)
@@ -102,13 +108,28 @@ pub fn Sheet.connect(edit self, link: Link) -> Refusal? {
 
 pub fn Sheet.disconnect(edit self, link: Link) {
   claim identical(@log, old @log) and identical(@parts, old @parts)
+  claim every other: Link {
+    @wiring.links.has(other) == (other != link and (old @wiring.links).has(other))
+  }
 
   @wiring.remove([link])
 }
 
+spec fn Sheet.is_wired(self, check: Check) -> Bool {
+  @has_role(check.detector, :cause) and @has_role(check.equipment, :effect) and any link: Link {
+    can_cross(@wiring.links, link, check.detector, check.equipment)
+  }
+}
+
 // Does nothing unless the detector is wired to the equipment.
 pub fn Sheet.mark(edit self, check: Check, outcome: Outcome) {
-  claim identical(self, old self) or shows(@log, @wiring.links, check, outcome)
+  claim if (old self).is_wired(check) {
+    shows(@log, @wiring.links, check, outcome)
+  } else {
+    identical(self, old self)
+  }
+
+  claim identical(@wiring, old @wiring)
   claim every other: Check {
     other == check or @log.observations.get(other) == (old @log).observations.get(other)
   }
