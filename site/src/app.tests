@@ -1,5 +1,5 @@
 import test_tabs { css, open_tab }
-import ./reading_back { links_drawn }
+import ./reading_back { checklist, links_drawn, part }
 
 with test_tabs
 
@@ -24,4 +24,20 @@ test "a phone shows the whole drawing, and nothing runs off the side" {
   expect not tab.overflows_horizontally(css("html"))
   drawing = tab.bounding_box(css("#sheet"))
   expect drawing.width > 330.0 and drawing.height > 220.0
+}
+
+test "a detector can be chosen on a zoomed drawing" {
+  tab = open_tab("/")
+  tab.double_click(part(1))
+  test_tabs.wait(1s)
+  expect not tab.is_disabled("Zoom out")
+  tab.click(part(2))
+  expect tab.has_text(css(".note"), "Tracing Lobby (2).") and checklist(tab).size == 2
+}
+
+test "clicking and typing at random breaks nothing" {
+  set_time_limit(3m)
+  tab = open_tab("/")
+  tab.click(each("Test", "Edit"))
+  tab.run_random_steps(80)
 }

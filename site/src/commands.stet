@@ -17,11 +17,14 @@ const commands: List<Command<Action>> = [
   Command { id: Action.help, label: "Show this help", keys: "?" },
 ]
 
+// On a Mac, the key that's marked "delete" is Backspace.
+const all_commands = commands + [Command { id: Action.remove, label: "Remove", keys: "backspace" }]
+
 var listener = shortcuts.Listener()
 var shows_help = false
 
 pub fn press(event: KeyEvent) {
-  pressed = @listener.press(event, commands) else return
+  pressed = @listener.press(event, all_commands) else return
   match pressed {
     :undo => job.step_back()
     :redo => job.step_forward()

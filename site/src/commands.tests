@@ -7,7 +7,7 @@ test "the keys remove a relay, bring it back and remove it again" {
   tab = open_tab("/")
   tab.press("e")
   tab.press_in("Floor relay (10)", "enter")
-  tab.press("delete")
+  tab.press(each("delete", "backspace"))
   expect stamps(tab) == "worked worked untested stale stale untested"
   tab.press("ctrl+z")
   expect stamps(tab) == "worked worked untested failed failed untested"
