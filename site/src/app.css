@@ -13,7 +13,7 @@ aside :global([role="tabpanel"]) { margin: 0; padding: 0 }
   .bench { display: grid; grid-template-columns: minmax(0, 1fr) 24rem; min-height: calc(100dvh - 3.25rem) }
   .bench > :global(.figure) { border-right: 1px solid var(--ink) }
   header { position: sticky; top: 0; z-index: 10; background: var(--background) }
-  aside { position: sticky; top: 3.25rem; align-self: start; max-height: calc(100dvh - 3.25rem); overflow-y: auto }
+  aside { position: sticky; top: 3.25rem; align-self: start; max-height: calc(100dvh - 3.25rem); overflow-y: auto; scroll-padding-block: 3rem 10rem }
 }
 
 @media (width <= 76rem) {

@@ -13,6 +13,11 @@ live successes = job.lines.filter(line => line.reading is :worked).map(line => l
 live dead_parts = job.drawn.parts.keys()
   .filter(part => advice.could_be_dead(job.links, part, @failures, @successes))
 
+live open =
+  job.lines.filter(line => line.is_wired and line.reading.is_open()).map(line => line.check)
+
+pub live suggestion = advice.suggest(job.links, job.found, @failures, @open)
+
 pub view Findings() {
   live leads = advice.rank_suspects(job.links, job.found.suspects, @failures)
   live stale_count = job.lines.count(line => line.reading is :stale)
@@ -54,10 +59,6 @@ pub view Findings() {
 }
 
 pub view NextTest() {
-  live open =
-    job.lines.filter(line => line.is_wired and line.reading.is_open()).map(line => line.check)
-  live suggestion = advice.suggest(job.links, job.found, @failures, @open)
-
   <section class="step" id="next">
     <h2>"Try next"</h2>
     if @suggestion is some(suggestion) {
@@ -69,11 +70,7 @@ pub view NextTest() {
           Window.focus("checklist")
         }
       >
-        if suggestion.detector == tracing.detector?.number {
-          "Mark the results of "
-        } else {
-          "Trace "
-        }
+        if suggestion.detector == tracing.detector?.number { "Mark " } else { "Trace " }
         <PartName number={suggestion.detector}/>
         <Icon name={icons.arrow_right}/>
       </button>

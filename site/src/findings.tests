@@ -20,6 +20,7 @@ test "following two suggestions narrows the fault to one link" {
   tab = open_tab("/")
   expect next_test(tab)
     .starts_with("Trip Stair head (5), and watch East fire door (18) and West fire door (19).")
+  expect tab.texts(css(".part:has(.next-flag) .name")) == ["Stair head"]
   tab.click(css("#next button"))
   tab.click("East fire door (18) worked")
   tab.click("West fire door (19) worked")

@@ -18,6 +18,8 @@ text { text-anchor: middle }
 .body:focus-visible .halo { stroke: var(--ink); stroke-width: 2.5 }
 .selected .body .halo { fill: var(--highlighter); stroke: var(--ink); stroke-dasharray: 6 3 }
 
+.next-flag text { fill: var(--paper); font-size: 13px; font-weight: 700; letter-spacing: 0.06em; text-transform: uppercase }
+
 .handle { cursor: crosshair; stroke: var(--ink); stroke-width: 1.4 }
 .reach { fill: transparent; stroke: none }
 .ring { fill: var(--paper) }

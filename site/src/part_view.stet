@@ -1,6 +1,7 @@
 // One part on the drawing.
 import ./dragging
 import ./editing
+import ./findings
 import ./job
 import ./layout
 import ./parts { Cell, Kind, Part }
@@ -47,6 +48,7 @@ pub view PartView(part: Part) {
       <Terminals kind={part.kind}/>
       <Symbol kind={part.kind} has_operated={@is_traced and @reading is :worked}/>
       <Balloon number={part.number}/>
+      if not editing.is_on and findings.suggestion?.detector == part.number { <NextFlag/> }
       <text class="name" y="46">{layout.clipped(part.name, 20)}</text>
     </g>
     if part.kind.role is :effect {
@@ -85,6 +87,13 @@ view LinkHandle(number: Int) {
     <circle class="reach" cx="8" r="22"/>
     <circle class="ring" r="10"/>
     <path d="M-5 0 h10 M0 -5 v10"/>
+  </g>
+}
+
+view NextFlag() {
+  <g class="next-flag">
+    <path d="M-86 -11 h40 l10 11 l-10 11 h-40z"/>
+    <text x="-64" y="4.5">"Next"</text>
   </g>
 }
 
