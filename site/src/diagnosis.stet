@@ -71,13 +71,7 @@ fn proved_by_any(links: [Link], checks: [Check]) -> Set<Link> {
   }
 
   var found = Set<Link>()
-  for at, check in checks {
-    invariant every link: Link {
-      found.has(link) == any done in checks[..at] { is_only_way(links, link, done) }
-    }
-
-    add_all(edit found, proved_by(links, check))
-  }
+  for check in checks { add_all(edit found, proved_by(links, check)) }
 
   found
 }
@@ -88,11 +82,7 @@ fn crossed_by_any(links: [Link], checks: [Check]) -> Set<Link> {
   }
 
   var found = Set<Link>()
-  for at, check in checks {
-    invariant every link: Link {
-      found.has(link) == any done in checks[..at] { is_on_route(links, link, done) }
-    }
-
+  for check in checks {
     add_all(edit found, routes.route(links, check.detector, check.equipment))
   }
 

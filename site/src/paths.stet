@@ -34,11 +34,7 @@ pub spec fn must_cross(links: [Link], link: Link, from: Int, to: Int) -> Bool {
   }
 }
 
-pub proof fn leads_to_itself(links: [Link], part: Int) {
-  claim leads(links, part, part)
-
-  prove joins(links, Way { steps: [] }, part, part)
-}
+pub proof fn leads_to_itself(links: [Link], part: Int) { claim leads(links, part, part) }
 
 pub proof fn leads_along(links: [Link], link: Link) {
   require links.has(link)

@@ -10,11 +10,12 @@ pub fn downstream(links: [Link], start: Int) -> Set<Int> {
   var has_grown = true
   while has_grown {
     invariant found.has(start) and every part in found { leads(links, start, part) }
+
+    // Once a sweep adds nothing, no link leads out of what has been found.
     invariant has_grown or every link in links { found.has(link.to) or not found.has(link.from) }
 
     has_grown = false
     for at, link in links {
-      invariant found.has(start) and every part in found { leads(links, start, part) }
       invariant has_grown
         or every done in links[..at] { found.has(done.to) or not found.has(done.from) }
 
@@ -40,7 +41,6 @@ fn upstream(links: [Link], end: Int) -> Set<Int> {
   claim every part: Int { result.has(part) == leads(links, part, end) }
 
   var found = Set.of([end])
-  proof paths.leads_to_itself(links, end)
   var has_grown = true
   while has_grown {
     invariant found.has(end) and every part in found { leads(links, part, end) }
@@ -48,7 +48,6 @@ fn upstream(links: [Link], end: Int) -> Set<Int> {
 
     has_grown = false
     for at, link in reverse links {
-      invariant found.has(end) and every part in found { leads(links, part, end) }
       invariant has_grown
         or every done in links[at..] { found.has(done.from) or not found.has(done.to) }
 
@@ -88,10 +87,6 @@ pub fn sole_links(links: [Link], from: Int, to: Int) -> List<Link> {
   crossed = route(links, from, to)
   prove every way: Way { joins(crossed, way, from, to) == joins(links, way, from, to) } by {
     if joins(links, way, from, to) { paths.crosses_each_step(links, way, from, to) }
-  }
-
-  prove every link: Link {
-    must_cross(crossed, link, from, to) == must_cross(links, link, from, to)
   }
 
   crossed.filter(link => needs(crossed, link, from, to))

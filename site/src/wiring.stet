@@ -33,21 +33,7 @@ pub fn Wiring.remove(edit self, unwanted: [Link]) {
     @links.has(link) == ((old @links).has(link) and not unwanted.has(link))
   }
 
-  kept = @links.filter(link => not unwanted.has(link))
-  prove every link in kept { not leads(kept, link.to, link.from) } by {
-    fewer_links_lead_no_further(kept, @links, link.to, link.from)
-  }
-
-  @links = kept
-}
-
-proof fn fewer_links_lead_no_further(fewer: [Link], links: [Link], from: Int, to: Int) {
-  require every link in fewer { links.has(link) }
-  claim if leads(fewer, from, to) { leads(links, from, to) }
-
-  prove every way: Way {
-    if joins(fewer, way, from, to) { joins(links, way, from, to) }
-  }
+  @links = @links.filter(link => not unwanted.has(link))
 }
 
 // The signal gets there by the old links alone, or by those on each side of the added one.
@@ -65,6 +51,8 @@ proof fn each_step_leads_with(links: [Link], added: Link, way: Way, from: Int, t
   if at > 0 { each_step_leads_with(links, added, way, from, to, at - 1) }
   if step == added { return }
   paths.leads_along(links, step)
+
+  // An old link lengthens the stretch before the added one, or else the stretch after it.
   if leads(links, from, step.from) {
     paths.leads_onward(links, from, step.from, step.to)
   } else {
@@ -77,6 +65,7 @@ proof fn stays_free_of_loops(links: [Link], added: Link) {
   require not leads(links, added.to, added.from)
   claim every link in links + [added] { not leads(links + [added], link.to, link.from) }
 
+  // The rest of any new loop would be an old way from the added link's end back to its start.
   prove every link in links { not leads_with(links, added, link.to, link.from) } by {
     if leads_with(links, added, link.to, link.from) {
       paths.leads_along(links, link)
@@ -88,7 +77,6 @@ proof fn stays_free_of_loops(links: [Link], added: Link) {
   prove every link in links + [added] {
     every way: Way { not joins(links + [added], way, link.to, link.from) }
   } by {
-    paths.leads_to_itself(links, link.to)
     if joins(links + [added], way, link.to, link.from) and way.steps.size > 0 {
       each_step_leads_with(links, added, way, link.to, link.from, way.steps.size - 1)
     }
