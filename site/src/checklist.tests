@@ -13,6 +13,7 @@ test "the corridor's test is on show, and the fan that nobody watched is unteste
     "19 West fire door: failed",
   ]
   expect stamps(tab) == "worked worked untested failed failed untested"
+  expect tab.texts(css(".part:has(.operated) .name")) == ["Lobby bell", "Landing bell"]
 }
 
 test "choosing a detector traces just what it operates, with none of another's results" {

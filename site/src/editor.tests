@@ -1,5 +1,5 @@
 import test_tabs { BrowserTab, css, open_tab }
-import ./reading_back { checklist, links_drawn, part, stamps }
+import ./reading_back { checklist, links_drawn, next_test, part, stamps }
 
 with test_tabs
 
@@ -52,6 +52,19 @@ test "a stale result can be tested again, unless it's no longer wired" {
   expect checklist(tab)[3..] == ["18 East fire door: failed", "19 West fire door: stale"]
   expect tab.is_disabled("West fire door (19) worked")
   expect links_drawn(tab, "hatching") == ["10-11", "11-18", "7-10", "7-11"]
+}
+
+test "a stale result is suggested for another test, but only if it's still wired" {
+  tab = editing_part(11)
+  tab.click("Unlink West fire door (19)")
+  link(tab, "Link from…", "7 First floor")
+  for detector in [1, 2, 4, 5] {
+    tab.click(part(detector))
+    tab.click("Remove part")
+  }
+
+  tab.click("Test")
+  expect next_test(tab).ends_with("Corridor (3), and watch Smoke fan (17) and East fire door (18).")
 }
 
 test "a loop is refused, and leaves the drawing and Undo alone" {

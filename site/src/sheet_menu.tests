@@ -17,6 +17,15 @@ test "a result outlasts a reload, and one that was undone doesn't" {
   expect stamps(tab) == "worked worked worked failed failed untested"
 }
 
+test "a result that was redone outlasts a reload" {
+  tab = open_tab("/")
+  tab.click("Smoke fan (17) worked")
+  tab.click("Undo")
+  tab.click("Redo")
+  tab.reload()
+  expect checklist(tab)[2] == "17 Smoke fan: worked"
+}
+
 test "two tabs keep each other's results, and neither can undo the other's" {
   (first, second) = (open_tab("/"), open_tab("/"))
   first.click("Smoke fan (17) worked")
