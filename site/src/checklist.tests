@@ -46,6 +46,17 @@ test "a result that's rubbed out is untested again" {
   expect links_drawn(tab, "hatching") == ["10-11", "11-19", "7-10"]
 }
 
+test "rubbing out a result keeps what that door did for another detector" {
+  tab = open_tab("/")
+  tab.click("Test Stair head (5)")
+  tab.click("East fire door (18) worked")
+  tab.click("East fire door (18) wasn't observed")
+  expect checklist(tab)[2] == "18 East fire door: untested"
+  expect links_drawn(tab, "hatching") == ["10-11", "11-18", "11-19", "7-10"]
+  tab.click("Test Corridor (3)")
+  expect checklist(tab)[3] == "18 East fire door: failed"
+}
+
 test "marking twice is one step to undo and to redo" {
   tab = open_tab("/")
   tab.double_click("Smoke fan (17) failed")

@@ -53,7 +53,7 @@ fn have_same_links(a: [Link], b: [Link]) -> Bool {
 
 // A result goes stale if its route gains or loses a link, and otherwise reads as it did.
 pub proof fn stale_just_if_rerouted(log: Logbook, before: [Link], after: [Link], check: Check) {
-  require not log.reading(before, check).is_open()
+  require log.reading(before, check) is :worked | :failed
 
   spec is_rerouted = any link: Link {
     can_cross(before, link, check.detector, check.equipment)
@@ -70,8 +70,8 @@ pub fn Logbook.overall(self, links: [Link], equipment: Int) -> Reading {
     check.equipment == equipment and shows(self, links, check, :failed)
   }
 
-  claim if result is :worked {
-    any check, _ in @observations {
+  claim if result is not :failed {
+    (result is :worked) == any check, _ in @observations {
       check.equipment == equipment and shows(self, links, check, :worked)
     }
   }
@@ -92,6 +92,11 @@ pub fn Logbook.record(edit self, check: Check, take seen: Observation) {
 }
 
 pub fn Logbook.forget(edit self, check: Check) {
+  claim not @observations.has(check)
+  claim every other: Check {
+    other == check or @observations.get(other) == (old @observations).get(other)
+  }
+
   @observations.retain((other, _) => other != check)
 }
 

@@ -129,7 +129,7 @@ pub fn Sheet.mark(edit self, check: Check, outcome: Outcome) {
     identical(self, old self)
   }
 
-  claim identical(@wiring, old @wiring)
+  claim identical(self, Sheet { ..old self, log: @log })
   claim every other: Check {
     other == check or @log.observations.get(other) == (old @log).observations.get(other)
   }
@@ -148,9 +148,22 @@ pub fn Sheet.restore(edit self, check: Check, take seen: Observation) -> Bool {
   true
 }
 
-pub fn Sheet.unmark(edit self, check: Check) { @log.forget(check) }
+// What the same equipment did for other detectors is still evidence.
+pub fn Sheet.unmark(edit self, check: Check) {
+  claim identical(self, Sheet { ..old self, log: @log })
+  claim not @log.observations.has(check)
+  claim every other: Check {
+    other == check or @log.observations.get(other) == (old @log).observations.get(other)
+  }
 
-pub fn Sheet.clear_results(edit self) { @log = Logbook() }
+  @log.forget(check)
+}
+
+pub fn Sheet.clear_results(edit self) {
+  claim identical(self, Sheet { ..old self, log: @log }) and @log.observations.is_empty()
+
+  @log = Logbook()
+}
 
 pub fn Sheet.part_at(self, cell: Cell) -> Int? {
   for number, part in @parts {
