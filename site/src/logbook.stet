@@ -63,6 +63,20 @@ pub proof fn stale_just_if_rerouted(log: Logbook, before: [Link], after: [Link],
   claim log.reading(after, check) == if is_rerouted { :stale } else { log.reading(before, check) }
 }
 
+// When links are only taken away, a result stays current just if all of its route is left.
+pub proof fn stale_just_if_cut(log: Logbook, before: [Link], after: [Link]) {
+  require every link in after { before.has(link) }
+  claim every check, seen in log.observations {
+    if is_route(seen.route, before, check) {
+      is_route(seen.route, after, check) == every link in seen.route { after.has(link) }
+    }
+  } by {
+    if every link in seen.route { after.has(link) } {
+      paths.keeps_its_route(before, after, check.detector, check.equipment)
+    }
+  }
+}
+
 // Sums up one piece of equipment over all of its detectors. One failure outweighs any successes.
 pub fn Logbook.overall(self, links: [Link], equipment: Int) -> Reading {
   claim (result is :untested) == every check, _ in @observations { check.equipment != equipment }

@@ -6,6 +6,8 @@ pub data Link { from: Int, to: Int }
 
 pub spec data Way { steps: [Link] }
 
+pub spec fn touches(link: Link, part: Int) -> Bool { link.from == part or link.to == part }
+
 // Whether `way` is some of the links, laid end to end, from one part to the other.
 pub spec fn joins(links: [Link], way: Way, from: Int, to: Int) -> Bool {
   steps = way.steps
@@ -66,6 +68,56 @@ pub proof fn crosses_each_step(links: [Link], way: Way, from: Int, to: Int) {
     prove joins(links, Way { steps: way.steps[..at] }, from, way.steps[at].from)
     prove joins(links, Way { steps: way.steps[at + 1..] }, way.steps[at].to, to)
   }
+}
+
+// Taking away links that the signal couldn't cross leaves its route as it was.
+pub proof fn keeps_its_route(before: [Link], after: [Link], from: Int, to: Int) {
+  require every link in after { before.has(link) }
+  require every link in before { after.has(link) or not can_cross(before, link, from, to) }
+  claim every link: Link {
+    can_cross(after, link, from, to) == can_cross(before, link, from, to)
+  }
+
+  prove every link: Link {
+    if can_cross(before, link, from, to) { can_cross(after, link, from, to) }
+  } by {
+    leads_to_itself(before, from)
+    leads_to_itself(before, to)
+    leads_along(before, link)
+    leads_onward(before, from, link.from, link.to)
+    leads_onward(before, link.from, link.to, to)
+    keeps_stretch(before, after, from, from, link.from, to)
+    keeps_stretch(before, after, from, link.to, to, to)
+  }
+
+  prove every link: Link {
+    if can_cross(after, link, from, to) { can_cross(before, link, from, to) }
+  } by {
+    leads_with_more(after, before, from, link.from)
+    leads_with_more(after, before, link.to, to)
+  }
+}
+
+// If all of a route is kept, then so is its stretch from `start` to `end`.
+proof fn keeps_stretch(before: [Link], after: [Link], from: Int, start: Int, end: Int, to: Int) {
+  require every link in before { after.has(link) or not can_cross(before, link, from, to) }
+  require leads(before, from, start) and leads(before, start, end) and leads(before, end, to)
+  claim leads(after, start, end)
+
+  prove every way: Way {
+    if joins(before, way, start, end) { joins(after, way, start, end) }
+  } by {
+    crosses_each_step(before, way, start, end)
+    prove every link in way.steps { after.has(link) } by {
+      leads_onward(before, from, start, link.from)
+      leads_onward(before, link.to, end, to)
+    }
+  }
+}
+
+pub proof fn leads_with_more(links: [Link], more: [Link], from: Int, to: Int) {
+  require every link in links { more.has(link) }
+  claim if leads(links, from, to) { leads(more, from, to) }
 }
 
 // If no link goes from one side of a border to the other, then no signal does.

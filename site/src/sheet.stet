@@ -1,7 +1,7 @@
 // The whole document: the parts, their wiring and the results. Every edit goes through here.
-import ./logbook { Check, Logbook, Observation, Outcome, Reading, shows }
+import ./logbook { Check, Logbook, Observation, Outcome, Reading, is_route, shows }
 import ./parts { Cell, Kind, Part, Role }
-import ./paths { Link, can_cross, leads }
+import ./paths { Link, can_cross, leads, touches }
 import ./routes
 import ./wiring { Wiring }
 
@@ -39,17 +39,34 @@ pub fn Sheet.add_part(edit self, kind: Kind, name: Str, cell: Cell) -> Int? {
 // Leaves a gap in the numbers, where parts were once removed.
 pub fn Sheet.skip_to_number(edit self, number: Int) { @next_number = max(@next_number, number) }
 
-// Its links go with it, and so do its own results. Results that passed through it go stale.
+// Its links go with it, and so do its own results. Just those that passed through it go stale.
 pub fn Sheet.remove_part(edit self, number: Int) {
+  claim @building == old @building and @next_number == old @next_number
+  claim every other: Int {
+    @parts.get(other) == if other == number { none } else { (old @parts).get(other) }
+  }
+
+  claim every link: Link {
+    @wiring.links.has(link) == ((old @wiring.links).has(link) and not touches(link, number))
+  }
+
   claim every check: Check {
     is_its_own = check.detector == number or check.equipment == number
     @log.observations.get(check)
       == if is_its_own { none } else { (old @log).observations.get(check) }
   }
 
+  claim every check, seen in @log.observations {
+    if is_route(seen.route, old @wiring.links, check) {
+      is_route(seen.route, @wiring.links, check)
+        == every link in seen.route { not touches(link, number) }
+    }
+  }
+
   @wiring.remove(@wiring.links.filter(link => link.from == number or link.to == number))
   @log.forget_part(number)
   @parts.retain((other, _) => other != number)
+  proof logbook.stale_just_if_cut(@log, old @wiring.links, @wiring.links)
 }
 
 pub fn Sheet.rename(edit self, number: Int, name: Str) {
@@ -99,20 +116,28 @@ pub fn Sheet.connect(edit self, link: Link) -> Refusal? {
     identical(self, old self)
   }
 
-  claim identical(@log, old @log) and identical(@parts, old @parts)
+  claim identical(self, Sheet { ..old self, wiring: @wiring })
 
   if @refusal(link) is some(refusal) { return refusal }
   _ = @wiring.add(link)
   none
 }
 
+// Just the results that came this way go stale.
 pub fn Sheet.disconnect(edit self, link: Link) {
-  claim identical(@log, old @log) and identical(@parts, old @parts)
+  claim identical(self, Sheet { ..old self, wiring: @wiring })
   claim every other: Link {
     @wiring.links.has(other) == (other != link and (old @wiring.links).has(other))
   }
 
+  claim every check, seen in @log.observations {
+    if is_route(seen.route, old @wiring.links, check) {
+      is_route(seen.route, @wiring.links, check) == not seen.route.has(link)
+    }
+  }
+
   @wiring.remove([link])
+  proof logbook.stale_just_if_cut(@log, old @wiring.links, @wiring.links)
 }
 
 spec fn Sheet.is_wired(self, check: Check) -> Bool {

@@ -41,6 +41,13 @@ test "drawing the same link again restores the result" {
   expect sheet.reading(door) == :failed
 }
 
+test "removing the relay takes its two links, and spoils only the door's result" {
+  var sheet = hall()
+  sheet.remove_part(3)
+  expect sheet.parts.keys() == [1, 2, 4, 5] and sheet.wiring.links == links_of([(1, 2), (2, 4)])
+  expect (sheet.reading(bell), sheet.reading(door)) == (:worked, :stale)
+}
+
 test "a new relay in an old one's place doesn't bring back its results" {
   var sheet = hall()
   sheet.remove_part(3)
