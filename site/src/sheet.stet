@@ -13,11 +13,17 @@ pub type Sheet {
   pub readonly next_number: Int = 1,
 }
   // A number is never used again, so a new part can't take over the results of an old one.
-  claim every number, part in @parts { part.number == number and number < @next_number }
-  // No link or result is left hanging from a part that has gone.
-  claim every link in @wiring.links { @parts.has(link.from) and @parts.has(link.to) }
-  claim every check, _ in @log.observations {
-    @parts.has(check.detector) and @parts.has(check.equipment)
+  claim every number, part in @parts { part.number == number and 1 <= number < @next_number }
+  claim @next_number >= 1
+  // Each part has a cell to itself, in its own columns.
+  claim every number, part in @parts {
+    part.kind.fits(part.cell)
+      and every other, beside in @parts { other == number or beside.cell != part.cell }
+  }
+  // No link or result is left hanging from a part that has gone, or from the wrong kind of part.
+  claim every link in @wiring.links { has_terminals(@parts, link) }
+  claim every check, seen in @log.observations {
+    has_ends(@parts, check) and not seen.route.is_empty()
   }
 
 pub type Refusal = no_such_part | would_loop | already_linked | from_equipment | into_detector
@@ -27,7 +33,23 @@ pub fn Sheet.new(building: Str) -> Sheet { Sheet { building } }
 // Returns the new part's number, or none if it can't go in that cell.
 pub fn Sheet.add_part(edit self, kind: Kind, name: Str, cell: Cell) -> Int? {
   claim identical(@log, old @log) and identical(@wiring, old @wiring)
-  claim every check, _ in @log.observations { result != check.equipment }
+  claim every check, _ in @log.observations {
+    result != check.detector and result != check.equipment
+  }
+
+  claim (result is not none)
+    == (kind.fits(cell) and every _, part in old @parts { part.cell != cell })
+  claim if result is some(added) {
+    added == old @next_number
+      and @next_number == added + 1
+      and @building == old @building
+      and @parts.get(added) == Part { number: added, kind, name, cell }
+      and every other: Int {
+        other == added or @parts.get(other) == (old @parts).get(other)
+      }
+  } else {
+    identical(self, old self)
+  }
 
   if not kind.fits(cell) or @part_at(cell) is not none { return none }
   number = @next_number
@@ -70,7 +92,11 @@ pub fn Sheet.remove_part(edit self, number: Int) {
 }
 
 pub fn Sheet.rename(edit self, number: Int, name: Str) {
-  claim identical(@log, old @log) and identical(@wiring, old @wiring)
+  claim identical(self, Sheet { ..old self, parts: @parts }) and @parts.size == old @parts.size
+  claim every other, was in old @parts {
+    @parts.get(other) is some(now)
+      and now == if other == number { Part { ..was, name: now.name } } else { was }
+  }
 
   if edit @parts.get(number) is some(part) {
     part.name = if name.is_blank() { part.kind.title } else { name.trim() }
@@ -79,7 +105,12 @@ pub fn Sheet.rename(edit self, number: Int, name: Str) {
 
 // If another part is in that cell, the two change places.
 pub fn Sheet.move_part(edit self, number: Int, cell: Cell) {
-  claim identical(@log, old @log) and identical(@wiring, old @wiring)
+  claim identical(self, Sheet { ..old self, parts: @parts }) and @parts.size == old @parts.size
+  claim every other, was in old @parts {
+    is_involved = other == number or was.cell == cell
+    @parts.get(other) is some(now)
+      and now == if is_involved { Part { ..was, cell: now.cell } } else { was }
+  }
 
   part = copy (@parts.get(number) else return)
   if not part.kind.fits(cell) { return }
@@ -88,6 +119,11 @@ pub fn Sheet.move_part(edit self, number: Int, cell: Cell) {
 }
 
 pub fn Sheet.refusal(self, link: Link) -> Refusal? {
+  spec fits = has_terminals(@parts, link)
+  spec is_loop = leads(@wiring.links, link.to, link.from)
+  claim (result is none) == (fits and not is_loop and not @wiring.links.has(link))
+  claim (result == :would_loop) == (fits and is_loop)
+
   from = @parts.get(link.from) else return :no_such_part
   to = @parts.get(link.to) else return :no_such_part
   if not from.kind.sends() { return :from_equipment }
@@ -103,6 +139,12 @@ spec fn has_terminals(all_parts: Map<Int, Part>, link: Link) -> Bool {
   from = all_parts.get(link.from) else return false
   to = all_parts.get(link.to) else return false
   from.kind.role is not :effect and to.kind.role is not :cause
+}
+
+spec fn has_ends(all_parts: Map<Int, Part>, check: Check) -> Bool {
+  detector = all_parts.get(check.detector) else return false
+  equipment = all_parts.get(check.equipment) else return false
+  detector.kind is :detector and equipment.kind is :bell | :door | :fan
 }
 
 // Returns the reason, if the link is refused.

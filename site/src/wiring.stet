@@ -4,6 +4,10 @@ import ./routes
 pub type Wiring { pub readonly links: List<Link> }
   // A signal never comes back to a part that it has left.
   claim every link in @links { not leads(@links, link.to, link.from) }
+  // No link is drawn twice.
+  claim every later in 0..@links.size {
+    every earlier in 0..later { @links[earlier] != @links[later] }
+  }
 
 pub type Verdict = allowed | already_linked | would_loop
 
