@@ -17,9 +17,6 @@ pub data Saved {
 
 pub Saved is Json
 
-// Nobody gets near this by adding parts, and counting on from it can't overflow.
-const max_number = 1_000_000_000
-
 pub fn from_sheet(drawn: Sheet) -> Saved {
   Saved {
     building: drawn.building,
@@ -33,7 +30,7 @@ pub fn from_sheet(drawn: Sheet) -> Saved {
 // Draws the sheet again an edit at a time, so a file is held to the same rules as a person is.
 // Returns none if any of it is refused.
 pub fn Saved.to_sheet(self) -> Sheet? {
-  if @next_number > max_number { return none }
+  if @next_number > sheet.max_number { return none }
   var drawn = Sheet(@building)
   for part in @parts.sorted_by(it => it.number) {
     if part.number >= @next_number { return none }

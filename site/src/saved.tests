@@ -1,3 +1,4 @@
+import ./parts { Cell }
 import ./sample
 
 test "a sheet reads back with its stale results and the gaps in its numbers" {
@@ -21,6 +22,13 @@ test "a file that breaks a rule is refused" {
   }
 
   expect read(json.encode(file)) is none
+}
+
+test "a sheet that has used up its numbers still reads back" {
+  file = Saved { ..from_sheet(sample.library()), next_number: each(999_999_999, 1_000_000_000) }
+  var drawn = file.to_sheet() else panic("that's within the limit")
+  for row in [6, 7] { _ = drawn.add_part(:door, "Door", Cell { column: 4, row }) }
+  expect read(write(drawn)) == drawn
 }
 
 expect read(each("", "[]", "\{}")) is none

@@ -5,6 +5,9 @@ import ./paths { Link, can_cross, leads, touches }
 import ./routes
 import ./wiring { Wiring }
 
+// Nobody gets near this by adding parts, but a file can start there.
+pub const max_number = 1_000_000_000
+
 pub type Sheet {
   pub building: Text,
   pub readonly parts: Map<Int, Part> = Map(),
@@ -14,7 +17,7 @@ pub type Sheet {
 }
   // A number is never used again, so a new part can't take over the results of an old one.
   claim every number, part in @parts { part.number == number and 1 <= number < @next_number }
-  claim @next_number >= 1
+  claim 1 <= @next_number <= max_number
   // Each part has a cell to itself, in its own columns.
   claim every number, part in @parts {
     part.kind.fits(part.cell)
@@ -30,7 +33,9 @@ pub type Refusal = no_such_part | would_loop | already_linked | from_equipment |
 
 pub fn Sheet.new(building: Str) -> Sheet { Sheet { building } }
 
-// Returns the new part's number, or none if it can't go in that cell.
+pub fn Sheet.has_numbers_left(self) -> Bool { @next_number < max_number }
+
+// Returns the new part's number, or none if it can't go in that cell or there's no number for it.
 pub fn Sheet.add_part(edit self, kind: Kind, name: Str, cell: Cell) -> Int? {
   claim identical(@log, old @log) and identical(@wiring, old @wiring)
   claim every check, _ in @log.observations {
@@ -38,7 +43,7 @@ pub fn Sheet.add_part(edit self, kind: Kind, name: Str, cell: Cell) -> Int? {
   }
 
   claim (result is not none)
-    == (kind.fits(cell) and every _, part in old @parts { part.cell != cell })
+    == (old @next_number < max_number and kind.fits(cell) and every _, part in old @parts { part.cell != cell })
   claim if result is some(added) {
     added == old @next_number
       and @next_number == added + 1
@@ -51,7 +56,7 @@ pub fn Sheet.add_part(edit self, kind: Kind, name: Str, cell: Cell) -> Int? {
     identical(self, old self)
   }
 
-  if not kind.fits(cell) or @part_at(cell) is not none { return none }
+  if not @has_numbers_left() or not kind.fits(cell) or @part_at(cell) is not none { return none }
   number = @next_number
   @parts[number] = Part { number, kind, name, cell }
   @next_number += 1
@@ -59,7 +64,11 @@ pub fn Sheet.add_part(edit self, kind: Kind, name: Str, cell: Cell) -> Int? {
 }
 
 // Leaves a gap in the numbers, where parts were once removed.
-pub fn Sheet.skip_to_number(edit self, number: Int) { @next_number = max(@next_number, number) }
+pub fn Sheet.skip_to_number(edit self, number: Int) {
+  proved require number <= max_number
+
+  @next_number = max(@next_number, number)
+}
 
 // Its links go with it, and so do its own results. Just those that passed through it go stale.
 pub fn Sheet.remove_part(edit self, number: Int) {
