@@ -9,7 +9,7 @@ test "a sheet reads back with its stale results and the gaps in its numbers" {
 
 test "a file that breaks a rule is refused" {
   var file = from_sheet(sample.library())
-  match each(0..=8) {
+  match each(0..=9) {
     0 => file.links.push(Link { from: 11, to: 7 })
     1 => file.links.push(Link { from: 11, to: 99 })
     2 => file.parts[1].number = 1
@@ -18,6 +18,7 @@ test "a file that breaks a rule is refused" {
     5 => file.results[0].check.equipment = 9
     6 => file.results[0].seen.route = []
     7 => file.next_number = 20
+    8 => file.results[0].seen.route = [Link { from: 3, to: 21 }, Link { from: 21, to: 15 }]
     else => file.next_number = Int.max_value()
   }
 

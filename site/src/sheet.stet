@@ -18,6 +18,7 @@ pub type Sheet {
   // A number is never used again, so a new part can't take over the results of an old one.
   claim every number, part in @parts { part.number == number and 1 <= number < @next_number }
   claim 1 <= @next_number <= max_number
+  claim every _, seen in @log.observations { is_numbered_below(seen.route, @next_number) }
   // Each part has a cell to itself, in its own columns.
   claim every number, part in @parts {
     part.kind.fits(part.cell)
@@ -38,8 +39,10 @@ pub fn Sheet.has_numbers_left(self) -> Bool { @next_number < max_number }
 // Returns the new part's number, or none if it can't go in that cell or there's no number for it.
 pub fn Sheet.add_part(edit self, kind: Kind, name: Str, cell: Cell) -> Int? {
   claim identical(@log, old @log) and identical(@wiring, old @wiring)
-  claim every check, _ in @log.observations {
+  // No result mentions the new part, so it can't stand in for one that was removed.
+  claim every check, seen in @log.observations {
     result != check.detector and result != check.equipment
+      and every link in seen.route { result != link.from and result != link.to }
   }
 
   claim (result is not none)
@@ -156,6 +159,10 @@ spec fn has_ends(all_parts: Map<Int, Part>, check: Check) -> Bool {
   detector.kind is :detector and equipment.kind is :bell | :door | :fan
 }
 
+spec fn is_numbered_below(route: [Link], limit: Int) -> Bool {
+  every link in route { link.from < limit and link.to < limit }
+}
+
 // Returns the reason, if the link is refused.
 pub fn Sheet.connect(edit self, link: Link) -> Refusal? {
   spec is_loop = leads(old @wiring.links, link.to, link.from)
@@ -220,6 +227,7 @@ pub fn Sheet.restore(edit self, check: Check, take seen: Observation) -> Bool {
   }
 
   if seen.route.is_empty() { return false }
+  if seen.route.any(link => max(link.from, link.to) >= @next_number) { return false }
   @log.record(check, seen)
   true
 }
