@@ -6,7 +6,9 @@ import ./sheet { Sheet }
 pub fn free_cell(drawn: Sheet, kind: Kind) -> Cell? {
   // The sheet never refuses the cell that's offered, so no press of "Add" is silently lost.
   claim if result is some(cell) {
-    drawn.has_numbers_left() and kind.fits(cell) and every _, part in drawn.parts { part.cell != cell }
+    drawn.has_numbers_left()
+      and kind.fits(cell)
+      and every _, part in drawn.parts { part.cell != cell }
   }
 
   if not drawn.has_numbers_left() { return none }

@@ -1,9 +1,15 @@
+import ./buildings
 import ./parts { Cell }
 import ./sample
 
 test "a sheet reads back with its stale results and the gaps in its numbers" {
   var drawn = sample.library()
   drawn.remove_part(each(1..=20))
+  expect read(write(drawn)) == drawn
+}
+
+test "a made-up building reads back" (seed: u32) {
+  drawn = buildings.inspected(seed)
   expect read(write(drawn)) == drawn
 }
 

@@ -39,14 +39,18 @@ pub fn Sheet.has_numbers_left(self) -> Bool { @next_number < max_number }
 // Returns the new part's number, or none if it can't go in that cell or there's no number for it.
 pub fn Sheet.add_part(edit self, kind: Kind, name: Str, cell: Cell) -> Int? {
   claim identical(@log, old @log) and identical(@wiring, old @wiring)
+
   // No result mentions the new part, so it can't stand in for one that was removed.
   claim every check, seen in @log.observations {
-    result != check.detector and result != check.equipment
+    result != check.detector
+      and result != check.equipment
       and every link in seen.route { result != link.from and result != link.to }
   }
 
   claim (result is not none)
-    == (old @next_number < max_number and kind.fits(cell) and every _, part in old @parts { part.cell != cell })
+    == (old @next_number < max_number
+      and kind.fits(cell)
+      and every _, part in old @parts { part.cell != cell })
   claim if result is some(added) {
     added == old @next_number
       and @next_number == added + 1
@@ -147,19 +151,19 @@ pub fn Sheet.refusal(self, link: Link) -> Refusal? {
   }
 }
 
-spec fn has_terminals(all_parts: Map<Int, Part>, link: Link) -> Bool {
+pub spec fn has_terminals(all_parts: Map<Int, Part>, link: Link) -> Bool {
   from = all_parts.get(link.from) else return false
   to = all_parts.get(link.to) else return false
   from.kind.role is not :effect and to.kind.role is not :cause
 }
 
-spec fn has_ends(all_parts: Map<Int, Part>, check: Check) -> Bool {
+pub spec fn has_ends(all_parts: Map<Int, Part>, check: Check) -> Bool {
   detector = all_parts.get(check.detector) else return false
   equipment = all_parts.get(check.equipment) else return false
   detector.kind is :detector and equipment.kind is :bell | :door | :fan
 }
 
-spec fn is_numbered_below(route: [Link], limit: Int) -> Bool {
+pub spec fn is_numbered_below(route: [Link], limit: Int) -> Bool {
   every link in route { link.from < limit and link.to < limit }
 }
 

@@ -1,4 +1,5 @@
 import test_tabs { BrowserTab, css, open_tab }
+import ./buildings
 import ./reading_back { checklist, links_drawn, next_test, stamps }
 
 with test_tabs
@@ -70,6 +71,17 @@ test "a file opens as it was saved, and a bad one changes nothing" {
   expect tab.count(css(".stamp.failed")) == 2
   tab.drop_files(css(".drop-zone"), ["good.json"])
   expect stamps(tab) == "worked worked failed failed failed untested"
+}
+
+test "a made-up building outlasts a reload, and a trip through a file" {
+  drawn = buildings.inspected(each(1, 2))
+  tab = open_tab("/")
+  tab.add_file("made-up.json", "application/json", saved.write(drawn).bytes)
+  run(tab, "Open a file…")
+  tab.type(css("input[type=file]"), "made-up.json")
+  tab.reload()
+  run(tab, "Save to a file")
+  expect saved.read(tab.downloads()[0].text()) == drawn
 }
 
 test "a stored sheet that can't be read is owned up to" {
