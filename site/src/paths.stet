@@ -60,6 +60,14 @@ pub proof fn leads_onward(links: [Link], from: Int, middle: Int, to: Int) {
   }
 }
 
+pub proof fn leads_if_crossed(links: [Link], link: Link, from: Int, to: Int) {
+  claim if can_cross(links, link, from, to) { leads(links, from, to) } by {
+    leads_along(links, link)
+    leads_onward(links, from, link.from, link.to)
+    leads_onward(links, from, link.to, to)
+  }
+}
+
 pub proof fn crosses_each_step(links: [Link], way: Way, from: Int, to: Int) {
   require joins(links, way, from, to)
   claim every link in way.steps { can_cross(links, link, from, to) }

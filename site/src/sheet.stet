@@ -289,11 +289,34 @@ pub fn Sheet.checks_for(self, detector: Int) -> List<Check> {
         and leads(@wiring.links, detector, check.equipment))
   }
 
+  claim result.all_distinct(check => check)
+
   reached = routes.downstream(@wiring.links, detector)
   operated = @parts.keys().filter(number => reached.has(number) and @has_role(number, :effect))
   operated.map(equipment => Check { detector, equipment })
 }
 
 pub fn Sheet.all_checks(self) -> List<Check> {
-  @with_role(:cause).flat_map(detector => @checks_for(detector.number))
+  claim every check: Check {
+    result.has(check)
+      == (has_ends(@parts, check) and leads(@wiring.links, check.detector, check.equipment))
+  }
+
+  claim result.all_distinct(check => check)
+
+  detectors = @parts.keys().filter(number => @has_role(number, :cause))
+  var checks = List<Check>()
+  for at, detector in detectors {
+    invariant checks.all_distinct(check => check)
+    invariant every check: Check {
+      checks.has(check)
+        == (detectors[..at].has(check.detector)
+          and @has_role(check.equipment, :effect)
+          and leads(@wiring.links, check.detector, check.equipment))
+    }
+
+    checks += @checks_for(detector)
+  }
+
+  checks
 }
