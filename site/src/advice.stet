@@ -1,7 +1,7 @@
 // Where to send the technician, and which detector to try next.
-import ./diagnosis { Diagnosis }
-import ./logbook { Check }
-import ./paths { Link }
+import ./diagnosis { Diagnosis, is_only_way, really_works }
+import ./logbook { Check, Logbook, shows }
+import ./paths { Link, Way, joins, touches }
 import ./routes
 
 // A suspect, and how many of the failures a break in it would explain by itself.
@@ -9,25 +9,95 @@ pub data Lead { link: Link, explains: Int }
 
 // The best leads come first.
 pub fn rank_suspects(links: [Link], suspects: [Link], failures: [Check]) -> List<Lead> {
+  claim is_permutation(result.map(lead => lead.link), suspects)
+  claim every lead in result {
+    lead.explains == failures.count(check => is_only_way(links, lead.link, check))
+  }
+
+  claim every at in 1..result.size { result[at - 1].explains >= result[at].explains }
+
+  // The harm would be to blame it all on a link whose break would have left something working.
+  claim every lead in result {
+    if lead.explains == failures.size {
+      every check in failures { not really_works(links, [lead.link], check) }
+    }
+  }
+
   needed = failures.map(check => diagnosis.proved_by(links, check))
   leads =
     suspects.map(link => Lead { link, explains: needed.count(some_links => some_links.has(link)) })
   leads.sorted_by(lead => (-lead.explains, lead.link.from, lead.link.to))
 }
 
+// If one broken link is behind all that was seen, it's hatched, and no lead explains more.
+pub proof fn lone_break_is_a_best_lead(
+  log: Logbook,
+  links: [Link],
+  broken: Link,
+  failures: [Check],
+) {
+  require every check: Check {
+    if shows(log, links, check, :worked) { really_works(links, [broken], check) }
+  }
+
+  require failures.size > 0 and every check in failures {
+    shows(log, links, check, :failed)
+      and really_works(links, [], check)
+      and not really_works(links, [broken], check)
+  }
+
+  spec ranked = rank_suspects(links, diagnosis.diagnose(log, links).suspects, failures)
+  claim ranked.has(Lead { link: broken, explains: failures.size })
+
+  prove every check in failures { is_only_way(links, broken, check) } by {
+    prove every way: Way {
+      if joins(links, way, check.detector, check.equipment) {
+        way.steps.has(broken) and paths.can_cross(links, broken, check.detector, check.equipment)
+      }
+    } by {
+      paths.crosses_each_step(links, way, check.detector, check.equipment)
+    }
+  }
+
+  prove is_only_way(links, broken, failures[0])
+  diagnosis.never_clears_a_broken_link(log, links, [broken])
+}
+
 // Whether the results are just what they'd be if this part did nothing.
 pub fn could_be_dead(links: [Link], part: Int, failures: [Check], successes: [Check]) -> Bool {
+  claim result
+    == ((every check in failures { not works_without(links, part, check) })
+      and every check in successes { works_without(links, part, check) })
+
   rest = links.filter(link => link.from != part and link.to != part)
+  prove every check: Check {
+    paths.leads(rest, check.detector, check.equipment) == works_without(links, part, check)
+  }
+
   not failures.any(check => gets_through(rest, check))
     and successes.all(check => gets_through(rest, check))
 }
 
+spec fn works_without(links: [Link], part: Int, check: Check) -> Bool {
+  any way: Way {
+    joins(links, way, check.detector, check.equipment)
+      and every link in way.steps { not touches(link, part) }
+  }
+}
+
 fn gets_through(links: [Link], check: Check) -> Bool {
+  claim result == paths.leads(links, check.detector, check.equipment)
+
   routes.downstream(links, check.detector).has(check.equipment)
 }
 
 // The failures that no broken link can explain, since the signal had a way of proved links.
 pub fn contradictions(proved: [Link], failures: [Check]) -> List<Check> {
+  claim every check: Check {
+    result.has(check)
+      == (failures.has(check) and paths.leads(proved, check.detector, check.equipment))
+  }
+
   failures.filter(check => gets_through(proved, check))
 }
 

@@ -46,6 +46,13 @@ test "the link that two failures share is the best lead" {
   expect leads.map(lead => (lead.link.to, lead.explains)) == [(2, 2), (3, 1), (4, 1)]
 }
 
+test "a link that has a way round explains no failure by itself" {
+  diamond = links_of([(1, 2), (2, 3), (2, 4), (3, 5), (4, 5), (5, 6)])
+  leads = rank_suspects(diamond, diamond.reversed(), checks([(1, 6)]))
+  expect leads.map(lead => (lead.link.from, lead.link.to, lead.explains))
+    == [(1, 2, 1), (5, 6, 1), (2, 3, 0), (2, 4, 0), (3, 5, 0), (4, 5, 0)]
+}
+
 test "a failure on a proved way is a contradiction" {
   expect contradictions(chain, checks([(1, 20), (2, 20)])) == checks([(1, 20)])
 }

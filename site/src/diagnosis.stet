@@ -12,6 +12,9 @@ pub table Standing | title: Str {
 }
 
 pub fn Diagnosis.standing(self, link: Link) -> Standing {
+  claim (result is :suspect) == @suspects.has(link)
+  claim (result is :proved) == (@proved.has(link) and not @suspects.has(link))
+
   if @suspects.has(link) { :suspect } else if @proved.has(link) { :proved } else { :unproved }
 }
 
@@ -19,7 +22,7 @@ spec fn is_on_route(links: [Link], link: Link, check: Check) -> Bool {
   can_cross(links, link, check.detector, check.equipment)
 }
 
-spec fn is_only_way(links: [Link], link: Link, check: Check) -> Bool {
+pub spec fn is_only_way(links: [Link], link: Link, check: Check) -> Bool {
   is_on_route(links, link, check) and must_cross(links, link, check.detector, check.equipment)
 }
 
@@ -98,7 +101,7 @@ fn add_all(edit found: Set<Link>, links: [Link]) {
 }
 
 // What really happens in a building whose `broken` links carry nothing.
-spec fn really_works(links: [Link], broken: [Link], check: Check) -> Bool {
+pub spec fn really_works(links: [Link], broken: [Link], check: Check) -> Bool {
   any way: Way {
     joins(links, way, check.detector, check.equipment)
       and every link in broken { not way.steps.has(link) }
