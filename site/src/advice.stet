@@ -111,6 +111,13 @@ data Candidate { detector: Int, probes: List<Probe> }
 
 // `open` has the checks that are untested or stale. In a tie, the lowest detector wins.
 pub fn suggest(links: [Link], found: Diagnosis, failures: [Check], open: [Check]) -> Suggestion? {
+  // She's never told that she has finished when she hasn't, nor sent to see something again.
+  claim (result is none) == open.is_empty()
+  claim if result is some(next) {
+    not next.watch.is_empty()
+      and every equipment in next.watch { open.has(Check { detector: next.detector, equipment }) }
+  }
+
   proved = Set.of(found.proved)
   probes = open.map(check => {
     Probe { check, proves: diagnosis.proved_by(links, check).filter(link => not proved.has(link)) }
@@ -130,20 +137,51 @@ fn could_work(
   failures: [Check],
   take probes: List<Probe>,
 ) -> List<Probe> {
-  for failure in failures {
+  claim every probe: Probe {
+    result.has(probe)
+      == ((old probes).has(probe)
+        and every failure in failures { not would_contradict(links, proved, probe, failure) })
+  }
+
+  for at, failure in failures {
+    invariant every probe: Probe {
+      probes.has(probe)
+        == ((old probes).has(probe)
+          and every done in failures[..at] { not would_contradict(links, proved, probe, done) })
+    }
+
     route = routes.route(links, failure.detector, failure.equipment)
-    if gets_through(route.filter(link => proved.has(link)), failure) { continue }
-    probes.retain(probe => {
-      not gets_through(route.filter(link => proved.has(link) or probe.proves.has(link)), failure)
-    })
+    if is_cleared(route, proved, [], failure) { continue }
+    probes.retain(probe => not is_cleared(route, proved, probe.proves, failure))
   }
 
   probes
 }
 
+// A failure that's a contradiction already rules nothing out.
+spec fn would_contradict(links: [Link], proved: Set<Link>, probe: Probe, failure: Check) -> Bool {
+  has_proved_way(links, proved, probe.proves, failure)
+    and not has_proved_way(links, proved, [], failure)
+}
+
+spec fn has_proved_way(links: [Link], proved: Set<Link>, newly: [Link], check: Check) -> Bool {
+  any way: Way {
+    joins(links, way, check.detector, check.equipment)
+      and every link in way.steps { proved.has(link) or newly.has(link) }
+  }
+}
+
+fn is_cleared(route: [Link], proved: Set<Link>, newly: [Link], check: Check) -> Bool {
+  claim result == has_proved_way(route, proved, newly, check)
+
+  gets_through(route.filter(link => proved.has(link) or newly.has(link)), check)
+}
+
 // Supposes that one suspect is broken, each as likely as the next, and picks the detector whose
 // results would leave the fewest that could be it.
 fn narrowing(suspects: [Link], probes: [Probe]) -> Suggestion? {
+  claim if result is some(next) { is_among(next, probes) }
+
   options = candidates(probes)
   best = try options.min_by(option => option.confusion(suspects))
   if best.confusion(suspects) == suspects.size * suspects.size { return none }
@@ -159,6 +197,8 @@ fn Candidate.confusion(self, suspects: [Link]) -> Int {
 
 // Picks the detector that could prove the most links that aren't proved yet.
 fn surveying(probes: [Probe]) -> Suggestion? {
+  claim if result is some(next) { is_among(next, probes) } else { probes.is_empty() }
+
   options = candidates(probes)
   best = try options.min_by(option => -Set.of(option.probes.flat_map(probe => probe.proves)).size)
   best.suggestion(:survey)
@@ -169,10 +209,27 @@ fn Candidate.suggestion(self, purpose: Purpose) -> Suggestion {
 }
 
 fn candidates(probes: [Probe]) -> List<Candidate> {
+  claim result.is_empty() == probes.is_empty()
+  claim every option in result { is_group(option.probes, option.detector, probes) }
+
   var groups = Map<Int, List<Probe>>()
-  for probe in probes.sorted_by(it => (it.check.detector, it.check.equipment)) {
+  for at, probe in probes.sorted_by(it => (it.check.detector, it.check.equipment)) {
+    invariant groups.is_empty() == (at == 0)
+    invariant every detector, group in groups { is_group(group, detector, probes) }
+
     groups.get_or_insert(probe.check.detector, []).push(probe)
   }
 
   groups.map((detector, group) => Candidate { detector, probes: group })
+}
+
+spec fn is_group(group: [Probe], detector: Int, probes: [Probe]) -> Bool {
+  not group.is_empty()
+    and every probe in group { probe.check.detector == detector and probes.has(probe) }
+}
+
+spec fn is_among(next: Suggestion, probes: [Probe]) -> Bool {
+  not next.watch.is_empty() and every equipment in next.watch {
+    any probe in probes { probe.check == Check { detector: next.detector, equipment } }
+  }
 }

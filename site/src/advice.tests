@@ -64,6 +64,14 @@ test "a test that's bound to fail in the same way isn't offered as narrowing" {
   expect next?.purpose == :survey
 }
 
+test "a contradiction elsewhere doesn't stop the suspects from being narrowed" {
+  found = Diagnosis { proved: links_of([(5, 21)]), suspects: chain }
+  failed = checks(each([(5, 21), (1, 20)], [(1, 20), (5, 21)]))
+  expect contradictions(found.proved, failed) == checks([(5, 21)])
+  expect suggest(links, found, failed, checks([(2, 20), (3, 20), (4, 20)]))
+    == Suggestion { detector: 3, watch: [20], purpose: :narrow }
+}
+
 test "a door that fails by two separate feeds could itself be dead" {
   feeds = links_of([(1, 3), (2, 3)])
   expect [1, 2, 3].filter(part => could_be_dead(feeds, part, checks([(1, 3), (2, 3)]), [])) == [3]

@@ -71,6 +71,9 @@ fn upstream(links: [Link], end: Int) -> Set<Int> {
 // Every link that the signal can cross between two parts, by any of its ways.
 pub fn route(links: [Link], from: Int, to: Int) -> List<Link> {
   claim every link: Link { result.has(link) == can_cross(links, link, from, to) }
+  claim every way: Way { joins(result, way, from, to) == joins(links, way, from, to) } by {
+    if joins(links, way, from, to) { paths.crosses_each_step(links, way, from, to) }
+  }
 
   fed = downstream(links, from)
   feeding = upstream(links, to)
@@ -85,10 +88,6 @@ pub fn sole_links(links: [Link], from: Int, to: Int) -> List<Link> {
 
   // A way round could only be on the route, which is much quicker to search than the whole sheet.
   crossed = route(links, from, to)
-  prove every way: Way { joins(crossed, way, from, to) == joins(links, way, from, to) } by {
-    if joins(links, way, from, to) { paths.crosses_each_step(links, way, from, to) }
-  }
-
   crossed.filter(link => needs(crossed, link, from, to))
 }
 
