@@ -1,5 +1,8 @@
+import ./buildings
+import ./expected
 import ./model { all_ways, links_of }
 import ./sample
+import ./sheet { Sheet }
 
 fn checks(pairs: [(Int, Int)]) -> List<Check> {
   pairs.map(((detector, equipment)) => Check { detector, equipment })
@@ -27,6 +30,16 @@ test "equipment that says nothing about a suspect needn't be watched" {
 test "a test that can't tell suspects apart isn't said to" {
   expect suggest(links, chain_is_suspect, failures, checks([(5, 21)]))
     == Suggestion { detector: 5, watch: [21], purpose: :survey }
+}
+
+test "a test that every suspect would fail alike doesn't narrow them" {
+  fork = links_of([(1, 10), (2, 10), (10, 11), (11, 20), (11, 21), (1, 20)])
+  found = Diagnosis {
+    proved: links_of([(1, 10), (11, 20), (1, 20)]),
+    suspects: links_of([(10, 11)]),
+  }
+
+  expect suggest(fork, found, failures, checks([(2, 21)]))?.purpose == :survey
 }
 
 test "with no suspects, the next test proves the most that's new" {
@@ -102,4 +115,20 @@ test "wherever the sample is broken, following the advice makes that link a best
     expect rank_suspects(wires, found.suspects, failed)
       .has(Lead { link: broken, explains: failed.size })
   }
+}
+
+fn next_test(drawn: Sheet) -> Suggestion? {
+  wires = drawn.wiring.links
+  open = drawn.all_checks().filter(check => drawn.reading(check).is_open())
+  suggest(
+    wires,
+    diagnosis.diagnose(drawn.log, wires),
+    diagnosis.checks_that(drawn.log, wires, :failed),
+    open,
+  )
+}
+
+test "in a made-up building, the next test is the model's" (seed: u32) {
+  drawn = buildings.inspected(seed)
+  expect next_test(drawn) == expected.next_test(drawn)
 }

@@ -1,25 +1,30 @@
 // Made-up buildings, which are small enough for the model and tangled enough to have ways round.
 import random
+import ./expected
 import ./parts { Cell, Kind }
 import ./paths { Link }
 import ./sheet { Sheet }
 
 const kinds: List<Kind> = [
   :detector, :detector, :detector, :detector, :zone, :zone, :relay, :relay, :relay, :bell, :door,
-  :fan,
+  :door, :fan,
 ]
 
 // A building that has no results yet.
-pub fn wired(seed: u32) -> Sheet {
+fn wired(seed: u32) -> Sheet {
   var rng = random.new(seed), drawn = Sheet("Café \"{seed}\"")
   for row, kind in kinds {
     _ = drawn.add_part(kind, kind.title, Cell { column: parts.columns_for(kind.role).0, row })
   }
 
-  // The sheet refuses some of these. Most skip only a few parts, which makes the routes long.
-  for _ in 0..15 + rng.below(25) {
-    from = 1 + rng.below(9)
-    _ = drawn.connect(Link { from, to: max(from, 4) - 1 + rng.below(6) })
+  for from in 1..=4 { _ = drawn.connect(Link { from, to: 5 + rng.below(2) }) }
+  for to in 7..=13 {
+    _ = drawn.connect(Link { from: 5 + rng.below(min(to - 5, 5)), to })
+  }
+
+  // These make the ways round. The sheet refuses some of them.
+  for _ in 0..rng.below(16) {
+    _ = drawn.connect(Link { from: 4 + rng.below(6), to: 5 + rng.below(7) })
   }
 
   drawn
@@ -29,7 +34,7 @@ pub fn wired(seed: u32) -> Sheet {
 pub fn inspected(seed: u32) -> Sheet {
   var rng = random.new(Int(seed) + 1), drawn = wired(seed)
   for check in copy drawn.all_checks() {
-    if rng.below(2) == 0 {
+    if rng.below(3) > 0 {
       drawn.mark(check, if rng.below(3) == 0 { :failed } else { :worked })
     }
   }
@@ -40,4 +45,12 @@ pub fn inspected(seed: u32) -> Sheet {
 
   if rng.below(4) == 0 { drawn.remove_part(1 + rng.below(kinds.size)) }
   drawn
+}
+
+test "the buildings often have each of the awkward cases" {
+  made = List.filled_by(100, seed => inspected(u32(seed)))
+  expect made.count(it => not expected.checks(it, :stale).is_empty()) >= 10
+  expect made.count(it => it.log.observations.any((_, seen) => seen.route.size > 6)) >= 10
+  narrowed = made.filter(it => expected.next_test(it)?.purpose == :narrow)
+  expect narrowed.count(it => not expected.contradictions(it, expected.proved(it)).is_empty()) >= 5
 }

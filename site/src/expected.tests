@@ -1,0 +1,101 @@
+// What the page should say about a sheet, worked out from README.md by listing every way. It shares
+// only types with the code that it checks.
+import ./advice { Suggestion }
+import ./logbook { Check, Reading }
+import ./model { all_ways }
+import ./paths { Link }
+import ./sheet { Sheet }
+
+pub fn detectors(drawn: Sheet) -> List<Int> {
+  drawn.parts.keys().filter(number => drawn.parts[number].kind is :detector).sorted()
+}
+
+pub fn equipment(drawn: Sheet) -> List<Int> {
+  drawn.parts.keys().filter(number => drawn.parts[number].kind is :bell | :door | :fan).sorted()
+}
+
+pub fn ways(drawn: Sheet, check: Check) -> List<List<Link>> {
+  all_ways(drawn.wiring.links, check.detector, check.equipment)
+}
+
+// This is none if the two aren't wired together, and nobody saw them when they were.
+pub fn reading(drawn: Sheet, check: Check) -> Reading? {
+  crossed = Set.of(ways(drawn, check).flatten())
+  seen = drawn.log.observations.get(check)
+    else return if crossed.is_empty() { none } else { :untested }
+  if Set.of(seen.route) != crossed { return :stale }
+  if seen.outcome is :worked { :worked } else { :failed }
+}
+
+pub fn checks(drawn: Sheet, wanted: Reading) -> List<Check> {
+  pairs = detectors(drawn)
+    .flat_map(detector => equipment(drawn).map(it => Check { detector, equipment: it }))
+  pairs.filter(check => reading(drawn, check) == wanted)
+}
+
+// The links whose break would each make this check fail.
+pub fn needed(drawn: Sheet, check: Check) -> List<Link> {
+  found = ways(drawn, check)
+  drawn.wiring.links.filter(link => not found.is_empty() and found.all(way => way.has(link)))
+}
+
+pub fn proved(drawn: Sheet) -> List<Link> {
+  found = checks(drawn, :worked).flat_map(check => needed(drawn, check))
+  drawn.wiring.links.filter(link => found.has(link))
+}
+
+pub fn suspects(drawn: Sheet) -> List<Link> {
+  accused = checks(drawn, :failed).flat_map(check => ways(drawn, check).flatten())
+  cleared = proved(drawn)
+  drawn.wiring.links.filter(link => accused.has(link) and not cleared.has(link))
+}
+
+// The failures that have a way made only of these links.
+pub fn contradictions(drawn: Sheet, sound: [Link]) -> List<Check> {
+  checks(drawn, :failed)
+    .filter(check => ways(drawn, check).any(way => way.all(link => sound.has(link))))
+}
+
+pub fn next_test(drawn: Sheet) -> Suggestion? {
+  (sound, hatched) = (proved(drawn), suspects(drawn))
+  open = (checks(drawn, :untested) + checks(drawn, :stale)).filter(
+    check => not ways(drawn, check).is_empty()
+  )
+  telling = open.filter(check => {
+    needed(drawn, check).any(link => hatched.has(link))
+      and contradictions(drawn, sound + needed(drawn, check)) == contradictions(drawn, sound)
+  })
+
+  // Each suspect is broken in turn, and those that would look the same are left.
+  var best: Suggestion? = none, fewest_left = hatched.size * hatched.size
+  for detector in detectors(drawn) {
+    own = telling.filter(check => check.detector == detector)
+    failing = hatched.map(broken => own.filter(check => needed(drawn, check).has(broken)))
+    left = failing.sum(seen => failing.count(other => other == seen))
+    if left >= fewest_left { continue }
+    fewest_left = left
+    best = Suggestion {
+      detector,
+      watch: own.map(check => check.equipment).sorted(),
+      purpose: :narrow,
+    }
+  }
+
+  if best is not none { return best }
+  var most_new = -1
+  for detector in detectors(drawn) {
+    own = open.filter(check => check.detector == detector)
+    new = drawn.wiring.links.count(
+      link => not sound.has(link) and own.any(check => needed(drawn, check).has(link))
+    )
+    if own.is_empty() or new <= most_new { continue }
+    most_new = new
+    best = Suggestion {
+      detector,
+      watch: own.map(check => check.equipment).sorted(),
+      purpose: :survey,
+    }
+  }
+
+  best
+}
