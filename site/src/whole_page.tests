@@ -1,0 +1,108 @@
+// No claim says what a view draws, or what it hands to the rules. So these open made-up buildings,
+// and compare all that the page says with the model.
+import test_tabs { BrowserTab, css, open_tab }
+import ./buildings
+import ./expected
+import ./logbook { Check, Reading }
+import ./model { all_ways }
+import ./paths { Link }
+import ./reading_back { checklist, links_drawn, links_traced, next_test, stamps }
+import ./saved
+import ./sheet { Sheet }
+import ./wording
+
+with test_tabs
+
+// Between them they have stale results, contradictions, ways round, and nothing left to try.
+fn building() -> Sheet { buildings.inspected(each(2, 3, 11, 13, 14, 15)) }
+
+fn opened(drawn: Sheet) -> BrowserTab {
+  tab = open_tab("/")
+  tab.store(:unsent, "sheet", saved.write(drawn))
+  tab.reload()
+  tab
+}
+
+fn named(links: [Link]) -> List<Text> { links.map(link => "{link.from}-{link.to}").sorted() }
+
+// What's stamped beside equipment that isn't highlighted.
+fn worst(drawn: Sheet, equipment: Int) -> Reading {
+  readings = expected.detectors(drawn)
+    .filter_map(detector => expected.reading(drawn, Check { detector, equipment }))
+  [Reading.failed, :worked, :stale].first_where(it => readings.has(it)) else :untested
+}
+
+test "the hatching and the matrix are the model's" {
+  set_time_limit(2m)
+  drawn = building()
+  tab = opened(drawn)
+  expect links_drawn(tab, "line") == named(drawn.wiring.links)
+  expect links_drawn(tab, "hatching") == named(expected.suspects(drawn))
+  expect links_drawn(tab, "proved") == named(expected.proved(drawn))
+
+  var cells = List<Text>()
+  for detector in expected.detectors(drawn) {
+    cells.push("{detector} detector")
+    for equipment in expected.equipment(drawn) {
+      cells.push(expected.reading(drawn, Check { detector, equipment })?.name else "–")
+    }
+  }
+
+  expect tab.texts(css("#matrix tbody td")).map(cell => cell.lower_ascii()) == cells
+}
+
+test "each detector's trace, checklist and stamps are the model's" {
+  set_time_limit(2m)
+  drawn = building()
+  tab = opened(drawn)
+  links = drawn.wiring.links
+  for detector in expected.detectors(drawn) {
+    var rows = List<Text>(), stamped = List<Text>(), cut_off = List<Text>()
+    for equipment in expected.equipment(drawn) {
+      reading = expected.reading(drawn, Check { detector, equipment })
+      is_wired = not all_ways(links, detector, equipment).is_empty()
+      stamp = if is_wired and reading is some(own) { own } else { worst(drawn, equipment) }
+      stamped.push(stamp.name)
+      listed = reading else continue
+      name = "{equipment} {drawn.parts[equipment].name}"
+      rows.push("{name}: {listed.name}")
+      if not is_wired { cut_off.push(name) }
+    }
+
+    tab.click("Test Detector ({detector})")
+    expect links_traced(tab)
+      == named(links.filter(link => not all_ways(links, detector, link.from).is_empty()))
+    expect checklist(tab) == rows and stamps(tab) == stamped.join(" ")
+    expect tab.texts(css("#checklist li:has(small) .part-name")) == cut_off
+  }
+}
+
+test "the leads, the cautions and the next test are the model's" {
+  set_time_limit(2m)
+  drawn = building()
+  tab = opened(drawn)
+  failures = expected.checks(drawn, :failed)
+  leads = expected.suspects(drawn)
+    .map(link => {
+      (-failures.count(check => expected.needed(drawn, check).has(link)), link.from, link.to)
+    })
+    .sorted()
+  expect tab.texts(css(".lead .numeral")) == leads.flat_map(((_, from, to)) => ["{from}", "{to}"])
+  expect tab.texts(css("#findings small"))
+    == leads.map(lead => "explains {-lead.0} of {failures.size}")
+
+  var cautions = expected.contradictions(drawn, expected.proved(drawn))
+    .map(check => wording.contradiction(drawn, check))
+  stale = expected.checks(drawn, :stale).size
+  if stale > 0 {
+    cautions.push(
+      "Rewiring has made {stale.with_noun("result", "results")} stale. What's stale isn't counted."
+    )
+  }
+
+  expect tab.texts(css(".caution")) == cautions
+  expect next_test(tab) == match expected.next_test(drawn) {
+    some(next) => wording.suggestion(drawn, next, leads.size)
+    none => "There's nothing left to try: all that's wired to a detector has a result."
+  }
+}
