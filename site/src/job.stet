@@ -23,6 +23,9 @@ pub live is_unreadable = @slot.is_unreadable
 pub var drawn = stored()
 pub var history = undo.History<Sheet>.new(max_steps: 200)
 
+// Whatever a handler does, the browser is left holding the sheet that's on show.
+tested claim @slot.value == saved.from_sheet(@drawn)
+
 // These two don't change when a part is renamed or moved, so the diagnosis isn't made again then.
 pub live links = @drawn.wiring.links
 pub live log = @drawn.log

@@ -1,0 +1,97 @@
+import test_tabs { BrowserTab, css, open_tab }
+import ./parts { Part }
+import ./reading_back { checklist, part, stamps }
+
+with test_tabs
+
+// The sheet that a reload would open.
+fn kept(tab: BrowserTab) -> Sheet {
+  text = tab.stored(:unsent, "sheet") else return sample.library()
+  saved.read(text) else panic("the page stored a sheet that it can't read")
+}
+
+test "the last 200 changes can be undone, and no more" {
+  set_time_limit(5m)
+  tab = open_tab("/")
+  for change in 1..=201 {
+    tab.click(if change % 2 == 1 { "Smoke fan (17) worked" } else { "Smoke fan (17) failed" })
+  }
+
+  for _ in 1..200 { tab.press("ctrl+z") }
+  expect tab.is_enabled("Undo") and checklist(tab)[2] == "17 Smoke fan: failed"
+  tab.press("ctrl+z")
+  expect tab.is_disabled("Undo") and checklist(tab)[2] == "17 Smoke fan: worked"
+}
+
+test "each kind of change is kept, and is just one step to undo and to redo" {
+  set_time_limit(2m)
+  tab = open_tab("/")
+  var versions: List<Sheet> = [kept(tab)]
+  for step in 0..=10 {
+    match step {
+      0 => tab.click("Smoke fan (17) failed")
+      1 => tab.click("Lobby bell (15) wasn't observed")
+      2 => {
+        tab.click("Edit")
+        tab.type("Building", " Town hall ")
+      }
+      3 => tab.click("Add a relay")
+      4 => tab.type("Name", "Spare")
+      5 => {
+        tab.click("Link to…")
+        tab.click(css("[role=menuitem]", text: "11 Door relay"))
+      }
+      6 => tab.press_in("Spare (21)", "right")
+      7 => tab.click("Unlink Door relay (11)")
+      8 => {
+        tab.click(part(10))
+        tab.click("Remove part")
+      }
+      9 => {
+        tab.click("Sheet")
+        tab.click("Clear all results")
+      }
+      else => {
+        tab.click("Sheet")
+        tab.click("Start a blank sheet")
+      }
+    }
+
+    expect kept(tab) != versions.last()
+    versions.push(kept(tab))
+  }
+
+  expect versions[3].building == "Town hall"
+  expect versions[7].parts[21]
+    == Part { number: 21, kind: :relay, name: "Spare", cell: Cell { column: 3, row: 0 } }
+  for earlier in reverse versions[..versions.size - 1] {
+    tab.click("Undo")
+    expect kept(tab) == earlier
+  }
+
+  expect tab.is_disabled("Undo")
+  for later in versions[1..] {
+    tab.click("Redo")
+    expect kept(tab) == later
+  }
+}
+
+test "a name that's typed again is a step of its own" {
+  tab = open_tab("/")
+  tab.click("Edit")
+  tab.type("Building", "Town hall")
+  tab.focus("Help")
+  tab.type("Building", "Baths")
+  tab.click("Undo")
+  expect kept(tab).building == "Town hall"
+}
+
+test "a new change leaves nothing to redo, and a reload nothing to undo" {
+  tab = open_tab("/")
+  tab.click("Smoke fan (17) worked")
+  tab.click("Undo")
+  tab.click("Lobby bell (15) failed")
+  expect tab.is_disabled("Redo") and tab.is_enabled("Undo")
+  tab.reload()
+  expect tab.is_disabled("Undo") and stamps(tab) == "failed worked untested failed failed untested"
+}
