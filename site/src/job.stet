@@ -39,6 +39,7 @@ var typing_in: Field? = none
 
 // Each change is one step for Undo, unless it changes nothing.
 fn change(make_change: fn(edit Sheet), field: Field? = none) {
+  catch_up()
   var next = copy @drawn
   make_change(edit next)
   if next == @drawn { return }
@@ -54,6 +55,9 @@ fn stored() -> Sheet {
 
 fn store() { @slot.set(saved.from_sheet(@drawn)) }
 
+// Another tab may have saved something that this one hasn't heard of yet.
+fn catch_up() { @slot.read_again() }
+
 // The history goes, or an Undo here would erase what was done there.
 fn follow_other_tab() {
   @drawn = stored()
@@ -64,11 +68,13 @@ fn follow_other_tab() {
 pub fn stop_typing() { @typing_in = none }
 
 pub fn step_back() {
+  catch_up()
   stop_typing()
   if @history.undo(edit @drawn) { store() }
 }
 
 pub fn step_forward() {
+  catch_up()
   stop_typing()
   if @history.redo(edit @drawn) { store() }
 }

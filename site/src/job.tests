@@ -95,3 +95,44 @@ test "a new change leaves nothing to redo, and a reload nothing to undo" {
   tab.reload()
   expect tab.is_disabled("Undo") and stamps(tab) == "failed worked untested failed failed untested"
 }
+
+test "two tabs that mark in turn, without waiting, lose nothing" {
+  (first, second) = (open_tab("/"), open_tab("/"))
+  first.click("Smoke fan (17) worked")
+  second.click("Lobby bell (15) failed")
+  first.click("East fire door (18) worked")
+  second.click("Landing bell (16) failed")
+  for tab in [first, second] {
+    expect test_tabs.becomes_true(
+      5s,
+      () => stamps(tab) == "failed failed worked worked failed untested",
+    )
+  }
+}
+
+test "a result that another tab saved a moment ago isn't overwritten" {
+  set_time_limit(2m)
+  tab = open_tab("/")
+  tab.click("Lobby bell (15) failed")
+  tab.click("East fire door (18) worked")
+  tab.click("Undo")
+  var theirs = kept(tab)
+  theirs.mark(Check { detector: 3, equipment: 17 }, :worked)
+  tab.store(:unsent, "sheet", saved.write(theirs), is_heard: false)
+  tab.click(each("Landing bell (16) failed", "Undo", "Redo"))
+  expect kept(tab).reading(Check { detector: 3, equipment: 17 }) == :worked
+}
+
+test "when the browser's storage is full, the results stay on the page until they can be kept" {
+  tab = open_tab("/")
+  tab.click("Smoke fan (17) worked")
+  tab.set_storage_full(true)
+  tab.click("Lobby bell (15) failed")
+  tab.click("Landing bell (16) failed")
+  tab.click("Undo")
+  expect stamps(tab) == "failed worked worked failed failed untested"
+  tab.set_storage_full(false)
+  tab.click("Redo")
+  tab.reload()
+  expect stamps(tab) == "failed failed worked failed failed untested"
+}
