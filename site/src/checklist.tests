@@ -32,6 +32,18 @@ test "a success from another detector takes the hatching off the link that it pr
   expect links_drawn(tab, "hatching") == ["10-11", "11-19", "7-10"]
 }
 
+test "the boxes on the drawing and the buttons in the list mark and show the same result" {
+  tab = open_tab("/")
+  for outcome in ["failed", "worked"] {
+    tab.click(css("[data-part='17'] .tick-box.{outcome}"))
+    expect checklist(tab)[2] == "17 Smoke fan: {outcome}"
+    expect tab.name_of(css("#checklist li:nth-child(3) [aria-pressed=true]"))
+      == "Smoke fan (17) {outcome}"
+    expect tab.count(css("[data-part='17'] .ticked")) == 1
+    expect tab.count(css("[data-part='17'] .ticked.{outcome}")) == 1
+  }
+}
+
 test "the stair fan's success proves neither its duty relay nor its standby" {
   tab = open_tab("/")
   tab.click("Test Stair head (5)")

@@ -61,8 +61,9 @@ test "the arrow keys move a part" {
   expect place_of(tab, 10) == "translate(322 218)"
 }
 
-test "nothing can be dragged while testing" {
+test "nothing can be dragged or nudged while testing" {
   tab = open_tab("/")
+  tab.press_in("Lobby (2)", "up")
   tab.drag(part(18), part(15))
   expect tab.is_disabled("Undo")
 }

@@ -59,6 +59,15 @@ test "if the doors fail by both of its feeds, the door relay itself is named" {
   expect tab.is_visible("One dead part would. Check Door relay (11) first.")
 }
 
+test "a part that has passed a signal on isn't named as dead" {
+  tab = open_tab("/")
+  tab.click("Test Stair head (5)")
+  tab.click("East fire door (18) failed")
+  expect tab.texts(css(".verdict"))[1] == "One dead part would. Check Door relay (11) first."
+  tab.click("West fire door (19) worked")
+  expect tab.texts(css(".verdict"))[1] == "Look for more than one fault."
+}
+
 test "a failure on a proved route is pointed out, and doesn't just vanish" {
   tab = open_tab("/")
   tab.click("Test Reading room (4)")

@@ -26,3 +26,10 @@ test "the key says what each part feeds, and counts its results" {
   expect listed[7] == "8 | stairwell | zone | 9, 11, 12, 13 | "
   expect listed[17] == "18 | east fire door | door |  | 1 failed 2 untested"
 }
+
+test "the key calls equipment that's wired to nothing untested" {
+  tab = open_tab("/")
+  tab.click("Edit")
+  tab.click("Add a fan")
+  expect rows(tab, "#parts", 5)[20] == "21 | fan | fan |  | untested"
+}

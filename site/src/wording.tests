@@ -1,0 +1,19 @@
+import ./sample
+
+test "a survey owns up to the suspects that it can't tell apart" {
+  next = Suggestion { detector: 5, watch: [15, 16, 20], purpose: :survey }
+  step = "Trip Stair head (5), and watch Lobby bell (15), Landing bell (16) and Stair fan (20)."
+  expect suggestion(sample.library(), next, each(0, 1)) == "Carry on with the inspection. {step}"
+  expect suggestion(sample.library(), next, 2)
+    == "No test that's left can tell the hatched links apart, so carry on with the rest. {step}"
+  expect suggestion(sample.library(), Suggestion { ..next, purpose: :narrow }, 2)
+    == "{step} That best tells the hatched links apart."
+}
+
+test "the last hatched link isn't called the answer unless it explains every failure" {
+  expect verdict(2, [Lead { link: Link { from: 11, to: 18 }, explains: 1 }])
+    == "1 link is in doubt, but no one break explains every failure."
+}
+
+expect refusal(sample.library(), Link { from: 15, to: 11 }, :from_equipment)
+  == "Lobby bell (15) is the end of the line, so it can't feed anything."
