@@ -143,13 +143,7 @@ fn could_work(
         and every failure in failures { not would_contradict(links, proved, probe, failure) })
   }
 
-  for at, failure in failures {
-    invariant every probe: Probe {
-      probes.has(probe)
-        == ((old probes).has(probe)
-          and every done in failures[..at] { not would_contradict(links, proved, probe, done) })
-    }
-
+  for failure in failures {
     route = routes.route(links, failure.detector, failure.equipment)
     if is_cleared(route, proved, [], failure) { continue }
     probes.retain(probe => not is_cleared(route, proved, probe.proves, failure))

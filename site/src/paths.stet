@@ -62,6 +62,7 @@ pub proof fn leads_onward(links: [Link], from: Int, middle: Int, to: Int) {
 
 pub proof fn leads_if_crossed(links: [Link], link: Link, from: Int, to: Int) {
   claim if can_cross(links, link, from, to) { leads(links, from, to) } by {
+    // The stretch before the link, the link and the stretch after it join up.
     leads_along(links, link)
     leads_onward(links, from, link.from, link.to)
     leads_onward(links, from, link.to, to)
@@ -86,6 +87,7 @@ pub proof fn keeps_its_route(before: [Link], after: [Link], from: Int, to: Int) 
     can_cross(after, link, from, to) == can_cross(before, link, from, to)
   }
 
+  // The stretches on each side of a crossed link are on the route, and so are kept.
   prove every link: Link {
     if can_cross(before, link, from, to) { can_cross(after, link, from, to) }
   } by {
@@ -98,6 +100,7 @@ pub proof fn keeps_its_route(before: [Link], after: [Link], from: Int, to: Int) 
     keeps_stretch(before, after, from, link.to, to, to)
   }
 
+  // Fewer links can't open a new way.
   prove every link: Link {
     if can_cross(after, link, from, to) { can_cross(before, link, from, to) }
   } by {
@@ -116,6 +119,8 @@ proof fn keeps_stretch(before: [Link], after: [Link], from: Int, start: Int, end
     if joins(before, way, start, end) { joins(after, way, start, end) }
   } by {
     crosses_each_step(before, way, start, end)
+
+    // Each step can be reached from `from`, and leads on to `to`.
     prove every link in way.steps { after.has(link) } by {
       leads_onward(before, from, start, link.from)
       leads_onward(before, link.to, end, to)

@@ -75,8 +75,6 @@ fn with_parts(building: Str, listed: [Part], limit: Int) -> Sheet? {
   for at, part in listed {
     invariant has_parts(drawn, listed[..at])
     invariant drawn.next_number == if at == 0 { 1 } else { listed[at - 1].number + 1 }
-    invariant drawn.building == building and drawn.next_number <= max(limit, 1)
-    invariant drawn.wiring.links.is_empty() and drawn.log.observations.is_empty()
 
     if part.number >= limit { return none }
     drawn.skip_to_number(part.number)
@@ -103,8 +101,6 @@ fn connect_all(edit drawn: Sheet, links: [Link]) -> Bool {
 
   for at, link in links {
     invariant drawn.wiring.links == links[..at]
-    invariant drawn.building == old drawn.building and drawn.next_number == old drawn.next_number
-    invariant identical(drawn.parts, old drawn.parts) and identical(drawn.log, old drawn.log)
 
     // A loop among the first few links would be a loop among them all.
     proof paths.leads_with_more(drawn.wiring.links, links, link.to, link.from)
