@@ -34,6 +34,16 @@ test "following two suggestions narrows the fault to one link" {
   expect next_test(tab).starts_with("Carry on with the inspection. Trip Kitchen (1)")
 }
 
+test "the reading room isn't offered as narrowing when it's bound to fail as the corridor did" {
+  tab = open_tab("/")
+  tab.click("Smoke fan (17) failed")
+  tab.click("Test Stair head (5)")
+  tab.click("East fire door (18) worked")
+  tab.click("West fire door (19) worked")
+  expect links_drawn(tab, "hatching") == ["10-11", "10-17", "7-10"]
+  expect next_test(tab).starts_with("No test that's left can tell the hatched links apart")
+}
+
 test "after the repair, a good test clears the hatching" {
   tab = open_tab("/")
   tab.click("East fire door (18) worked")
