@@ -32,16 +32,37 @@ link that the signal could cross between the two. These rules are proved, for an
 | A link is suspect just when it isn't proved, and is on the route of a failure that isn't stale. | diagnosis.stet |
 | If what's marked as worked really does work, no broken link is ever called proved. | diagnosis.stet |
 | A result is stale just while its route differs from the one that it was seen on, so putting the wiring back restores it. | logbook.stet |
-| Equipment reads as untested just when nobody has observed it. Marking one result changes no other, and a new part has none. | logbook.stet, sheet.stet |
+| Equipment reads as untested just when nobody has observed it. Over all its detectors, a current failure outweighs a current success, which outweighs a stale result. | logbook.stet |
+| Marking or rubbing out one result changes no other, and no part or link. | sheet.stet |
 | The wiring never has a loop, and a refused link changes nothing. The only other links between parts that are refused are repeats, those into a detector and those out of equipment. | wiring.stet, sheet.stet |
-| Linking, unlinking, renaming and moving never alter what was observed. | sheet.stet |
-| A detector is checked against just the equipment that its signal can reach. | sheet.stet |
+| Adding, linking, unlinking, renaming and moving never alter what was observed. No result mentions a new part, even on its route. | sheet.stet |
+| Removing a part takes its own links and results, and nothing else. Of the other current results, just those that passed through it go stale. Removing a link spoils just those that crossed it. | sheet.stet |
+| The list behind the checklist, the matrix and the advice has one line for each detector and piece of equipment that are wired together or have a result. Each line has the right reading and says rightly whether it's wired, and one that isn't wired reads as stale. | results.stet |
+| Each suspect is ranked once, by how many failures had no way round it. If one broken link is behind all that was seen, and something failed, that link is a suspect and explains every failure. | advice.stet |
+| A failure is a contradiction just when it has a way made of proved links. A part could be dead just when every failure needed it and no success did. | advice.stet |
+| Given any checks that are still open, there's a next test, and it asks only for some of those. In narrowing, a check counts as bound to fail just when its success would make a new contradiction. | advice.stet |
+| Any sheet that's written out reads back with the same parts, links and results. A file that opens, even one written by hand, has no loop, no two parts in a cell, and no link or result for a missing part. | saved.stet, sheet.stet |
 
 paths.stet defines the words that those claims use, apart from the code that searches the wiring.
 
-**Only tested:** all that the page draws and says, including that the suspects are what's hatched;
-the handlers, dragging and Undo; saving and opening; the layout of the wires; the order of the
-suspects, the naming of dead parts and contradictions, and the choice of the next test.
+**Where the proofs stop.** They're about functions on plain values, and calls that return. None says
+what a view draws, which values a view or a handler passes in, or that a call ends without a panic.
+The proof about saving ends at the text, and takes the browser's storage, files and JSON parser on
+trust. Which kinds of part send and receive, and which columns they stand in, is taken from
+parts.stet as it's written.
+
+**Only tested:**
+
+| What | How, in site/src |
+|-|-|
+| The hatching, trace, stamps, checklist, matrix, leads and cautions, and what the page hands to the advice | whole_page.tests compares six made-up buildings with a plain model, expected.tests. Other page tests use the example. |
+| Which detector is best to try next, and the evidence that's named for a link | advice.tests and evidence.tests compare generated buildings with that model. |
+| Undo and Redo, for each kind of change, and Undo's 200 steps | job.tests |
+| Keeping each change in the browser, with a second tab or full storage, and opening files | job.tests, sheet_menu.tests, and a `tested claim` in job.stet |
+| The other handlers, dragging, the wording and the layout of the wires | The .tests file beside each |
+
+**Checked at run time:** a file, or the browser's copy, is drawn again an edit at a time, and is
+refused as a whole if any edit is.
 
 ## Where the brief was silent
 
@@ -53,12 +74,15 @@ suspects, the naming of dead parts and contradictions, and the choice of the nex
 - **Highlighted equipment shows its result for the chosen detector.** Other equipment shows its worst
   current result, or else stale, or else untested.
 - **The next test** supposes that one hatched link is broken, and picks the detector whose missing
-  results would leave the fewest candidates, on average. It passes over checks that are bound to
-  fail. If no test can tell the suspects apart, it picks the one that could prove the most new links.
-- **If no one link explains every failure,** the page names any part whose death would. A failure on
-  a route that's wholly proved is reported as a contradiction.
+  results would leave the fewest candidates, on average. It passes over a check whose success would
+  contradict a failure. If no test can tell the suspects apart, it picks the one that could prove the
+  most new links, from all that are untested or stale.
+- **If no one link explains every failure,** the page names any part whose death would. A failure
+  that has a way made wholly of proved links is reported as a contradiction.
+- **Two tabs share one sheet.** Each change starts from the newest copy in the browser. A browser has
+  no lock for that, so of two changes within a few milliseconds, one may be lost.
 - **A sheet has five columns and up to 30 rows,** which is room for 30 detectors and 30 pieces of
-  equipment.
+  equipment. Part numbers stop below a billion.
 
 ## Stet's parts
 
