@@ -136,3 +136,12 @@ test "when the browser's storage is full, the results stay on the page until the
   tab.reload()
   expect stamps(tab) == "failed failed worked failed failed untested"
 }
+
+test "the open sheet outlasts the clearing of the browser's data" {
+  tab = open_tab("/")
+  tab.click("Smoke fan (17) worked")
+  tab.store(:unsent, "sheet", none)
+  expect stamps(tab) == "worked worked worked failed failed untested"
+  tab.reload()
+  expect stamps(tab) == "worked worked worked failed failed untested"
+}
