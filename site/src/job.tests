@@ -1,3 +1,4 @@
+import json
 import test_tabs { BrowserTab, css, open_tab }
 import ./parts { Part }
 import ./reading_back { checklist, part, stamps }
@@ -144,4 +145,28 @@ test "the open sheet outlasts the clearing of the browser's data" {
   expect stamps(tab) == "worked worked worked failed failed untested"
   tab.reload()
   expect stamps(tab) == "worked worked worked failed failed untested"
+}
+
+test "whatever spoils the browser's copy, the next step starts from the sheet on show" {
+  set_time_limit(3m)
+  var looped = saved.from_sheet(sample.library())
+  looped.links.push(Link { from: 11, to: 7 })
+  spoiled: Text? = each(none, some("nonsense"), some(json.encode(looped)))
+  (button, fan) =
+    each(("Lobby bell (15) failed", "worked"), ("Undo", "untested"), ("Redo", "failed"))
+
+  tab = open_tab("/")
+  for step in [
+    "East fire door (18) worked",
+    "Smoke fan (17) worked",
+    "Smoke fan (17) failed",
+    "Undo",
+  ] {
+    tab.click(step)
+  }
+
+  tab.store(:unsent, "sheet", spoiled, is_heard: each(false, true))
+  tab.click(button)
+  tab.reload()
+  expect checklist(tab)[2..4] == ["17 Smoke fan: {fan}", "18 East fire door: worked"]
 }
