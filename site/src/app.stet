@@ -41,7 +41,7 @@ view Page() {
     <main>
       if job.is_unreadable {
         <p class="alert warning" role="alert">
-          "The sheet that was saved here can't be read, so this is the example."
+          "The sheet that was saved here can't be read. The next change saves this one in its place."
         </p>
       }
       <div class="bench">

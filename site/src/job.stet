@@ -15,7 +15,7 @@ live slot = storage.slot(
   saved.from_sheet(sample.library()),
   from_text: saved.checked,
   area: :unsent,
-  on.outside_change: follow_other_tab(),
+  on.outside_change: follow_storage(),
 )
 
 pub live is_unreadable = @slot.is_unreadable
@@ -23,8 +23,9 @@ pub live is_unreadable = @slot.is_unreadable
 pub var drawn = stored()
 pub var history = undo.History<Sheet>.new(max_steps: 200)
 
-// Whatever a handler does, the browser is left holding the sheet that's on show.
-tested claim @slot.value == saved.from_sheet(@drawn)
+// Whatever a handler does, the browser is left holding the sheet that's on show, or else text from
+// elsewhere that the page says it can't read.
+tested claim @is_unreadable or @slot.value == saved.from_sheet(@drawn)
 
 // These two don't change when a part is renamed or moved, so the diagnosis isn't made again then.
 pub live links = @drawn.wiring.links
@@ -58,8 +59,14 @@ fn store() { @slot.set(saved.from_sheet(@drawn)) }
 // Another tab may have saved something that this one hasn't heard of yet.
 fn catch_up() { @slot.read_again() }
 
-// The history goes, or an Undo here would erase what was done there.
-fn follow_other_tab() {
+fn follow_storage() {
+  // A newer version of the page may have written it, so it stays until there's a change here.
+  if @is_unreadable { return }
+
+  // The browser's data has been cleared, so this tab may have the last copy.
+  if @slot.found is none { return store() }
+
+  // The history goes, or an Undo here would erase what was done in the other tab.
   @drawn = stored()
   @history.clear()
   stop_typing()
