@@ -170,3 +170,27 @@ test "whatever spoils the browser's copy, the next step starts from the sheet on
   tab.reload()
   expect checklist(tab)[2..4] == ["17 Smoke fan: {fan}", "18 East fire door: worked"]
 }
+
+test "leaving asks first just while the browser hasn't got her sheet" {
+  tab = open_tab("/")
+  tab.click("Smoke fan (17) worked")
+  is_full = each(true, false)
+  if is_full {
+    tab.set_storage_full(true)
+    tab.click("Lobby bell (15) failed")
+    tab.set_storage_full(false)
+  } else {
+    tab.store(:unsent, "sheet", "nonsense")
+  }
+
+  is_saved_again = each(false, true)
+  if is_saved_again { tab.click("Landing bell (16) failed") }
+  tab.reload()
+  expect tab.browser_messages().join("") == if is_saved_again { "" } else { "Leave site?" }
+
+  // Now there's nothing to lose, even if the browser's copy still can't be read.
+  asked = tab.browser_messages().size
+  tab.click("Edit")
+  tab.reload()
+  expect tab.browser_messages().size == asked
+}
