@@ -1,4 +1,5 @@
 // The sheet that's open, what follows from it, and its history.
+import router
 import storage
 import extra/undo
 import ./diagnosis
@@ -26,6 +27,12 @@ pub var history = undo.History<Sheet>.new(max_steps: 200)
 // Whatever a handler does, the browser is left holding the sheet that's on show, or else text from
 // elsewhere that the page says it can't read.
 tested claim @is_unreadable or @slot.value == saved.from_sheet(@drawn)
+
+task guard_unsaved_work {
+  run while @slot.has_failed or (@is_unreadable and @drawn != sample.library())
+
+  await router.ask_before_leaving("This sheet hasn't been saved. Leave anyway?")
+}
 
 // These two don't change when a part is renamed or moved, so the diagnosis isn't made again then.
 pub live links = @drawn.wiring.links
