@@ -1,5 +1,6 @@
 import json
 import test_tabs { BrowserTab, css, open_tab }
+import ./buildings
 import ./parts { Part }
 import ./reading_back { checklist, part, stamps }
 
@@ -193,4 +194,14 @@ test "leaving asks first just while the browser hasn't got her sheet" {
   tab.click("Edit")
   tab.reload()
   expect tab.browser_messages().size == asked
+}
+
+test "a tab that's behind doesn't remove a part from another building" {
+  tab = open_tab("/")
+  tab.click("Edit")
+  tab.click(part(10))
+  theirs = buildings.inspected(2)
+  tab.store(:unsent, "sheet", saved.write(theirs), is_heard: false)
+  tab.click("Remove part")
+  expect kept(tab).parts.keys() == theirs.parts.keys()
 }
