@@ -205,3 +205,45 @@ test "a tab that's behind doesn't remove a part from another building" {
   tab.click("Remove part")
   expect kept(tab).parts.keys() == theirs.parts.keys()
 }
+
+test "no kind of change is made to a drawing that she hasn't seen" {
+  set_time_limit(3m)
+  difference = each("building", "parts", "links")
+  tab = open_tab("/")
+  var theirs = sample.library()
+  for step in 0..=8 {
+    match difference {
+      "building" => theirs.building = "Block {step}"
+      "parts" => _ = theirs.add_part(:door, "Gate", Cell { column: 4, row: 6 + step })
+      else => expect theirs.connect(Link { from: 1, to: 7 + step }) is none
+    }
+
+    tab.click(if step < 2 { "Test" } else { "Edit" })
+    if step >= 2 { tab.press_in("Floor relay (10)", "enter") }
+    tab.store(:unsent, "sheet", saved.write(theirs), is_heard: false)
+    match step {
+      0 => tab.click("Smoke fan (17) failed")
+      1 => tab.click("Lobby bell (15) wasn't observed")
+      2 => tab.click("Add a fan")
+      3 => tab.press_in("Name", "x")
+      4 => {
+        tab.click("Link to…")
+        tab.click(css("[role=menuitem]", text: "9 Bell relay"))
+      }
+      5 => tab.click("Unlink Door relay (11)")
+      6 => tab.press_in("Floor relay (10)", "up")
+      7 => tab.click("Remove part")
+      else => {
+        tab.click("Sheet")
+        tab.click("Start a blank sheet")
+      }
+    }
+
+    expect kept(tab) == theirs
+    expect tab.has_text(css(".toasts"), "Another tab has changed the drawing")
+    expect not tab.has_text(css(".toasts"), "Undo brings back")
+    expect tab.texts(css(".part.selected .name")).join("")
+      == if step < 2 { "" } else { "Floor relay" }
+    tab.reload()
+  }
+}
