@@ -34,7 +34,7 @@ pub fn add(kind: Kind) {
     else return toasts.show("The sheet has no room for another {kind.name}.", kind: :warning)
 
   number = job.drawn.next_number
-  job.add_part(kind, cell)
+  if not job.add_part(kind, cell) { return }
   select(:part(number))
   Window.scroll_into_view("part-{number}")
 }

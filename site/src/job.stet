@@ -2,6 +2,7 @@
 import router
 import storage
 import extra/undo
+import widgets/toasts
 import ./diagnosis
 import ./logbook { Check, Outcome }
 import ./results
@@ -45,16 +46,24 @@ pub live lines = results.lines(@drawn)
 type Field = building | part(Int)
 var typing_in: Field? = none
 
-// Each change is one step for Undo, unless it changes nothing.
-fn change(make_change: fn(edit Sheet), field: Field? = none) {
+// Each change is one step for Undo. Returns false, and makes no step, if it changed nothing.
+fn change(make_change: fn(edit Sheet), field: Field? = none) -> ignorable Bool {
+  // She meant it for the drawing that she could see, though another tab's results do no harm.
+  seen = copy @drawn
   catch_up()
+  if not @drawn.has_same_drawing(seen) {
+    toasts.show("Another tab has changed the drawing. Check it, and try again.", kind: :warning)
+    return false
+  }
+
   var next = copy @drawn
   make_change(edit next)
-  if next == @drawn { return }
+  if next == @drawn { return false }
   if field is none or field != @typing_in { @history.record(@drawn) }
   @typing_in = field
   @drawn = next
   store()
+  true
 }
 
 fn stored() -> Sheet {
@@ -93,13 +102,17 @@ pub fn step_forward() {
   if @history.redo(edit @drawn) { store() }
 }
 
-pub fn replace_with(other: Sheet) { change(it => it = copy other) }
+pub fn replace_with(other: Sheet) -> Bool { change(it => it = copy other) }
 pub fn clear_results() { change(it => it.clear_results()) }
 pub fn mark(check: Check, outcome: Outcome) { change(it => it.mark(check, outcome)) }
 pub fn unmark(check: Check) { change(it => it.unmark(check)) }
 pub fn connect(link: Link) { change(it => _ = it.connect(link)) }
 pub fn disconnect(link: Link) { change(it => it.disconnect(link)) }
-pub fn add_part(kind: Kind, cell: Cell) { change(it => _ = it.add_part(kind, kind.title, cell)) }
+
+pub fn add_part(kind: Kind, cell: Cell) -> Bool {
+  change(it => _ = it.add_part(kind, kind.title, cell))
+}
+
 pub fn move_part(number: Int, cell: Cell) { change(it => it.move_part(number, cell)) }
 pub fn remove_part(number: Int) { change(it => it.remove_part(number)) }
 

@@ -253,6 +253,11 @@ pub fn Sheet.clear_results(edit self) {
   @log = Logbook()
 }
 
+// Whether the two differ only in their results, if at all.
+pub fn Sheet.has_same_drawing(self, other: Sheet) -> Bool {
+  @building == other.building and @parts == other.parts and @wiring == other.wiring and @next_number == other.next_number
+}
+
 pub fn Sheet.part_at(self, cell: Cell) -> Int? {
   for number, part in @parts {
     if part.cell == cell { return number }

@@ -26,14 +26,13 @@ action open_file(file: File) {
 }
 
 fn start(drawn: Sheet, mode: editing.Mode) {
-  if drawn != job.drawn { toasts.show("Undo brings back the sheet that you had.") }
-  job.replace_with(drawn)
-  editing.switch_to(mode)
+  if job.replace_with(drawn) { toasts.show("Undo brings back the sheet that you had.") }
+  if job.drawn == drawn { editing.switch_to(mode) }
 }
 
 fn start_sample() {
   start(sample.library(), :testing)
-  tracing.choose(sample.corridor)
+  if job.drawn == sample.library() { tracing.choose(sample.corridor) }
 }
 
 pub view SheetMenu() {
