@@ -42,3 +42,21 @@ test "a click on a wire selects it" {
   tab.pointer_up()
   expect tab.attribute(css(".wire.selected"), "data-link") == "11-19"
 }
+
+// Presses Tab until it comes to a link. Returns false if it never does.
+fn tab_to_link(tab: BrowserTab) -> Bool {
+  tab.focus("Help")
+  for _ in 0..40 {
+    tab.press("tab")
+    if tab.count(css(".wire:focus")) == 1 { return true }
+  }
+
+  false
+}
+
+test "a link's evidence can be read without a pointer" {
+  tab = open_tab("/")
+  expect tab_to_link(tab)
+  tab.press(each("enter", "space"))
+  expect tab.texts(css(".note p")) == ["1 → 6 Not proved. No current result has come this way."]
+}
