@@ -16,6 +16,7 @@ come down to one.
 
 - **Test.** Choose a detector, and all that it should operate is highlighted. Mark each bell, door
   and fan as worked or failed. Select any link to see the result that proves or accuses it.
+  Without a pointer, Tab to the links and use the arrow keys.
 - **Edit.** Add parts, drag from a ⊕ to link them, and drag them to move them. The side panel and
   the arrow keys do the same without a pointer.
 - **Sheet** saves or opens a file, prints, clears the results or starts afresh. Every change is kept

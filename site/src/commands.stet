@@ -51,7 +51,8 @@ pub view Help() {
       </p>
       <p>
         "A success " <b>"proves"</b> " a link only if the signal had no other route. A link is "
-        <b>"hatched"</b> " if it leads to a failure and hasn't been proved."
+        <b>"hatched"</b> " if it leads to a failure and hasn't been proved. It "
+        <b>"explains"</b> " the failures that a break in it would cause by itself."
       </p>
       <p>
         "If an edit changes the route from a detector to a piece of equipment, that result goes "
@@ -61,6 +62,7 @@ pub view Help() {
         "Highlighted equipment shows its result for the chosen detector. "
         "The rest shows its worst current result from any detector."
       </p>
+      <p>"To read a link's evidence without a pointer, Tab to the links and use the arrow keys."</p>
       <shortcuts.Sheet commands={commands}/>
       <footer><button class="primary" on.click={@shows_help = false}>"Close"</button></footer>
     </dialog.Dialog>

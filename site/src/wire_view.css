@@ -20,5 +20,6 @@ path { fill: none; stroke-linejoin: round }
 .wire { cursor: pointer; outline: none }
 .reach { stroke: transparent; stroke-width: 13; stroke-opacity: 0.35 }
 .wire:hover .reach { stroke: var(--soft-ink) }
+.wire:focus-visible .reach { stroke: var(--ink); stroke-width: 23 }
 .wire.selected .reach { stroke: var(--blue); stroke-width: 23; stroke-opacity: 0.6 }
 .stroke, .trace { pointer-events: none }

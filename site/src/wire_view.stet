@@ -2,23 +2,46 @@
 import ./diagnosis { Standing }
 import ./editing
 import ./job
+import ./paths { Link }
 import ./tracing
 import ./wires { Wire }
 
+// The links are one stop for Tab, and the arrow keys go round them in this order.
+live in_order = job.links.sorted_by(link => (link.from, link.to))
+live tab_stop: Link? = if editing.link is none { @in_order.first() } else { editing.link }
+
 pub view WireView(wire: Wire) {
   <g
+    id="link-{wire.link.from}-{wire.link.to}"
     class="wire"
     class.selected={editing.link == wire.link}
     data-link="{wire.link.from}-{wire.link.to}"
     role="button"
-    tabindex="-1"
+    tabindex={if @tab_stop == wire.link { 0 } else { -1 }}
     aria-label="Link from {wire.link.from} to {wire.link.to}"
     on.click={editing.select(:link(wire.link))}
+    on.keydown={step_from(wire.link, event)}
     on.keydown.enter={editing.select(:link(wire.link))}
+    on.keydown.space.prevent={editing.select(:link(wire.link))}
   >
     <path class="reach" d={wire.path()}/>
     <Stroke path={wire.path()} standing={job.found.standing(wire.link)}/>
   </g>
+}
+
+fn step_from(link: Link, event: KeyEvent) {
+  step = match event.key {
+    "ArrowLeft" | "ArrowUp" => -1
+    "ArrowRight" | "ArrowDown" => 1
+    else => return
+  }
+
+  event.prevent_default()
+  event.stop_propagation()
+  at = @in_order.find(link) else panic("a link that's drawn is on the sheet")
+  next = @in_order[(at + step).floor_mod(@in_order.size)]
+  editing.select(:link(next))
+  Window.focus("link-{next.from}-{next.to}")
 }
 
 // A highlighter runs along everything that the chosen detector feeds, from left to right.
