@@ -11,6 +11,15 @@ pub fn free_cell(drawn: Sheet, kind: Kind) -> Cell? {
       and every _, part in drawn.parts { part.cell != cell }
   }
 
+  // She's only told that there's no room when there's none.
+  claim if result is none and drawn.has_numbers_left() {
+    every cell: Cell {
+      if kind.fits(cell) {
+        any _, part in drawn.parts { part.cell == cell }
+      }
+    }
+  }
+
   if not drawn.has_numbers_left() { return none }
   (first, last) = match kind {
     :zone => (1, 1)

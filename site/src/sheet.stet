@@ -255,7 +255,10 @@ pub fn Sheet.clear_results(edit self) {
 
 // Whether the two differ only in their results, if at all.
 pub fn Sheet.has_same_drawing(self, other: Sheet) -> Bool {
-  @building == other.building and @parts == other.parts and @wiring == other.wiring and @next_number == other.next_number
+  @building == other.building
+    and @parts == other.parts
+    and @wiring == other.wiring
+    and @next_number == other.next_number
 }
 
 pub fn Sheet.part_at(self, cell: Cell) -> Int? {
