@@ -108,3 +108,13 @@ test "a full column says so" {
   expect tab.count(css(".part")) == 45
   expect tab.is_visible("The sheet has no room for another detector.")
 }
+
+test "a name that was left by Escape can be got back by Undo" {
+  tab = editing_part(10)
+  tab.type("Name", "Riser")
+  tab.press("escape")
+  tab.click(part(10))
+  tab.type("Name", "Oops")
+  tab.click("Undo")
+  expect tab.value("Name") == "Riser"
+}
