@@ -109,12 +109,26 @@ test "a full column says so" {
   expect tab.is_visible("The sheet has no room for another detector.")
 }
 
-test "a name that was left by Escape can be got back by Undo" {
+test "each visit to a name is a step to undo, however the last one ended" {
+  set_time_limit(2m)
   tab = editing_part(10)
-  tab.type("Name", "Riser")
-  tab.press("escape")
-  tab.click(part(10))
-  tab.type("Name", "Oops")
-  tab.click("Undo")
-  expect tab.value("Name") == "Riser"
+  exits = ["escape", "tab", "part", "link", "mode", "last"]
+  for exit in exits {
+    tab.type("Name", exit)
+    match exit {
+      "escape" | "tab" => tab.press(exit)
+      "part" => tab.click(part(11))
+      "link" => tab.click(css("#findings li:first-child .lead"))
+      else => for mode in ["Test", "Edit"] { tab.click(mode) }
+    }
+
+    tab.click(part(10))
+  }
+
+  for name in reverse exits {
+    expect tab.value("Name") == name
+    tab.click("Undo")
+  }
+
+  expect tab.value("Name") == "Floor relay" and tab.is_disabled("Undo")
 }
