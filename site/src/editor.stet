@@ -52,6 +52,7 @@ view PartDetails(part: Part) {
 }
 
 // Each key takes effect at once, so nothing is lost if the field goes while it's being typed in.
+// It gets no blur then, so it's the next visit that starts a new step for Undo.
 view NameField(label: Str, name: Text, on.rename: Text) {
   var typed: Text? = none
 
@@ -65,10 +66,8 @@ view NameField(label: Str, name: Text, on.rename: Text) {
         @typed = value
         on.rename(value)
       }
-      on.blur={
-        @typed = none
-        job.stop_typing()
-      }
+      on.focus={job.stop_typing()}
+      on.blur={@typed = none}
     />
   </label>
 }
