@@ -1,5 +1,7 @@
 import test_tabs { BrowserTab, css, open_blank_tab, open_tab }
 import ./reading_back { links_drawn, part, stamps }
+import ./sample
+import ./saved
 
 with test_tabs
 
@@ -81,4 +83,23 @@ test "a finger draws a link, unless it's interrupted" {
   if is_interrupted { tab.cancel_touch() } else { tab.finger_up() }
   expect tab.count(css(".dragged")) == 0
   expect tab.count(css(".wire")) == if is_interrupted { 21 } else { 22 }
+}
+
+// The duty relay's name is so wide that it reaches into the cells on each side.
+fn tab_with_wide_name() -> BrowserTab {
+  var drawn = sample.library()
+  drawn.rename(12, "W".repeat(20))
+  tab = editing_tab()
+  tab.store(:unsent, "sheet", saved.write(drawn))
+  tab
+}
+
+const wide_name = "[data-part='12'] .name"
+
+test "a click on the end of a wide name only selects its part" {
+  tab = tab_with_wide_name()
+  tab.point_at(css(wide_name), 3.0, 8.0)
+  tab.pointer_down()
+  tab.pointer_up()
+  expect tab.texts(css(".selected .balloon")) == ["12"] and tab.is_disabled("Undo")
 }
