@@ -103,3 +103,26 @@ test "a click on the end of a wide name only selects its part" {
   tab.pointer_up()
   expect tab.texts(css(".selected .balloon")) == ["12"] and tab.is_disabled("Undo")
 }
+
+test "letting go moves a part just when a target is on show" {
+  set_time_limit(2m)
+  tab = tab_with_wide_name()
+  var moves = 0
+  for distance in [0.0, 2.0, -3.0, 90.0, -40.0, 250.0] {
+    tab.point_at(css(wide_name), 3.0, 8.0)
+    tab.pointer_down()
+    tab.point_at(css(wide_name), 3.0 + distance, 8.0)
+    has_target = tab.count(css(".dragged .target")) == 1
+    tab.pointer_up()
+    expect tab.is_enabled("Undo") == has_target
+    if has_target {
+      moves += 1
+      tab.click("Undo")
+    }
+
+    // Two quick presses would zoom in.
+    test_tabs.wait(1s)
+  }
+
+  expect moves == 2
+}
