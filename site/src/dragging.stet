@@ -14,6 +14,8 @@ data Drag { purpose: Purpose, part: Int, pointer: Int, start: Point, at: Point }
 // A press that wanders less than this is still a click.
 const slack = 8.0
 
+fn Drag.is_click(self) -> Bool { (@at.x - @start.x).abs() + (@at.y - @start.y).abs() < slack }
+
 var drag: Drag? = none
 
 // A button that's let go in another window is never reported.
@@ -60,6 +62,7 @@ fn point_under(event: PointerEvent) -> Point? {
 
 // The cell that letting go would move the part to, or link it to.
 fn target(held: Drag) -> Cell? {
+  if held.is_click() { return none }
   part = try job.drawn.parts.get(held.part)
   cell = try layout.cell_at(held.at, layout.row_count(job.drawn))
   is_suitable = match held.purpose {
@@ -74,7 +77,7 @@ pub view Ghost() {
   held = @drag else return
   part = job.drawn.parts.get(held.part) else return
 
-  if (held.at.x - held.start.x).abs() + (held.at.y - held.start.y).abs() < slack { return }
+  if held.is_click() { return }
 
   <g class="dragged">
     if target(held) is some(cell) {
