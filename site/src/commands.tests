@@ -45,3 +45,13 @@ test "the help opens and closes" {
   tab.click("Close")
   expect not tab.is_visible("How to read this sheet")
 }
+
+test "Backspace in a menu doesn't remove the part that's being linked" {
+  tab = open_tab("/")
+  tab.press("e")
+  tab.press_in("Corridor (3)", "enter")
+  tab.press_in("Link to…", "enter")
+  tab.press("1")
+  tab.press("backspace")
+  expect stamps(tab) == "worked worked untested failed failed untested"
+}
