@@ -55,3 +55,21 @@ test "Backspace in a menu doesn't remove the part that's being linked" {
   tab.press("backspace")
   expect stamps(tab) == "worked worked untested failed failed untested"
 }
+
+test "no shortcut acts behind an open menu" {
+  set_time_limit(2m)
+  tab = open_tab("/")
+  for step in ["Smoke fan (17) worked", "Smoke fan (17) failed", "Undo", "Edit"] { tab.click(step) }
+  tab.click(part(10))
+  tab.click(each("Link to…", "Link from…", "Sheet"))
+  before = tab.screen()
+  for command in all_commands {
+    if command.id is :cancel { continue }
+    tab.press(command.keys.replace("mod", "ctrl"))
+    expect (command.keys, tab.screen() == before) == (command.keys, true)
+  }
+
+  tab.press("escape")
+  tab.press("delete")
+  expect tab.count(css(".part")) == 19
+}
