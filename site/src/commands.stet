@@ -1,5 +1,6 @@
 // The keyboard shortcuts, and the help that lists them.
 import icons { Icon }
+import page
 import widgets/dialog
 import widgets/shortcuts { Command }
 import ./dragging
@@ -24,6 +25,8 @@ var listener = shortcuts.Listener()
 var shows_help = false
 
 pub fn press(event: KeyEvent) {
+  // An open menu has the keyboard, as a dialog does.
+  if page.rect("[role=menu]:focus-within") is not none { return }
   pressed = @listener.press(event, all_commands) else return
   match pressed {
     :undo => job.step_back()
