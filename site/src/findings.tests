@@ -1,5 +1,10 @@
-import test_tabs { css, open_tab }
+import test_tabs { BrowserTab, css, open_tab }
+import ./logbook { Check }
+import ./parts { Cell }
+import ./paths { Link }
 import ./reading_back { links_drawn, next_test, verdict }
+import ./sample
+import ./saved
 
 with test_tabs
 
@@ -87,4 +92,34 @@ test "a failure on a proved route is pointed out, and doesn't just vanish" {
   cautions = tab.texts(css(".caution"))
   expect cautions.size == 2
     and cautions[0].starts_with("East fire door (18) failed for Corridor (3)")
+}
+
+// The stair head rang a bell, but didn't start the stair fan by either of its relays. A second
+// detector on the stairwell hasn't been tried.
+fn stair_fan_failed() -> BrowserTab {
+  var drawn = sample.library()
+  drawn.clear_results()
+  expect drawn.add_part(:detector, "Stair foot", Cell { column: 0, row: 5 }) == 21
+  expect drawn.connect(Link { from: 21, to: 8 }) is none
+  drawn.mark(Check { detector: 5, equipment: 15 }, :worked)
+  drawn.mark(Check { detector: 5, equipment: 20 }, :failed)
+  tab = open_tab("/")
+  tab.store(:unsent, "sheet", saved.write(drawn))
+  tab
+}
+
+test "a test that needs the same two branches as a failure isn't offered as narrowing" {
+  expect next_test(stair_fan_failed())
+    .starts_with("No test that's left can tell the hatched links apart")
+}
+
+test "a success over the same two branches contradicts a failure" {
+  tab = stair_fan_failed()
+  tab.click("Test Stair foot (21)")
+  tab.click("Stair fan (20) worked")
+  expect tab.texts(css(".verdict")) == ["No broken link fits these results."]
+  expect tab.has_text(css(".caution"), "Stair fan (20) failed for Stair head (5)")
+
+  // Neither branch has been proved.
+  expect links_drawn(tab, "hatching") == ["12-14", "13-14", "8-12", "8-13"]
 }
