@@ -118,6 +118,21 @@ pub fn suggest(links: [Link], found: Diagnosis, failures: [Check], open: [Check]
       and every equipment in next.watch { open.has(Check { detector: next.detector, equipment }) }
   }
 
+  // Nor is she sent to narrow the suspects by a check that fails whichever of them are broken.
+  claim if result is some(next) and next.purpose is :narrow {
+    every equipment in next.watch {
+      every failure in failures {
+        paths.leads(found.proved, failure.detector, failure.equipment)
+          or can_work_despite(
+            links,
+            found.proved,
+            Check { detector: next.detector, equipment },
+            failure,
+          )
+      }
+    }
+  }
+
   proved = Set.of(found.proved)
   probes = open.map(check => {
     Probe { check, proves: diagnosis.proved_by(links, check).filter(link => not proved.has(link)) }
@@ -127,6 +142,15 @@ pub fn suggest(links: [Link], found: Diagnosis, failures: [Check], open: [Check]
   hopeful = could_work(links, proved, failures, telling)
   if narrowing(found.suspects, hopeful) is some(suggestion) { return suggestion }
   surveying(probes)
+}
+
+// Whether all of one of the check's ways could be sound, as well as the proved links, and still
+// leave the failure's signal no way through.
+spec fn can_work_despite(links: [Link], proved: [Link], check: Check, failure: Check) -> Bool {
+  any way: Way {
+    joins(links, way, check.detector, check.equipment)
+      and not paths.leads(proved + way.steps, failure.detector, failure.equipment)
+  }
 }
 
 // A check is bound to fail, and so would teach nothing, if its success would leave one of the

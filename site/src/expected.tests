@@ -50,10 +50,21 @@ pub fn suspects(drawn: Sheet) -> List<Link> {
   drawn.wiring.links.filter(link => accused.has(link) and not cleared.has(link))
 }
 
-// The failures that have a way made only of these links.
+fn has_way_among(drawn: Sheet, check: Check, sound: [Link]) -> Bool {
+  ways(drawn, check).any(way => way.all(link => sound.has(link)))
+}
+
+// Whether each way that `check` could work would have made `failure` work too.
+fn clash(drawn: Sheet, sound: [Link], check: Check, failure: Check) -> Bool {
+  ways(drawn, check).all(way => has_way_among(drawn, failure, sound + way))
+}
+
+// The failures that have a way made only of these links, or of these and what a success must have used.
 pub fn contradictions(drawn: Sheet, sound: [Link]) -> List<Check> {
-  checks(drawn, :failed)
-    .filter(check => ways(drawn, check).any(way => way.all(link => sound.has(link))))
+  successes = checks(drawn, :worked)
+  checks(drawn, :failed).filter(failure => {
+    has_way_among(drawn, failure, sound) or successes.any(check => clash(drawn, sound, check, failure))
+  })
 }
 
 pub fn next_test(drawn: Sheet) -> Suggestion? {
@@ -61,9 +72,11 @@ pub fn next_test(drawn: Sheet) -> Suggestion? {
   open = (checks(drawn, :untested) + checks(drawn, :stale)).filter(
     check => not ways(drawn, check).is_empty()
   )
+  impossible = contradictions(drawn, sound)
+  failures = checks(drawn, :failed).filter(check => not impossible.has(check))
   telling = open.filter(check => {
     needed(drawn, check).any(link => hatched.has(link))
-      and contradictions(drawn, sound + needed(drawn, check)) == contradictions(drawn, sound)
+      and not failures.any(failure => clash(drawn, sound, check, failure))
   })
 
   // Each suspect is broken in turn, and those that would look the same are left.
