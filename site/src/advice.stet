@@ -1,5 +1,7 @@
 // Where to send the technician, and which detector to try next.
+import ./clashes
 import ./diagnosis { Diagnosis, is_only_way, really_works }
+import ./gaps
 import ./logbook { Check, Logbook, shows }
 import ./paths { Link, Way, joins, touches }
 import ./routes
@@ -91,16 +93,6 @@ fn gets_through(links: [Link], check: Check) -> Bool {
   routes.downstream(links, check.detector).has(check.equipment)
 }
 
-// The failures that no broken link can explain, since the signal had a way of proved links.
-pub fn contradictions(proved: [Link], failures: [Check]) -> List<Check> {
-  claim every check: Check {
-    result.has(check)
-      == (failures.has(check) and paths.leads(proved, check.detector, check.equipment))
-  }
-
-  failures.filter(check => gets_through(proved, check))
-}
-
 // A test either tells suspects apart, or just carries on with the inspection.
 pub type Purpose = narrow | survey
 pub data Suggestion { detector: Int, watch: List<Int>, purpose: Purpose }
@@ -110,7 +102,13 @@ data Probe { check: Check, proves: List<Link> }
 data Candidate { detector: Int, probes: List<Probe> }
 
 // `open` has the checks that are untested or stale. In a tie, the lowest detector wins.
-pub fn suggest(links: [Link], found: Diagnosis, failures: [Check], open: [Check]) -> Suggestion? {
+pub fn suggest(
+  links: [Link],
+  found: Diagnosis,
+  failures: [Check],
+  successes: [Check],
+  open: [Check],
+) -> Suggestion? {
   // She's never told that she has finished when she hasn't, nor sent to see something again.
   claim (result is none) == open.is_empty()
   claim if result is some(next) {
@@ -119,16 +117,14 @@ pub fn suggest(links: [Link], found: Diagnosis, failures: [Check], open: [Check]
   }
 
   // Nor is she sent to narrow the suspects by a check that fails whichever of them are broken.
-  claim if result is some(next) and next.purpose is :narrow {
+  claim if result is some(next)
+      and next.purpose is :narrow
+      and gaps.is_wiring(links, found.proved) {
     every equipment in next.watch {
+      check = Check { detector: next.detector, equipment }
       every failure in failures {
-        paths.leads(found.proved, failure.detector, failure.equipment)
-          or can_work_despite(
-            links,
-            found.proved,
-            Check { detector: next.detector, equipment },
-            failure,
-          )
+        clashes.is_contradicted(links, found.proved, successes, failure)
+          or gaps.can_work_despite(links, found.proved, check, failure)
       }
     }
   }
@@ -139,60 +135,15 @@ pub fn suggest(links: [Link], found: Diagnosis, failures: [Check], open: [Check]
   })
 
   telling = probes.filter(probe => probe.proves.any(link => found.suspects.has(link)))
-  hopeful = could_work(links, proved, failures, telling)
+
+  // A check that's bound to fail would teach nothing, but a contradiction rules nothing out.
+  doubted = clashes.contradictions(links, found.proved, failures, successes)
+  trusted = failures.filter(failure => not doubted.has(failure))
+  possible =
+    Set.of(clashes.could_work(links, found.proved, trusted, telling.map(probe => probe.check)))
+  hopeful = telling.filter(probe => possible.has(probe.check))
   if narrowing(found.suspects, hopeful) is some(suggestion) { return suggestion }
   surveying(probes)
-}
-
-// Whether all of one of the check's ways could be sound, as well as the proved links, and still
-// leave the failure's signal no way through.
-spec fn can_work_despite(links: [Link], proved: [Link], check: Check, failure: Check) -> Bool {
-  any way: Way {
-    joins(links, way, check.detector, check.equipment)
-      and not paths.leads(proved + way.steps, failure.detector, failure.equipment)
-  }
-}
-
-// A check is bound to fail, and so would teach nothing, if its success would leave one of the
-// failures with no broken link to explain it.
-fn could_work(
-  links: [Link],
-  proved: Set<Link>,
-  failures: [Check],
-  take probes: List<Probe>,
-) -> List<Probe> {
-  claim every probe: Probe {
-    result.has(probe)
-      == ((old probes).has(probe)
-        and every failure in failures { not would_contradict(links, proved, probe, failure) })
-  }
-
-  for failure in failures {
-    route = routes.route(links, failure.detector, failure.equipment)
-    if is_cleared(route, proved, [], failure) { continue }
-    probes.retain(probe => not is_cleared(route, proved, probe.proves, failure))
-  }
-
-  probes
-}
-
-// A failure that's a contradiction already rules nothing out.
-spec fn would_contradict(links: [Link], proved: Set<Link>, probe: Probe, failure: Check) -> Bool {
-  has_proved_way(links, proved, probe.proves, failure)
-    and not has_proved_way(links, proved, [], failure)
-}
-
-spec fn has_proved_way(links: [Link], proved: Set<Link>, newly: [Link], check: Check) -> Bool {
-  any way: Way {
-    joins(links, way, check.detector, check.equipment)
-      and every link in way.steps { proved.has(link) or newly.has(link) }
-  }
-}
-
-fn is_cleared(route: [Link], proved: Set<Link>, newly: [Link], check: Check) -> Bool {
-  claim result == has_proved_way(route, proved, newly, check)
-
-  gets_through(route.filter(link => proved.has(link) or newly.has(link)), check)
 }
 
 // Supposes that one suspect is broken, each as likely as the next, and picks the detector whose

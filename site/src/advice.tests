@@ -17,18 +17,18 @@ const failures = checks([(1, 20)])
 
 test "the next test cuts a chain of suspects in half" {
   open = checks([(2, 20), (3, 20), (4, 20), (5, 21)])
-  expect suggest(links, chain_is_suspect, failures, open)
+  expect suggest(links, chain_is_suspect, failures, [], open)
     == Suggestion { detector: 3, watch: [20], purpose: :narrow }
 }
 
 test "equipment that says nothing about a suspect needn't be watched" {
   with_bell = links + links_of([(3, 21)])
-  expect suggest(with_bell, chain_is_suspect, failures, checks([(3, 20), (3, 21)]))
+  expect suggest(with_bell, chain_is_suspect, failures, [], checks([(3, 20), (3, 21)]))
     == Suggestion { detector: 3, watch: [20], purpose: :narrow }
 }
 
 test "a test that can't tell suspects apart isn't said to" {
-  expect suggest(links, chain_is_suspect, failures, checks([(5, 21)]))
+  expect suggest(links, chain_is_suspect, failures, [], checks([(5, 21)]))
     == Suggestion { detector: 5, watch: [21], purpose: :survey }
 }
 
@@ -39,18 +39,18 @@ test "a test that every suspect would fail alike doesn't narrow them" {
     suspects: links_of([(10, 11)]),
   }
 
-  expect suggest(fork, found, failures, checks([(2, 21)]))?.purpose == :survey
+  expect suggest(fork, found, failures, [], checks([(2, 21)]))?.purpose == :survey
 }
 
 test "with no suspects, the next test proves the most that's new" {
   open = checks([(4, 20), (3, 20), (2, 20)])
-  expect suggest(links, Diagnosis { proved: [], suspects: [] }, [], open)?.detector == 2
+  expect suggest(links, Diagnosis { proved: [], suspects: [] }, [], [], open)?.detector == 2
   proved = links_of([(2, 10), (10, 11)])
-  expect suggest(links, Diagnosis { proved, suspects: [] }, [], open)?.detector == 3
+  expect suggest(links, Diagnosis { proved, suspects: [] }, [], [], open)?.detector == 3
 }
 
 test "there's nothing to suggest once everything has been seen" {
-  expect suggest(links, chain_is_suspect, failures, []) is none
+  expect suggest(links, chain_is_suspect, failures, [], []) is none
 }
 
 test "the link that two failures share is the best lead" {
@@ -67,21 +67,21 @@ test "a link that has a way round explains no failure by itself" {
 }
 
 test "a failure on a proved way is a contradiction" {
-  expect contradictions(chain, checks([(1, 20), (2, 20)])) == checks([(1, 20)])
+  expect clashes.contradictions(links, chain, checks([(1, 20), (2, 20)]), []) == checks([(1, 20)])
 }
 
 test "a test that's bound to fail in the same way isn't offered as narrowing" {
   fork = links_of([(1, 10), (2, 10), (10, 11), (11, 20), (11, 21)])
   found = Diagnosis { proved: fork[..1], suspects: fork[2..] }
-  next = suggest(fork, found, checks([(1, 20), (1, 21)]), checks([(2, 20), (2, 21)]))
+  next = suggest(fork, found, checks([(1, 20), (1, 21)]), [], checks([(2, 20), (2, 21)]))
   expect next?.purpose == :survey
 }
 
 test "a contradiction elsewhere doesn't stop the suspects from being narrowed" {
   found = Diagnosis { proved: links_of([(5, 21)]), suspects: chain }
   failed = checks(each([(5, 21), (1, 20)], [(1, 20), (5, 21)]))
-  expect contradictions(found.proved, failed) == checks([(5, 21)])
-  expect suggest(links, found, failed, checks([(2, 20), (3, 20), (4, 20)]))
+  expect clashes.contradictions(links, found.proved, failed, []) == checks([(5, 21)])
+  expect suggest(links, found, failed, [], checks([(2, 20), (3, 20), (4, 20)]))
     == Suggestion { detector: 3, watch: [20], purpose: :narrow }
 }
 
@@ -98,7 +98,8 @@ test "wherever the sample is broken, following the advice makes that link a best
   var failed = List<Check>()
   loop {
     open = drawn.all_checks().filter(check => drawn.reading(check).is_open())
-    next = suggest(wires, diagnosis.diagnose(drawn.log, wires), failed, open) else break
+    worked = diagnosis.checks_that(drawn.log, wires, :worked)
+    next = suggest(wires, diagnosis.diagnose(drawn.log, wires), failed, worked, open) else break
     for equipment in next.watch {
       check = Check { detector: next.detector, equipment }
       works = all_ways(wires, next.detector, equipment).any(way => not way.has(broken))
@@ -124,6 +125,7 @@ fn next_test(drawn: Sheet) -> Suggestion? {
     wires,
     diagnosis.diagnose(drawn.log, wires),
     diagnosis.checks_that(drawn.log, wires, :failed),
+    diagnosis.checks_that(drawn.log, wires, :worked),
     open,
   )
 }
@@ -131,4 +133,12 @@ fn next_test(drawn: Sheet) -> Suggestion? {
 test "in a made-up building, the next test is the model's" (seed: u32) {
   drawn = buildings.inspected(seed)
   expect next_test(drawn) == expected.next_test(drawn)
+}
+
+test "in a made-up building, the contradictions are the model's" (seed: u32) {
+  drawn = buildings.inspected(seed)
+  proved = expected.proved(drawn)
+  (failed, worked) = (expected.checks(drawn, :failed), expected.checks(drawn, :worked))
+  expect clashes.contradictions(drawn.wiring.links, proved, failed, worked)
+    == expected.contradictions(drawn, proved)
 }

@@ -59,11 +59,13 @@ fn clash(drawn: Sheet, sound: [Link], check: Check, failure: Check) -> Bool {
   ways(drawn, check).all(way => has_way_among(drawn, failure, sound + way))
 }
 
-// The failures that have a way made only of these links, or of these and what a success must have used.
+// The failures that have a way made only of these links, or of these and what a success must have
+// used.
 pub fn contradictions(drawn: Sheet, sound: [Link]) -> List<Check> {
   successes = checks(drawn, :worked)
   checks(drawn, :failed).filter(failure => {
-    has_way_among(drawn, failure, sound) or successes.any(check => clash(drawn, sound, check, failure))
+    has_way_among(drawn, failure, sound)
+      or successes.any(check => clash(drawn, sound, check, failure))
   })
 }
 

@@ -1,6 +1,7 @@
 // What the results add up to: where to look, and what to try next.
 import icons { Icon }
 import ./advice
+import ./clashes
 import ./editing
 import ./job
 import ./labels { PartName }
@@ -10,13 +11,15 @@ import ./wording
 live failures = job.lines.filter(line => line.reading is :failed).map(line => line.check)
 live successes = job.lines.filter(line => line.reading is :worked).map(line => line.check)
 
+live contradictions = clashes.contradictions(job.links, job.found.proved, @failures, @successes)
+
 live dead_parts = job.drawn.parts.keys()
   .filter(part => advice.could_be_dead(job.links, part, @failures, @successes))
 
 live open =
   job.lines.filter(line => line.is_wired and line.reading.is_open()).map(line => line.check)
 
-pub live suggestion = advice.suggest(job.links, job.found, @failures, @open)
+pub live suggestion = advice.suggest(job.links, job.found, @failures, @successes, @open)
 
 pub view Findings() {
   live leads = advice.rank_suspects(job.links, job.found.suspects, @failures)
@@ -24,9 +27,11 @@ pub view Findings() {
 
   <section class="step" id="findings">
     <h2>"Where to send the technician"</h2>
-    <p class="verdict" role="status">{wording.verdict(@failures.size, @leads)}</p>
+    <p class="verdict" role="status">
+      {wording.verdict(@failures.size, @contradictions.size, @leads)}
+    </p>
     if not @leads.is_empty() {
-      if @leads[0].explains < @failures.size {
+      if @leads[0].explains < @failures.size and @contradictions.size < @failures.size {
         <p class="verdict">{wording.other_cause(job.drawn, @dead_parts)}</p>
       }
       <ol>
@@ -46,8 +51,7 @@ pub view Findings() {
         }
       </ol>
     }
-    for check in advice.contradictions(job.found.proved, @failures)
-        key (check.detector, check.equipment) {
+    for check in @contradictions key (check.detector, check.equipment) {
       <p class="caution">{wording.contradiction(job.drawn, check)}</p>
     }
     if @stale_count > 0 {

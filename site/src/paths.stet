@@ -60,6 +60,17 @@ pub proof fn leads_onward(links: [Link], from: Int, middle: Int, to: Int) {
   }
 }
 
+// A link lengthens any way that ends at its start, or starts at its end.
+pub proof fn leads_across(links: [Link], link: Link, from: Int, to: Int) {
+  require links.has(link)
+  claim if leads(links, from, link.from) { leads(links, from, link.to) }
+  claim if leads(links, link.to, to) { leads(links, link.from, to) }
+
+  leads_along(links, link)
+  if leads(links, from, link.from) { leads_onward(links, from, link.from, link.to) }
+  if leads(links, link.to, to) { leads_onward(links, link.from, link.to, to) }
+}
+
 pub proof fn leads_if_crossed(links: [Link], link: Link, from: Int, to: Int) {
   claim if can_cross(links, link, from, to) { leads(links, from, to) } by {
     // The stretch before the link, the link and the stretch after it join up.

@@ -37,7 +37,7 @@ pub fn downstream(links: [Link], start: Int) -> Set<Int> {
 }
 
 // The parts whose signals get to `end`, including `end`.
-fn upstream(links: [Link], end: Int) -> Set<Int> {
+pub fn upstream(links: [Link], end: Int) -> Set<Int> {
   claim every part: Int { result.has(part) == leads(links, part, end) }
 
   var found = Set.of([end])

@@ -4,12 +4,12 @@ import ./logbook { Check }
 import ./paths { Link }
 import ./sheet { Refusal, Sheet }
 
-pub fn verdict(failure_count: Int, leads: [Lead]) -> Text {
+pub fn verdict(failure_count: Int, contradiction_count: Int, leads: [Lead]) -> Text {
   if failure_count == 0 {
     return "No current result is a failure, so nothing is hatched."
   }
 
-  if leads.is_empty() { return "No broken link fits these results." }
+  if contradiction_count == failure_count { return "No broken link fits these results." }
   count = "{leads.size.with_noun("link is", "links are")} in doubt"
   if not leads.any(lead => lead.explains == failure_count) {
     return "{count}, but no one break explains every failure."
@@ -30,7 +30,7 @@ pub fn other_cause(drawn: Sheet, dead: [Int]) -> Text {
 
 pub fn contradiction(drawn: Sheet, check: Check) -> Text {
   "{drawn.label(check.equipment)} failed for {drawn.label(check.detector)} on a route that's "
-    + "been proved. The fault may come and go, or be in the programming. Test it again."
+    + "been seen to work. The fault may come and go, or be in the programming. Test it again."
 }
 
 pub fn suggestion(drawn: Sheet, next: Suggestion, suspect_count: Int) -> Text {

@@ -11,7 +11,7 @@ test "a survey owns up to the suspects that it can't tell apart" {
 }
 
 test "the last hatched link isn't called the answer unless it explains every failure" {
-  expect verdict(2, [Lead { link: Link { from: 11, to: 18 }, explains: 1 }])
+  expect verdict(2, 0, [Lead { link: Link { from: 11, to: 18 }, explains: 1 }])
     == "1 link is in doubt, but no one break explains every failure."
 }
 
