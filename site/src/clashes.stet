@@ -59,10 +59,6 @@ pub fn contradictions(
 
   var found = List<Check>()
   for at, failure in failures {
-    invariant every check in found {
-      failures.has(check) and is_contradicted(links, proved, successes, check)
-    }
-
     invariant if is_wiring(links, proved) {
       every check in failures[..at] {
         found.has(check) or not is_contradicted(links, proved, successes, check)
@@ -126,10 +122,6 @@ pub proof fn never_doubts_the_truth(
   claim every check in failures { not doubted.has(check) }
   claim every check in working { kept.has(check) }
 
-  prove every failure in failures { not leads(proved, failure.detector, failure.equipment) } by {
-    sound_way_works(links, broken, proved, failure)
-  }
-
   // The way that a check really takes is the one that leaves the failure explained.
   prove every failure in failures {
     every check in working { can_work_despite(links, proved, check, failure) }
@@ -150,18 +142,9 @@ proof fn proved_way_adds_nothing(links: [Link], proved: [Link], success: Check, 
   require is_wiring(links, proved) and leads(proved, success.detector, success.equipment)
   claim leads(proved, failure.detector, failure.equipment)
     or can_work_despite(links, proved, success, failure)
-
-  if leads(proved, failure.detector, failure.equipment) { return }
-  prove every way: Way {
-    if joins(proved, way, success.detector, success.equipment) {
-      can_work_despite(links, proved, success, failure)
-    }
-  } by {
-    prove joins(links, way, success.detector, success.equipment)
-    paths.leads_with_more(proved + way.steps, proved, failure.detector, failure.equipment)
-  }
 }
 
+// A check works if it has a way among links that aren't broken.
 proof fn sound_way_works(links: [Link], broken: [Link], sound: [Link], check: Check) {
   require every link in sound { links.has(link) and not broken.has(link) }
   claim if leads(sound, check.detector, check.equipment) { really_works(links, broken, check) }

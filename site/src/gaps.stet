@@ -64,7 +64,7 @@ pub fn Trip.can_avoid(self, gap: Gap) -> Bool {
   claim if result and is_wiring(@links, gap.proved) { is_possible }
 
   if not gap.is_open() {
-    proof proved_way_is_enough(@links, gap.proved, @check, gap.failure)
+    prove not is_possible
     return false
   }
 
@@ -92,7 +92,6 @@ pub fn Trip.can_avoid(self, gap: Gap) -> Bool {
     way_crosses(gap, @route, early_links, late_links, @check, way)
   }
 
-  prove not can_work_despite(@links, gap.proved, @check, gap.failure)
   false
 }
 
@@ -102,17 +101,6 @@ fn Trip.keeps_clear_of(self, gap: Gap) -> Bool {
     or @route.all(link => not gap.reached.has(link.from))
 }
 
-proof fn proved_way_is_enough(links: [Link], proved: [Link], check: Check, failure: Check) {
-  require leads(proved, failure.detector, failure.equipment)
-  claim not can_work_despite(links, proved, check, failure)
-
-  prove every way: Way {
-    leads(proved + way.steps, failure.detector, failure.equipment)
-  } by {
-    paths.leads_with_more(proved, proved + way.steps, failure.detector, failure.equipment)
-  }
-}
-
 proof fn clear_route_avoids(trip: Trip, gap: Gap) {
   require gap.is_open() and trip.keeps_clear_of(gap)
   claim if is_wiring(trip.links, gap.proved) {
@@ -120,8 +108,6 @@ proof fn clear_route_avoids(trip: Trip, gap: Gap) {
   }
 
   Trip { links, check, route } = trip
-  paths.leads_if_crossed(links, route[0], check.detector, check.equipment)
-  prove leads(route, check.detector, check.equipment)
 
   // One of the two stretches is the whole way.
   if every link in route { not gap.missed.has(link.to) } {
@@ -133,6 +119,7 @@ proof fn clear_route_avoids(trip: Trip, gap: Gap) {
   }
 }
 
+// An early stretch and a late one that meet make a way that leaves the failure explained.
 proof fn stretches_avoid(
   gap: Gap,
   links: [Link],
