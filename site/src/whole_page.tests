@@ -13,8 +13,9 @@ import ./wording
 
 with test_tabs
 
-// Between them they have stale results, contradictions, ways round, and nothing left to try.
-fn building() -> Sheet { buildings.inspected(each(2, 3, 11, 13, 14, 15)) }
+// Between them they have stale results, contradictions, ways round, and nothing left to try. In the
+// last, a success with two branches contradicts a failure, and that changes the advice.
+fn building() -> Sheet { buildings.inspected(each(2, 3, 11, 13, 14, 15, 541)) }
 
 fn opened(drawn: Sheet) -> BrowserTab {
   tab = open_tab("/")
