@@ -8,6 +8,22 @@ Stet, whose pages are experimental. It has only been tried in Chromium.
     stet test
     stet prove
 
+## Questions for the owner
+
+1. **Should replacing the sheet, or clearing its results, ask first?** Only Undo brings it back, and
+   Undo doesn't outlast the tab. Tabs share one sheet, so starting a blank one in a second tab, and
+   closing that, loses the first tab's building for good.
+2. **Must two tabs never lose a change?** Of two changes within a few milliseconds, one may be lost,
+   since the browser has no lock. And a tab that couldn't save keeps its own sheet, and writes it over
+   the other's once it can. The alternative is to let only one tab edit.
+3. **Should a stale failure outweigh a success?** A door that failed for one detector, and was then
+   rewired, is stamped "worked" if it worked for another, unless the first is being traced. The
+   alternative is "stale" until it's tested again.
+4. **Should the next test favor the links that explain every failure?** It counts all hatched links
+   alike, which takes two tests in the example. Betting on a single break would take one.
+5. **Should a hand-edited file with two results for one check be refused?** The later one wins, even
+   if the earlier was a failure.
+
 ## Using it
 
 It opens on a made-up library. The corridor detector was tripped, the bells rang, and two fire doors
@@ -40,8 +56,10 @@ link that the signal could cross between the two. These rules are proved, for an
 | Removing a part takes its own links and results, and nothing else. Of the other current results, just those that passed through it go stale. Removing a link spoils just those that crossed it. | sheet.stet |
 | The list behind the checklist, the matrix and the advice has one line for each detector and piece of equipment that are wired together or have a result. Each line has the right reading and says rightly whether it's wired, and one that isn't wired reads as stale. | results.stet |
 | Each suspect is ranked once, by how many failures had no way round it. If one broken link is behind all that was seen, and something failed, that link is a suspect and explains every failure. | advice.stet |
-| A failure is a contradiction just when it has a way made of proved links. A part could be dead just when every failure needed it and no success did. | advice.stet |
-| Given any checks that are still open, there's a next test, and it asks only for some of those. In narrowing, a check counts as bound to fail just when its success would make a new contradiction. | advice.stet |
+| A failure is a contradiction just when it has a way made of proved links, or would have one whichever way some one success took. If broken links, none of them proved, account for all that was seen, nothing is called a contradiction. | clashes.stet, gaps.stet |
+| A part could be dead just when every failure needed it and no success did. | advice.stet |
+| Given any checks that are still open, there's a next test, and it asks only for some of those. To narrow the suspects, it never asks for a check that's bound to fail, because its success would make a new contradiction. No check that would really work counts as one of those. | advice.stet, clashes.stet |
+| A new part is offered a free cell just when there's one that it may stand in, and a number for it. | placing.stet |
 | Any sheet that's written out reads back with the same parts, links and results. A file that opens, even one written by hand, has no loop, no two parts in a cell, and no link or result for a missing part. | saved.stet, sheet.stet |
 
 paths.stet defines the words that those claims use, apart from the code that searches the wiring.
@@ -50,17 +68,18 @@ paths.stet defines the words that those claims use, apart from the code that sea
 what a view draws, which values a view or a handler passes in, or that a call ends without a panic.
 The proof about saving ends at the text, and takes the browser's storage, files and JSON parser on
 trust. Which kinds of part send and receive, and which columns they stand in, is taken from
-parts.stet as it's written.
+parts.stet as it's written. A failure is compared with one success at a time, along with the proved
+links, so a contradiction that takes the branches of two successes together isn't noticed.
 
 **Only tested:**
 
 | What | How, in site/src |
 |-|-|
-| The hatching, trace, stamps, checklist, matrix, leads and cautions, and what the page hands to the advice | whole_page.tests compares six made-up buildings with a plain model, expected.tests. Other page tests use the example. |
+| The hatching, trace, stamps, checklist, matrix, leads and cautions, and what the page hands to the advice | whole_page.tests compares seven made-up buildings with a plain model, expected.tests. Other page tests use the example. |
 | Which detector is best to try next, and the evidence that's named for a link | advice.tests and evidence.tests compare generated buildings with that model. |
 | Undo and Redo, for each kind of change, and Undo's 200 steps | job.tests |
-| Keeping each change in the browser, with a second tab or full storage, and opening files | job.tests, sheet_menu.tests, and a `tested claim` in job.stet |
-| The other handlers, dragging, the wording and the layout of the wires | The .tests file beside each |
+| Keeping each change in the browser, with a second tab, or storage that's full, cleared or unreadable, and opening files | job.tests, sheet_menu.tests, and a `tested claim` in job.stet |
+| The other handlers, the keys, dragging, the wording and the layout of the wires | The .tests file beside each |
 
 **Checked at run time:** a file, or the browser's copy, is drawn again an edit at a time, and is
 refused as a whole if any edit is.
@@ -77,11 +96,14 @@ refused as a whole if any edit is.
 - **The next test** supposes that one hatched link is broken, and picks the detector whose missing
   results would leave the fewest candidates, on average. It passes over a check whose success would
   contradict a failure. If no test can tell the suspects apart, it picks the one that could prove the
-  most new links, from all that are untested or stale.
+  most new links, from all that are untested or stale. That includes checks that are bound to fail,
+  since the inspection isn't over until they've been seen.
 - **If no one link explains every failure,** the page names any part whose death would. A failure
-  that has a way made wholly of proved links is reported as a contradiction.
-- **Two tabs share one sheet.** Each change starts from the newest copy in the browser. A browser has
-  no lock for that, so of two changes within a few milliseconds, one may be lost.
+  on a route that's been seen to work is reported as a contradiction.
+- **Two tabs share one sheet.** Each change starts from the newest copy in the browser. If that has a
+  drawing that this tab hadn't yet shown, the change is refused, and the page says so.
+- **The open sheet outlasts the browser's copy.** A copy that has gone is written again, and one that
+  can't be read is replaced at the next change. While a sheet isn't saved, leaving asks first.
 - **A sheet has five columns and up to 30 rows,** which is room for 30 detectors and 30 pieces of
   equipment. Part numbers stop below a billion.
 

@@ -5,7 +5,7 @@ import ./sheet { Sheet }
 // The highest free cell in the kind's usual columns, or else in any that it may stand in. The sheet
 // grows to show it.
 pub fn free_cell(drawn: Sheet, kind: Kind) -> Cell? {
-  // The sheet never refuses the cell that's offered, so no press of "Add" is silently lost.
+  // The sheet never refuses the cell that's offered.
   claim if result is some(cell) {
     drawn.has_numbers_left()
       and kind.fits(cell)

@@ -45,8 +45,8 @@ pub fn from_sheet(drawn: Sheet) -> Saved {
   }
 }
 
-// Draws the sheet again an edit at a time, so a file is held to the same rules as a person is.
-// Returns none if any of it is refused.
+// Draws the sheet again an edit at a time, so a file can't break a sheet's rules. Its names are
+// taken as they are. Returns none if any of it is refused.
 pub fn Saved.to_sheet(self) -> Sheet? {
   claim every original: Sheet {
     if describes(self, original) { result == original }
