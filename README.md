@@ -58,7 +58,7 @@ link that the signal could cross between the two. These rules are proved, for an
 | Each suspect is ranked once, by how many failures had no way round it. If one broken link is behind all that was seen, and something failed, that link is a suspect and explains every failure. | advice.stet |
 | A failure is a contradiction just when it has a way made of proved links, or would have one whichever way some one success took. If broken links, none of them proved, account for all that was seen, nothing is called a contradiction. | clashes.stet, gaps.stet |
 | A part could be dead just when every failure needed it and no success did. | advice.stet |
-| Given any checks that are still open, there's a next test, and it asks only for some of those. To narrow the suspects, it never asks for a check that's bound to fail, because its success would make a new contradiction. No check that would really work counts as one of those. | advice.stet, clashes.stet |
+| Given any checks that are still open, there's a next test, and it asks only for some of those. To narrow the suspects, it never asks for a check that's bound to fail, because its success would make a new contradiction. If unproved links are behind the failures, no check that would really work counts as one of those. | advice.stet, clashes.stet |
 | A new part is offered a free cell just when there's one that it may stand in, and a number for it. | placing.stet |
 | Any sheet that's written out reads back with the same parts, links and results. A file that opens, even one written by hand, has no loop, no two parts in a cell, and no link or result for a missing part. | saved.stet, sheet.stet |
 
