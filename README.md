@@ -8,22 +8,6 @@ Stet, whose pages are experimental. It has only been tried in Chromium.
     stet test
     stet prove
 
-## Questions for the owner
-
-1. **Should replacing the sheet, or clearing its results, ask first?** Only Undo brings it back, and
-   Undo doesn't outlast the tab. Tabs share one sheet, so starting a blank one in a second tab, and
-   closing that, loses the first tab's building for good.
-2. **Must two tabs never lose a change?** Of two changes within a few milliseconds, one may be lost,
-   since the browser has no lock. And a tab that couldn't save keeps its own sheet, and writes it over
-   the other's once it can. The alternative is to let only one tab edit.
-3. **Should a stale failure outweigh a success?** A door that failed for one detector, and was then
-   rewired, is stamped "worked" if it worked for another, unless the first is being traced. The
-   alternative is "stale" until it's tested again.
-4. **Should the next test favor the links that explain every failure?** It counts all hatched links
-   alike, which takes two tests in the example. Betting on a single break would take one.
-5. **Should a hand-edited file with two results for one check be refused?** The later one wins, even
-   if the earlier was a failure.
-
 ## Using it
 
 It opens on a made-up library. The corridor detector was tripped, the bells rang, and two fire doors
@@ -68,8 +52,7 @@ paths.stet defines the words that those claims use, apart from the code that sea
 what a view draws, which values a view or a handler passes in, or that a call ends without a panic.
 The proof about saving ends at the text, and takes the browser's storage, files and JSON parser on
 trust. Which kinds of part send and receive, and which columns they stand in, is taken from
-parts.stet as it's written. A failure is compared with one success at a time, along with the proved
-links, so a contradiction that takes the branches of two successes together isn't noticed.
+parts.stet as it's written.
 
 **Only tested:**
 
@@ -84,7 +67,7 @@ links, so a contradiction that takes the branches of two successes together isn'
 **Checked at run time:** a file, or the browser's copy, is drawn again an edit at a time, and is
 refused as a whole if any edit is.
 
-## Where the brief was silent
+## Other rules and limits
 
 - **Results go stale one at a time.** Rewiring a door doesn't spoil what the bells did in the same
   test. Drawing a removed link again restores a result, as Undo does, but a new part never stands in
@@ -94,14 +77,19 @@ refused as a whole if any edit is.
 - **Highlighted equipment shows its result for the chosen detector.** Other equipment shows its worst
   current result, or else stale, or else untested.
 - **The next test** supposes that one hatched link is broken, and picks the detector whose missing
-  results would leave the fewest candidates, on average. It passes over a check whose success would
-  contradict a failure. If no test can tell the suspects apart, it picks the one that could prove the
-  most new links, from all that are untested or stale. That includes checks that are bound to fail,
-  since the inspection isn't over until they've been seen.
+  results would leave the fewest candidates, on average. It counts all hatched links alike, since
+  there may be several faults. It passes over a check whose success would contradict a failure. If no
+  test can tell the suspects apart, it picks the one that could prove the most new links, from all
+  that are untested or stale. That includes checks that are bound to fail, since the inspection isn't
+  over until they've been seen.
 - **If no one link explains every failure,** the page names any part whose death would. A failure
   on a route that's been seen to work is reported as a contradiction.
+- **A failure is compared with one success at a time,** along with the proved links, so a
+  contradiction that takes the branches of two successes together isn't noticed.
 - **Two tabs share one sheet.** Each change starts from the newest copy in the browser. If that has a
-  drawing that this tab hadn't yet shown, the change is refused, and the page says so.
+  drawing that this tab hadn't yet shown, the change is refused, and the page says so. Of two changes
+  within a few milliseconds, one may be lost, since the browser has no lock. A tab that couldn't save
+  keeps its own sheet, and may later write it over the other's work.
 - **The open sheet outlasts the browser's copy.** A copy that has gone is written again, and one that
   can't be read is replaced at the next change. While a sheet isn't saved, leaving asks first.
 - **A sheet has five columns and up to 30 rows,** which is room for 30 detectors and 30 pieces of
