@@ -32,3 +32,6 @@ pub fn checklist(tab: BrowserTab) -> List<Text> {
 
 pub fn verdict(tab: BrowserTab) -> Text { tab.texts(css(".verdict"))[0] }
 pub fn next_test(tab: BrowserTab) -> Text { tab.texts(css("#next p"))[0] }
+
+// What a Sheet command says that she'll lose, if it's asking.
+pub fn question(tab: BrowserTab) -> Text? { tab.texts(css("#loss")).first() }

@@ -1,12 +1,18 @@
 import test_tabs { BrowserTab, css, open_tab }
 import ./buildings
-import ./reading_back { checklist, links_drawn, next_test, stamps }
+import ./reading_back { checklist, links_drawn, next_test, part, question, stamps }
 
 with test_tabs
 
 fn run(tab: BrowserTab, command: Str) {
   tab.click("Sheet")
   tab.click(command)
+}
+
+fn open(tab: BrowserTab, text: Str) {
+  tab.add_file("sheet.json", "application/json", text.bytes)
+  run(tab, "Open a file…")
+  tab.drop_files(css(".drop-zone"), ["sheet.json"])
 }
 
 test "a result outlasts a reload, and one that was undone doesn't" {
@@ -89,4 +95,41 @@ test "a stored sheet that can't be read is owned up to" {
   tab.store(:unsent, "sheet", "nonsense")
   tab.reload()
   expect tab.has_text(css("main > .alert"), "can't be read") and tab.count(css(".part")) == 20
+}
+
+test "a blank sheet asks first, and she can cancel, or save and go ahead" {
+  tab = open_tab("/")
+  tab.click("Smoke fan (17) worked")
+  run(tab, "Start a blank sheet")
+  expect question(tab) == "Alder Street Library will go, with its 20 parts and 5 results."
+  tab.press("escape")
+  tab.reload()
+  expect tab.count(css(".part")) == 20
+  expect stamps(tab) == "worked worked worked failed failed untested"
+
+  run(tab, "Start a blank sheet")
+  tab.click("Save to a file")
+  tab.click("Go ahead")
+  expect tab.count(css(".part")) == 0
+
+  open(tab, tab.downloads()[0].text())
+  expect question(tab) is none and tab.count(css(".part")) == 20
+  expect stamps(tab) == "worked worked worked failed failed untested"
+}
+
+test "clearing the results counts the stale ones, and doesn't ask once there are none" {
+  tab = open_tab("/")
+  run(tab, "Start a blank sheet")
+  expect question(tab) is none and tab.count(css(".part")) == 0
+  tab.click("Undo")
+  tab.click(part(10))
+  tab.click("Unlink Door relay (11)")
+  run(tab, "Clear all results")
+  expect question(tab) == "Alder Street Library will lose its 4 results, of which 2 are stale."
+  tab.click("Go ahead")
+  expect stamps(tab) == "untested untested untested untested untested untested"
+  run(tab, "Clear all results")
+  expect question(tab) is none
+  tab.click("Undo")
+  expect stamps(tab) == "worked worked untested stale stale untested"
 }
