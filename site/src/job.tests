@@ -2,15 +2,9 @@ import json
 import test_tabs { BrowserTab, css, open_tab }
 import ./buildings
 import ./parts { Part }
-import ./reading_back { checklist, part, stamps }
+import ./reading_back { checklist, kept, part, stamps }
 
 with test_tabs
-
-// The sheet that a reload would open.
-fn kept(tab: BrowserTab) -> Sheet {
-  text = tab.stored(:unsent, "sheet") else return sample.library()
-  saved.read(text) else panic("the page stored a sheet that it can't read")
-}
 
 test "the last 200 changes can be undone, and no more" {
   set_time_limit(5m)

@@ -1,5 +1,14 @@
 // Reads the drawing back, for the page tests.
 import test_tabs { BrowserTab, css }
+import ./sample
+import ./saved
+import ./sheet { Sheet }
+
+// The sheet that a reload would open.
+pub fn kept(tab: BrowserTab) -> Sheet {
+  text = tab.stored(:unsent, "sheet") else return sample.library()
+  saved.read(text) else panic("the page stored a sheet that it can't read")
+}
 
 pub fn part(number: Int) -> Text { css("[data-part='{number}'] .symbol") }
 

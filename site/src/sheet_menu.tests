@@ -1,6 +1,8 @@
 import test_tabs { BrowserTab, css, open_tab }
 import ./buildings
-import ./reading_back { checklist, links_drawn, next_test, part, question, stamps }
+import ./logbook { Check }
+import ./parts { Cell }
+import ./reading_back { checklist, kept, links_drawn, next_test, part, question, stamps }
 
 with test_tabs
 
@@ -132,4 +134,132 @@ test "clearing the results counts the stale ones, and doesn't ask once there are
   expect question(tab) is none
   tab.click("Undo")
   expect stamps(tab) == "worked worked untested stale stale untested"
+}
+
+const discarding_items: List<Text> = [
+  "Open a file…",
+  "Clear all results",
+  "Start a blank sheet",
+  "Start from the example",
+]
+
+fn on_file() -> Sheet { buildings.inspected(1) }
+
+fn choose(tab: BrowserTab, item: Str) {
+  if item == "Open a file…" { open(tab, saved.write(on_file())) } else { run(tab, item) }
+}
+
+fn left_by(item: Str, drawn: Sheet) -> Sheet {
+  match item {
+    "Open a file…" => on_file()
+    "Start a blank sheet" => Sheet("New building")
+    "Start from the example" => sample.library()
+    else => saved.Saved { ..saved.from_sheet(drawn), results: [] }.to_sheet()
+      else panic("a sheet needn't have results")
+  }
+}
+
+fn with_fan_marked() -> Sheet {
+  var drawn = sample.library()
+  drawn.mark(Check { detector: 3, equipment: 17 }, :worked)
+  drawn
+}
+
+test "no item in the menu changes her sheet by being chosen" {
+  set_time_limit(2m)
+  tab = open_tab("/")
+  tab.click("Smoke fan (17) worked")
+  tab.click("Sheet")
+  items = tab.texts(css("[role=menuitem]"))
+  tab.press("escape")
+  expect discarding_items.all(item => items.has(item))
+  for item in items {
+    choose(tab, item)
+    tab.press("escape")
+    expect (item, kept(tab) == with_fan_marked()) == (item, true)
+  }
+
+  tab.click("Undo")
+  expect kept(tab) == sample.library() and tab.is_disabled("Undo")
+}
+
+test "a command asks just when it would change a sheet of her own, and is one step" {
+  set_time_limit(3m)
+  item = discarding_items[each(0..4)]
+  var renamed = sample.library()
+  renamed.building = "Town hall"
+  sheets = [
+    (sample.library(), false),
+    (Sheet("Only a name"), false),
+    (renamed, true),
+    (left_by("Clear all results", sample.library()), item != "Clear all results"),
+    (on_file(), item != "Open a file…"),
+  ]
+
+  tab = open_tab("/")
+  for (drawn, asks) in sheets {
+    tab.store(:unsent, "sheet", saved.write(drawn))
+    choose(tab, item)
+    expect (question(tab) is not none) == asks
+    if question(tab) is some(asked) {
+      expect asked.starts_with(drawn.building) and kept(tab) == drawn
+      expect asked.contains(" {drawn.log.observations.size} results")
+      tab.click("Go ahead")
+    }
+
+    expect kept(tab) == left_by(item, drawn) and tab.count(css("dialog")) == 0
+    if kept(tab) != drawn { tab.click("Undo") }
+    expect kept(tab) == drawn and tab.is_disabled("Undo")
+  }
+}
+
+test "saving leaves the question open, and Cancel has the focus and changes nothing" {
+  set_time_limit(2m)
+  item = discarding_items[each(0..4)]
+  tab = open_tab("/")
+  for step in ["Smoke fan (17) worked", "Lobby bell (15) failed", "Undo", "Test Kitchen (1)"] {
+    tab.click(step)
+  }
+
+  before = tab.screen()
+  choose(tab, item)
+  expect tab.is_focused("Cancel")
+  tab.click("Save to a file")
+  expect question(tab) is not none and saved.read(tab.downloads()[0].text()) == with_fan_marked()
+  tab.click("Cancel")
+  expect tab.screen() == before and kept(tab) == with_fan_marked() and tab.is_focused("Sheet")
+  tab.click("Undo")
+  expect kept(tab) == sample.library()
+}
+
+test "the question counts a result that another tab has only just saved" {
+  set_time_limit(2m)
+  tab = open_tab("/")
+  tab.store(:unsent, "sheet", saved.write(with_fan_marked()), is_heard: false)
+  choose(tab, discarding_items[each(0..4)])
+  expect question(tab) is some(asked) and asked.ends_with(" 5 results.")
+  expect kept(tab) == with_fan_marked()
+}
+
+test "going ahead discards nothing that another tab did while she was being asked" {
+  set_time_limit(3m)
+  (item, is_heard) = (discarding_items[each(0..4)], each(false, true))
+  tab = open_tab("/")
+  tab.click("Smoke fan (17) worked")
+  var theirs = with_fan_marked()
+  for step in 0..=2 {
+    choose(tab, item)
+    match step {
+      0 => theirs.mark(Check { detector: 1, equipment: 15 }, :failed)
+      // This one leaves the count as it was.
+      1 => theirs.mark(Check { detector: 3, equipment: 17 }, :failed)
+      else => _ = theirs.add_part(:door, "Gate", Cell { column: 4, row: 6 })
+    }
+
+    tab.store(:unsent, "sheet", saved.write(theirs), is_heard: is_heard)
+    tab.click("Go ahead")
+    expect kept(tab) == theirs and tab.has_text(css(".toasts"), "Another tab has changed")
+    expect not tab.has_text(css(".toasts"), "Undo brings back")
+    test_tabs.wait(6s)
+  }
 }
