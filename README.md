@@ -19,8 +19,9 @@ come down to one.
   Without a pointer, Tab to the links and use the arrow keys.
 - **Edit.** Add parts, drag from a ⊕ to link them, and drag them to move them. The side panel and
   the arrow keys do the same without a pointer.
-- **Sheet** saves or opens a file, prints, clears the results or starts afresh. Every change is kept
-  in the browser. The last 200 can be undone, until a reload or a change in another tab.
+- **Sheet** saves or opens a file, prints, clears the results or starts afresh, and asks before it
+  discards your work. Every change is kept in the browser. The last 200 can be undone, until a reload
+  or a change in another tab.
 
 ## The rules
 
@@ -44,6 +45,7 @@ link that the signal could cross between the two. These rules are proved, for an
 | A part could be dead just when every failure needed it and no success did. | advice.stet |
 | Given any checks that are still open, there's a next test, and it asks only for some of those. To narrow the suspects, it never asks for a check that's bound to fail, because its success would make a new contradiction. If unproved links are behind the failures, no check that would really work counts as one of those. | advice.stet, clashes.stet |
 | A new part is offered a free cell just when there's one that it may stand in, and a number for it. | placing.stet |
+| Clearing the results, starting afresh and opening a file need her consent, unless the sheet is the untouched example or has no parts, or nothing would change. Consent holds only for the very sheet that she was asked about. Without it, none of her own parts or results is lost. | discarding.stet |
 | Any sheet that's written out reads back with the same parts, links and results. A file that opens, even one written by hand, has no loop, no two parts in a cell, and no link or result for a missing part. | saved.stet, sheet.stet |
 
 paths.stet defines the words that those claims use, apart from the code that searches the wiring.
@@ -62,6 +64,7 @@ parts.stet as it's written.
 | Which detector is best to try next, and the evidence that's named for a link | advice.tests and evidence.tests compare generated buildings with that model. |
 | Undo and Redo, for each kind of change, and Undo's 200 steps | job.tests |
 | Keeping each change in the browser, with a second tab, or storage that's full, cleared or unreadable, and opening files | job.tests, sheet_menu.tests, and a `tested claim` in job.stet |
+| That the Sheet menu goes by the rule on consent, what its question says, and that cancelling or saving changes nothing | sheet_menu.tests, wording.tests |
 | The other handlers, the keys, dragging, the wording and the layout of the wires | The .tests file beside each |
 
 **Checked at run time:** a file, or the browser's copy, is drawn again an edit at a time, and is
@@ -86,6 +89,10 @@ refused as a whole if any edit is.
   on a route that's been seen to work is reported as a contradiction.
 - **A failure is compared with one success at a time,** along with the proved links, so a
   contradiction that takes the branches of two successes together isn't noticed.
+- **The question before discarding** names the building and counts its results, stale ones included.
+  Saving to a file leaves it open. Cancel has the focus, and Escape cancels too. Going ahead is one
+  step for Undo. If another tab has changed the sheet in any way since she was asked, going ahead is
+  refused, and the page says so.
 - **Two tabs share one sheet.** Each change starts from the newest copy in the browser. If that has a
   drawing that this tab hadn't yet shown, the change is refused, and the page says so. Of two changes
   within a few milliseconds, one may be lost, since the browser has no lock. A tab that couldn't save

@@ -4,6 +4,7 @@ import storage
 import extra/undo
 import widgets/toasts
 import ./diagnosis
+import ./discarding { Command, Ending }
 import ./logbook { Check, Outcome }
 import ./results
 import ./sample
@@ -102,8 +103,13 @@ pub fn step_forward() {
   if @history.redo(edit @drawn) { store() }
 }
 
-pub fn replace_with(other: Sheet) -> Bool { change(it => it = copy other) }
-pub fn clear_results() { change(it => it.clear_results()) }
+// Returns none if the change was refused before the command could be tried.
+pub fn discard(command: Command, agreed: read Sheet?) -> Ending? {
+  var ending: Ending? = none
+  change(it => ending = discarding.carry_out(edit it, command, agreed))
+  ending
+}
+
 pub fn mark(check: Check, outcome: Outcome) { change(it => it.mark(check, outcome)) }
 pub fn unmark(check: Check) { change(it => it.unmark(check)) }
 pub fn connect(link: Link) { change(it => _ = it.connect(link)) }

@@ -46,10 +46,12 @@ test "each kind of change is kept, and is just one step to undo and to redo" {
       9 => {
         tab.click("Sheet")
         tab.click("Clear all results")
+        tab.click("Go ahead")
       }
       else => {
         tab.click("Sheet")
         tab.click("Start a blank sheet")
+        tab.click("Go ahead")
       }
     }
 

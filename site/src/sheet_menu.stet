@@ -1,18 +1,24 @@
-// Commands for the sheet as a whole. Each can be undone, so none of them asks first.
+// Commands for the sheet as a whole. Undo doesn't outlast the tab, so those that discard ask first.
 import browser
 import icons { Icon }
 import uploads
 import widgets/dialog
 import widgets/menus
 import widgets/toasts
+import ./discarding { Command }
 import ./editing
 import ./job
 import ./sample
 import ./saved
 import ./sheet { Sheet }
 import ./tracing
+import ./wording
+
+// It keeps the sheet as it was when she was asked, so another tab can't change what she agrees to.
+data Question { command: Command, about: Sheet }
 
 var is_opening = false
+var question: Question? = none
 
 action open_file(file: File) {
   restart if running
@@ -22,17 +28,33 @@ action open_file(file: File) {
     else return toasts.show("That file isn't a sheet that this page can read.", kind: :error)
 
   @is_opening = false
-  start(opened, :testing)
+  attempt(:open(opened))
 }
 
-fn start(drawn: Sheet, mode: editing.Mode) {
-  if job.replace_with(drawn) { toasts.show("Undo brings back the sheet that you had.") }
-  if job.drawn == drawn { editing.switch_to(mode) }
+fn cancel_opening() {
+  open_file.stop()
+  @is_opening = false
 }
 
-fn start_sample() {
-  start(sample.library(), :testing)
-  if job.drawn == sample.library() { tracing.choose(sample.corridor) }
+fn save_file() {
+  Files.download(File([saved.write(job.drawn)], "cause-and-effect.json"))
+}
+
+fn attempt(command: Command, agreed: read Sheet? = none) {
+  @question = none
+  before = copy job.drawn
+  ending = job.discard(command, agreed) else return
+  match ending {
+    :needs_consent => @question = Question { command, about: job.drawn }
+    :outdated =>
+      toasts.show("Another tab has changed the sheet. Check it, and try again.", kind: :warning)
+    :done => {
+      if command is :clear_results { return }
+      if job.drawn != before { toasts.show("Undo brings back the sheet that you had.") }
+      editing.switch_to(if command is :start_blank { :drawing } else { :testing })
+      if command is :start_example { tracing.choose(sample.corridor) }
+    }
+  }
 }
 
 pub view SheetMenu() {
@@ -40,22 +62,16 @@ pub view SheetMenu() {
     view label() {
       <Icon name={icons.file_text}/><span class="wide-only">"Sheet"</span>
     }
-    <menus.MenuItem
-      on.click={Files.download(File([saved.write(job.drawn)], "cause-and-effect.json"))}
-    >
-      "Save to a file"
-    </menus.MenuItem>
+    <menus.MenuItem on.click={save_file()}>"Save to a file"</menus.MenuItem>
     <menus.MenuItem on.click={@is_opening = true}>"Open a file…"</menus.MenuItem>
     <menus.MenuItem on.click={Window.print()}>"Print"</menus.MenuItem>
     <hr/>
-    <menus.MenuItem on.click={job.clear_results()}>"Clear all results"</menus.MenuItem>
-    <menus.MenuItem on.click={start(Sheet("New building"), :drawing)}>
-      "Start a blank sheet"
-    </menus.MenuItem>
-    <menus.MenuItem on.click={start_sample()}>"Start from the example"</menus.MenuItem>
+    <menus.MenuItem on.click={attempt(:clear_results)}>"Clear all results"</menus.MenuItem>
+    <menus.MenuItem on.click={attempt(:start_blank)}>"Start a blank sheet"</menus.MenuItem>
+    <menus.MenuItem on.click={attempt(:start_example)}>"Start from the example"</menus.MenuItem>
   </menus.Menu>
   if @is_opening {
-    <dialog.Dialog aria-label="Open a sheet" on.close={@is_opening = false}>
+    <dialog.Dialog aria-label="Open a sheet" on.close={cancel_opening()}>
       <h2>"Open a sheet"</h2>
       <uploads.DropZone class="empty" on.files={for file in value { open_file(file) }}>
         <p>"Drop a file that was saved from this page."</p>
@@ -67,7 +83,24 @@ pub view SheetMenu() {
           "Choose a file"
         </uploads.FileButton>
       </uploads.DropZone>
-      <footer><button on.click={@is_opening = false}>"Cancel"</button></footer>
+      <footer><button on.click={cancel_opening()}>"Cancel"</button></footer>
     </dialog.Dialog>
   }
+  if @question is some(asked) { <Ask asked={asked}/> }
+}
+
+view Ask(asked: Question) {
+  title = wording.question(asked.command)
+
+  <dialog.AlertDialog aria-label={title} aria-describedby="loss" on.close={@question = none}>
+    <h2>{title}</h2>
+    <p id="loss">{wording.loss(asked.about, asked.command)}</p>
+    <footer>
+      <button autofocus on.click={@question = none}>"Cancel"</button>
+      <button on.click={save_file()}>"Save to a file"</button>
+      <button class="danger" on.click={attempt(asked.command, agreed: asked.about)}>
+        "Go ahead"
+      </button>
+    </footer>
+  </dialog.AlertDialog>
 }

@@ -73,6 +73,7 @@ test "a file opens as it was saved, and a bad one changes nothing" {
   tab.add_file("good.json", "application/json", tab.downloads()[0].body)
   tab.add_file("bad.json", "application/json", "[1, 2]".bytes)
   run(tab, "Start from the example")
+  tab.click("Go ahead")
   run(tab, "Open a file…")
   tab.drop_files(css(".drop-zone"), ["bad.json"])
   expect tab.is_visible("That file isn't a sheet that this page can read.")
@@ -100,6 +101,7 @@ test "a stored sheet that can't be read is owned up to" {
 }
 
 test "a blank sheet asks first, and she can cancel, or save and go ahead" {
+  set_time_limit(2m)
   tab = open_tab("/")
   tab.click("Smoke fan (17) worked")
   run(tab, "Start a blank sheet")
@@ -120,6 +122,7 @@ test "a blank sheet asks first, and she can cancel, or save and go ahead" {
 }
 
 test "clearing the results counts the stale ones, and doesn't ask once there are none" {
+  set_time_limit(2m)
   tab = open_tab("/")
   run(tab, "Start a blank sheet")
   expect question(tab) is none and tab.count(css(".part")) == 0

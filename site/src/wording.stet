@@ -1,5 +1,6 @@
 // The sentences that the page says about a sheet.
 import ./advice { Lead, Suggestion }
+import ./discarding { Command }
 import ./logbook { Check }
 import ./paths { Link }
 import ./sheet { Refusal, Sheet }
@@ -52,6 +53,22 @@ pub fn refusal(drawn: Sheet, link: Link, reason: Refusal) -> Text {
     :into_detector => "{to} is a detector, so nothing can feed it."
     :no_such_part => "That part is no longer on the sheet."
   }
+}
+
+pub table question(command: Command) -> Str {
+  :clear_results => "Clear all results?"
+  :start_blank   => "Start a blank sheet?"
+  :start_example => "Start from the example?"
+  :open(_)       => "Open this file?"
+}
+
+pub fn loss(drawn: Sheet, command: Command) -> Text {
+  building = if drawn.building.is_blank() { "This unnamed building" } else { drawn.building }
+  stale = drawn.log.observations.count((check, _) => drawn.reading(check) is :stale)
+  var results = drawn.log.observations.size.with_noun("result", "results")
+  if stale > 0 { results += ", of which {stale.with_noun("is", "are")} stale" }
+  if command is :clear_results { return "{building} will lose its {results}." }
+  "{building} will go, with its {drawn.parts.size.with_noun("part", "parts")} and {results}."
 }
 
 fn listed(drawn: Sheet, numbers: [Int]) -> Text {

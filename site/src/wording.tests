@@ -17,3 +17,12 @@ test "the last hatched link isn't called the answer unless it explains every fai
 
 expect refusal(sample.library(), Link { from: 15, to: 11 }, :from_equipment)
   == "Lobby bell (15) is the end of the line, so it can't feed anything."
+
+test "the question says what will go, even from a building with no name" {
+  var drawn = sample.library()
+  drawn.building = ""
+  for number in [15, 16] { drawn.remove_part(number) }
+  drawn.disconnect(Link { from: 11, to: 18 })
+  expect loss(drawn, :start_example)
+    == "This unnamed building will go, with its 18 parts and 2 results, of which 1 is stale."
+}

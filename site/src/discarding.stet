@@ -1,0 +1,55 @@
+// The commands that discard a sheet or its results, and when she has to agree first.
+import ./sample
+import ./sheet { Sheet }
+
+pub type Command = clear_results | start_blank | start_example | open(Sheet)
+
+// It's `outdated` if the sheet has changed since she was asked.
+pub type Ending = done | needs_consent | outdated
+
+// The sheet that the command leaves in the place of `drawn`.
+fn Command.leaves(self, take drawn: Sheet) -> Sheet {
+  match self {
+    :clear_results => {
+      drawn.clear_results()
+      drawn
+    }
+    :start_blank => Sheet("New building")
+    :start_example => sample.library()
+    :open(opened) => opened
+  }
+}
+
+// `agreed` is the sheet that she was asked about, once she has said to go ahead.
+pub fn carry_out(edit drawn: Sheet, command: Command, agreed: read Sheet?) -> Ending {
+  claim if result is :done {
+    drawn == command.leaves(old drawn)
+  } else {
+    identical(drawn, old drawn)
+  }
+
+  claim (result is :outdated) == (agreed is not none and agreed != old drawn)
+  claim (result is :needs_consent)
+    == (agreed is none
+      and old drawn != sample.library()
+      and (old drawn).parts.size > 0
+      and command.leaves(old drawn) != old drawn)
+
+  // The harm would be to lose a part or a result of her own that she hadn't agreed to lose.
+  claim if agreed != old drawn and old drawn != sample.library() {
+    (every number, part in (old drawn).parts { drawn.parts.get(number) == part })
+      and every check, seen in (old drawn).log.observations {
+        drawn.log.observations.get(check) == seen
+      }
+  }
+
+  next = command.leaves(drawn)
+  if agreed is some(told) {
+    if told != drawn { return :outdated }
+  } else if next != drawn and not drawn.parts.is_empty() and drawn != sample.library() {
+    return :needs_consent
+  }
+
+  drawn = next
+  :done
+}
