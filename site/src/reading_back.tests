@@ -1,8 +1,15 @@
-// Reads the drawing back, for the page tests.
-import test_tabs { BrowserTab, css }
+// Opens a sheet and reads it back, for the page tests.
+import test_tabs { BrowserTab, css, open_tab }
 import ./sample
 import ./saved
 import ./sheet { Sheet }
+
+pub fn opened(drawn: Sheet) -> BrowserTab {
+  tab = open_tab("/")
+  tab.store(:unsent, "sheet", saved.write(drawn))
+  tab.reload()
+  tab
+}
 
 // The sheet that a reload would open.
 pub fn kept(tab: BrowserTab) -> Sheet {

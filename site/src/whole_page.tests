@@ -1,13 +1,12 @@
 // No claim says what a view draws, or what it hands to the rules. So these open made-up buildings,
 // and compare all that the page says with the model.
-import test_tabs { BrowserTab, css, open_tab }
+import test_tabs { css }
 import ./buildings
 import ./expected
 import ./logbook { Check, Reading }
 import ./model { all_ways }
 import ./paths { Link }
-import ./reading_back { checklist, links_drawn, links_traced, next_test, stamps }
-import ./saved
+import ./reading_back { checklist, links_drawn, links_traced, next_test, opened, stamps }
 import ./sheet { Sheet }
 import ./wording
 
@@ -16,13 +15,6 @@ with test_tabs
 // Between them they have stale results, contradictions, ways round, and nothing left to try. In the
 // last, a success with two branches contradicts a failure, and that changes the advice.
 fn building() -> Sheet { buildings.inspected(each(2, 3, 11, 13, 14, 15, 541)) }
-
-fn opened(drawn: Sheet) -> BrowserTab {
-  tab = open_tab("/")
-  tab.store(:unsent, "sheet", saved.write(drawn))
-  tab.reload()
-  tab
-}
 
 fn named(links: [Link]) -> List<Text> { links.map(link => "{link.from}-{link.to}").sorted() }
 
