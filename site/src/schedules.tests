@@ -84,3 +84,46 @@ test "thirty doors and their headings fit across the paper" {
     == List.filled_by(30, i => "{doors[i]} ({i + 3})")
   expect fits(tab, "#matrix :is(th, td)", paper_width)
 }
+
+// Each cell of Table 1 with its row's and its column's headings, however the table is split.
+fn headed_cells(tab: BrowserTab, row_count: Int) -> List<Text> {
+  var blocks = List<List<Text>>(), found = List<Text>(), at = 0
+  for heading in tab.texts(css("#matrix th")) {
+    if heading == "Detector" { blocks.push([]) } else { blocks[blocks.size - 1].push(heading) }
+  }
+
+  cells = tab.texts(css("#matrix tbody td"))
+  for headings in blocks {
+    for _ in 0..row_count {
+      for i, heading in headings {
+        found.push("{cells[at]} | {heading} | {cells[at + 1 + i].lower_ascii()}")
+      }
+
+      at += 1 + headings.size
+    }
+  }
+
+  found.sorted()
+}
+
+test "whatever the size and the names, both tables fit the paper, with each result in its place" {
+  set_time_limit(3m)
+  (detector_count, door_count) = each((2, 0), (2, 6), (2, 7), (30, 16), (2, 30))
+  names: List<Text> = ["W".repeat(60), "Door", "Second floor east corridor, by the lift"]
+  drawn = tower(
+    List.filled_by(detector_count, i => names[i % 3]),
+    List.filled_by(door_count, i => names[i % 3]),
+  )
+  tab = printed(drawn)
+  expect fits(tab, "th, td", paper_width)
+  expect headed_cells(tab, detector_count)
+    == drawn.log.observations
+      .map((check, seen) => {
+        detector = "{check.detector} {drawn.parts[check.detector].name}"
+        "{detector} | {drawn.label(check.equipment)} | {seen.outcome.name}"
+      })
+      .sorted()
+
+  // A line of 8 point type is about 12 pixels high.
+  expect tab.bounding_boxes(css("#matrix td span")).all(box => box.height >= 12.0)
+}
