@@ -22,38 +22,66 @@ fn row_for(part: Part) -> Row {
 
 live readings = Map.of(job.lines, line => (line.check, line.reading))
 
+// How many pieces of equipment fit across upright A4, beside the detectors' names.
+const block_width = 6
+
+fn matrix_columns(equipment: [Part]) -> List<data_table.Column> {
+  [data_table.column("name", "Detector")] + equipment.map(part => {
+    data_table.column("{part.number}", job.drawn.label(part.number), has_data: false)
+  })
+}
+
 pub view Matrix() {
-  live effects = job.drawn.with_role(:effect)
-    .map(part => data_table.column("{part.number}", job.drawn.label(part.number), has_data: false))
-  live columns = [data_table.column("name", "Detector")] + @effects
+  live equipment = job.drawn.with_role(:effect)
+  live columns = matrix_columns(@equipment)
   live rows = tracing.detectors.map(part => row_for(part))
   live table = data_table.table(@rows, row => "{row.number}", @columns, is_paged: false)
+  live is_split = @equipment.size > block_width
 
   <section id="matrix">
     <h2>"Table 1 · Cause and effect"</h2>
     <p>
       "What each detector should operate, and what it did. A dash means that the two aren't wired together."
     </p>
-    <data_table.Table
-      table={@table}
-      label="Cause and effect"
-      class="pin-first"
-      cards={false}
-      empty="There are no detectors yet."
-    >
-      view cell(row, field) {
-        if field.to_int() is some(equipment) {
-          if @readings.get(Check { detector: row.number, equipment }) is some(reading) {
-            <ReadingWord reading={reading}/>
-          } else {
-            "–"
-          }
-        } else {
-          <PartName number={row.number}/>
-        }
+    <div class.screen-only={@is_split}><MatrixTable table={@table}/></div>
+    if @is_split {
+      for i, block in @equipment.chunks(block_width) key i {
+        <PrintedBlock rows={@table.matching_rows()} equipment={block}/>
       }
-    </data_table.Table>
+    }
   </section>
+}
+
+// Its rows are all on one page, since an unpaged table only draws those that are in view.
+view PrintedBlock(rows: List<Row>, equipment: [Part]) {
+  live columns = matrix_columns(equipment)
+  live table = data_table.table(rows, row => "{row.number}", @columns, data_table.Query {
+    page_size: parts.max_rows,
+  })
+
+  <div class="block paper-only"><MatrixTable table={@table}/></div>
+}
+
+view MatrixTable(table: data_table.table<Row>) {
+  <data_table.Table
+    table={table}
+    label="Cause and effect"
+    class="pin-first"
+    cards={false}
+    empty="There are no detectors yet."
+  >
+    view cell(row, field) {
+      if field.to_int() is some(equipment) {
+        if @readings.get(Check { detector: row.number, equipment }) is some(reading) {
+          <ReadingWord reading={reading}/>
+        } else {
+          "–"
+        }
+      } else {
+        <PartName number={row.number}/>
+      }
+    }
+  </data_table.Table>
 }
 
 pub view PartsList() {
@@ -89,7 +117,7 @@ view Tally(number: Int) {
   for reading in Reading.all.reversed() {
     count = @own.count(line => line.reading == reading)
     if count > 0 {
-      <span class="tally">"{count} "<ReadingWord reading={reading}/>" "</span>
+      <span class="tally">"{count} "<ReadingWord reading={reading}/></span>" "
     }
   }
 }
