@@ -1,0 +1,33 @@
+import test_tabs { css, open_tab }
+import ./reading_back { links_drawn, part, stamps }
+
+with test_tabs
+
+test "a door that failed is stale after rewiring, until it's tried again for that detector" {
+  set_time_limit(2m)
+  tab = open_tab("/")
+  for step in ["Test Stair head (5)", "East fire door (18) worked", "Edit"] { tab.click(step) }
+  tab.click(part(11))
+  tab.click("Unlink Floor relay (10)")
+  tab.click("Link from…")
+  tab.click(css("[role=menuitem]", text: "7 First floor"))
+  tab.click("Test")
+  tab.click("Test Kitchen (1)")
+  expect stamps(tab) == "untested untested untested stale stale untested"
+  expect links_drawn(tab, "hatching").is_empty()
+  tab.click("Test Stair head (5)")
+  expect stamps(tab) == "untested untested untested worked untested untested"
+  for step in ["Test Corridor (3)", "East fire door (18) worked", "Test Kitchen (1)"] {
+    tab.click(step)
+  }
+
+  expect stamps(tab) == "untested untested untested worked stale untested"
+}
+
+test "a stale success doesn't outweigh a current one" {
+  tab = open_tab("/")
+  for step in ["Test Stair head (5)", "Lobby bell (15) worked", "Edit"] { tab.click(step) }
+  tab.click(part(7))
+  for step in ["Unlink Bell relay (9)", "Test", "Test Reading room (4)"] { tab.click(step) }
+  expect stamps(tab) == "worked stale untested untested untested untested"
+}
