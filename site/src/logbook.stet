@@ -84,10 +84,23 @@ pub fn Logbook.overall(self, links: [Link], equipment: Int) -> Reading {
     check.equipment == equipment and shows(self, links, check, :failed)
   }
 
+  spec has_stale_failure = any check, seen in @observations {
+    check.equipment == equipment
+      and seen.outcome is :failed
+      and not is_route(seen.route, links, check)
+  }
+
+  spec has_current_success = any check, _ in @observations {
+    check.equipment == equipment and shows(self, links, check, :worked)
+  }
+
   claim if result is not :failed {
-    (result is :worked) == any check, _ in @observations {
-      check.equipment == equipment and shows(self, links, check, :worked)
-    }
+    (result is :worked) == (has_current_success and not has_stale_failure)
+  }
+
+  // The harm would be to pass equipment that failed, and that nobody has tried again.
+  claim every check, seen in @observations {
+    if check.equipment == equipment and seen.outcome is :failed { result is not :worked }
   }
 
   var overall = Reading.untested

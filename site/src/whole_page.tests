@@ -3,7 +3,7 @@
 import test_tabs { css }
 import ./buildings
 import ./expected
-import ./logbook { Check, Reading }
+import ./logbook { Check, Outcome, Reading }
 import ./model { all_ways }
 import ./paths { Link }
 import ./reading_back { checklist, links_drawn, links_traced, next_test, opened, stamps }
@@ -20,9 +20,15 @@ fn named(links: [Link]) -> List<Text> { links.map(link => "{link.from}-{link.to}
 
 // What's stamped beside equipment that isn't highlighted.
 fn worst(drawn: Sheet, equipment: Int) -> Reading {
-  readings = expected.detectors(drawn)
-    .filter_map(detector => expected.reading(drawn, Check { detector, equipment }))
-  [Reading.failed, :worked, :stale].first_where(it => readings.has(it)) else :untested
+  order: List<(Reading, Outcome)> = [
+    (:failed, :failed), (:stale, :failed), (:worked, :worked), (:stale, :worked),
+  ]
+  for (reading, outcome) in order {
+    own = expected.checks(drawn, reading).filter(check => check.equipment == equipment)
+    if own.any(check => drawn.log.observations[check].outcome == outcome) { return reading }
+  }
+
+  :untested
 }
 
 test "the hatching and the matrix are the model's" {
