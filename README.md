@@ -34,7 +34,7 @@ link that the signal could cross between the two. These rules are proved, for an
 | A link is suspect just when it isn't proved, and is on the route of a failure that isn't stale. | diagnosis.stet |
 | If what's marked as worked really does work, no broken link is ever called proved. | diagnosis.stet |
 | A result is stale just while its route differs from the one that it was seen on, so putting the wiring back restores it. | logbook.stet |
-| Equipment reads as untested just when nobody has observed it. Over all its detectors, a current failure outweighs a current success, which outweighs a stale result. | logbook.stet |
+| Equipment reads as untested just when nobody has observed it. Over all its detectors, it goes by the first that it has of a current failure (failed), a stale failure (stale), a current success (worked) and a stale success (stale). So it never reads as worked while any of its results is a failure. | logbook.stet |
 | Marking or rubbing out one result changes no other, and no part or link. | sheet.stet |
 | The wiring never has a loop, and a refused link changes nothing. The only other links between parts that are refused are repeats, those into a detector and those out of equipment. | wiring.stet, sheet.stet |
 | Adding, linking, unlinking, renaming and moving never alter what was observed. No result mentions a new part, even on its route. | sheet.stet |
@@ -78,8 +78,9 @@ refused as a whole if any edit is.
   for a removed one. Removing a detector or equipment removes its own results.
 - **A new result replaces the old one** for that detector and equipment. Only bells, doors and fans
   are marked, and not zones or relays.
-- **Highlighted equipment shows its result for the chosen detector.** Other equipment shows its worst
-  current result, or else stale, or else untested.
+- **Highlighted equipment shows its result for the chosen detector.** Other equipment is stamped over
+  all its detectors. A stale failure counts there until it's marked again or rubbed out, even if the
+  two are no longer wired together, but it hatches nothing.
 - **The next test** supposes that one hatched link is broken, and picks the detector whose missing
   results would leave the fewest candidates, on average. It counts all hatched links alike, since
   there may be several faults. It passes over a check whose success would contradict a failure. If no

@@ -59,11 +59,12 @@ pub view Help() {
       </p>
       <p>
         "If an edit changes the route from a detector to a piece of equipment, that result goes "
-        <b>"stale"</b> ". It counts for nothing until you test it again, or undo the edit."
+        <b>"stale"</b> ". It proves and hatches nothing until you test it again, or undo the edit."
       </p>
       <p>
         "Highlighted equipment shows its result for the chosen detector. "
-        "The rest shows its worst current result from any detector."
+        "The rest is stamped over all its detectors, where a failure outweighs any success, "
+        "even if it's stale."
       </p>
       <p>"To read a link's evidence without a pointer, Tab to the links and use the arrow keys."</p>
       <shortcuts.Sheet commands={commands}/>

@@ -77,7 +77,8 @@ pub proof fn stale_just_if_cut(log: Logbook, before: [Link], after: [Link]) {
   }
 }
 
-// Sums up one piece of equipment over all of its detectors. One failure outweighs any successes.
+// Sums up one piece of equipment over all of its detectors. One failure outweighs any successes,
+// even if it's stale.
 pub fn Logbook.overall(self, links: [Link], equipment: Int) -> Reading {
   claim (result is :untested) == every check, _ in @observations { check.equipment != equipment }
   claim (result is :failed) == any check, _ in @observations {
@@ -103,15 +104,16 @@ pub fn Logbook.overall(self, links: [Link], equipment: Int) -> Reading {
     if check.equipment == equipment and seen.outcome is :failed { result is not :worked }
   }
 
-  var overall = Reading.untested
-  for check, _ in @observations {
-    if check.equipment != equipment { continue }
-    reading = @reading(links, check)
-    if reading is :failed { return :failed }
-    if overall is not :worked { overall = reading }
+  if not @observations.any((check, _) => check.equipment == equipment) { return :untested }
+  has_failure =
+    @observations.any((check, seen) => check.equipment == equipment and seen.outcome is :failed)
+  worst: Outcome = if has_failure { :failed } else { :worked }
+  for check, seen in @observations {
+    if check.equipment != equipment or seen.outcome != worst { continue }
+    if @reading(links, check) is not :stale { return worst.reading() }
   }
 
-  overall
+  :stale
 }
 
 pub fn Logbook.record(edit self, check: Check, take seen: Observation) {

@@ -27,11 +27,13 @@ test "a spur, another source or another order changes no route" {
   expect log.reading(links.reversed(), door) == :failed
 }
 
-test "overall, a failure outweighs a success, which outweighs a stale result" {
+test "overall, any failure outweighs a success, and a current result outweighs a stale one like it" {
   expect log_of(links, [(1, 4, :worked), (2, 4, :failed)]).overall(links, 4) == :failed
   log = log_of(links, [(1, 4, :failed), (2, 4, :worked)])
   expect log.overall(links, 4) == :failed
-  expect log.overall(links[1..], 4) == :worked
+  expect log.overall(links[1..], 4) == :stale
+  expect log_of(links, [(1, 4, :worked), (2, 4, :worked)]).overall(links[1..], 4) == :worked
+  expect log_of(links, [(1, 4, :failed), (2, 4, :failed)]).overall(links[1..], 4) == :failed
   expect log.overall(links[2..], 4) == :stale
   expect log.overall(links, 5) == :untested
 }
