@@ -31,3 +31,19 @@ test "a stale success doesn't outweigh a current one" {
   for step in ["Unlink Bell relay (9)", "Test", "Test Reading room (4)"] { tab.click(step) }
   expect stamps(tab) == "worked stale untested untested untested untested"
 }
+
+test "paper has no trace, and stamps over all detectors, and then the screen is as it was" {
+  set_time_limit(2m)
+  tab = open_tab("/")
+  for step in ["Test Stair head (5)", "East fire door (18) worked", "West fire door (19) worked"] {
+    tab.click(step)
+  }
+
+  tab.set_printing(true)
+  expect stamps(tab) == "worked worked untested failed failed untested"
+  expect not tab.is_visible(css(".trace, .operated"))
+  tab.set_printing(false)
+  expect stamps(tab) == "untested untested untested worked worked untested"
+  expect tab.is_visible(css(".trace")) and tab.is_visible(css(".operated"))
+  expect tab.has_text(css(".note"), "Tracing Stair head (5).")
+}
