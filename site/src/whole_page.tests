@@ -76,6 +76,19 @@ test "each detector's trace, checklist and stamps are the model's" {
   }
 }
 
+test "whichever detector is traced, paper has the model's stamps over all of them" {
+  set_time_limit(2m)
+  drawn = building()
+  tab = opened(drawn)
+  for detector in expected.detectors(drawn) {
+    tab.click("Test Detector ({detector})")
+    tab.set_printing(true)
+    expect stamps(tab) == expected.equipment(drawn).map(it => worst(drawn, it).name).join(" ")
+    expect not tab.is_visible(css(".trace, .operated, .tick-box"))
+    tab.set_printing(false)
+  }
+}
+
 test "the leads, the cautions and the next test are the model's" {
   set_time_limit(2m)
   drawn = building()
