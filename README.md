@@ -60,7 +60,7 @@ parts.stet as it's written.
 
 | What | How, in site/src |
 |-|-|
-| The hatching, trace, stamps, checklist, matrix, leads and cautions, and what the page hands to the advice | whole_page.tests compares seven made-up buildings with a plain model, expected.tests. Other page tests use the example. |
+| The hatching, trace, stamps on screen and on paper, checklist, matrix, leads and cautions, and what the page hands to the advice | whole_page.tests compares seven made-up buildings with a plain model, expected.tests. Other page tests use the example. |
 | Which detector is best to try next, and the evidence that's named for a link | advice.tests and evidence.tests compare generated buildings with that model. |
 | Undo and Redo, for each kind of change, and Undo's 200 steps | job.tests |
 | Keeping each change in the browser, with a second tab, or storage that's full, cleared or unreadable, and opening files | job.tests, sheet_menu.tests, and a `tested claim` in job.stet |
@@ -81,6 +81,7 @@ refused as a whole if any edit is.
 - **Highlighted equipment shows its result for the chosen detector.** Other equipment is stamped over
   all its detectors. A stale failure counts there until it's marked again or rubbed out, even if the
   two are no longer wired together, but it hatches nothing.
+- **On paper nothing is highlighted,** and all equipment is stamped over all its detectors.
 - **The next test** supposes that one hatched link is broken, and picks the detector whose missing
   results would leave the fewest candidates, on average. It counts all hatched links alike, since
   there may be several faults. It passes over a check whose success would contradict a failure. If no

@@ -39,8 +39,9 @@ h1, h2, h3 { font-family: var(--font-narrow); font-weight: 700; letter-spacing: 
 .failed, .suspect { --tone: var(--red) }
 .stale { --tone: var(--amber) }
 
-@media screen { .paper-only { display: none } }
-@media print { .screen-only { display: none } }
+/* Chromium reports an SVG group as visible even when it isn't displayed, so these set both. */
+@media screen { .paper-only { display: none; visibility: hidden } }
+@media print { .screen-only { display: none; visibility: hidden } }
 
 /* The side panel is a column of short steps. */
 .step { display: grid; grid-template-columns: minmax(0, 1fr); gap: 0.5rem; padding: 0.8rem 1rem }

@@ -39,7 +39,9 @@ pub view Checklist() {
       for line in tracing.lines key line.check.equipment { <Row line={line}/> }
     </ul>
     if tracing.lines.any(line => line.reading is :stale) {
-      <p class="muted">"A stale result was seen on a different route, so it proves and hatches nothing."</p>
+      <p class="muted">
+        "A stale result was seen on a different route, so it proves and hatches nothing."
+      </p>
     }
   </section>
 }

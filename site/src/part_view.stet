@@ -15,9 +15,10 @@ pub view PartView(part: Part) {
   live is_button = editing.is_on or part.kind is :detector
 
   // Equipment that the traced detector operates shows that test's result, and the rest is summed
-  // up.
+  // up. Paper has no trace, so there it's all summed up.
   live line = tracing.lines.first_where(it => @is_traced and it.check.equipment == part.number)
-  live reading = @line?.reading else job.log.overall(job.links, part.number)
+  live has_operated = @line?.reading == :worked
+  live overall = job.log.overall(job.links, part.number)
 
   fn activate() {
     if editing.is_on { return editing.select(:part(part.number)) }
@@ -46,16 +47,21 @@ pub view PartView(part: Part) {
     >
       <circle class="halo" cy="-3" r="37"/>
       <Terminals kind={part.kind}/>
-      <Symbol kind={part.kind} has_operated={@is_traced and @reading is :worked}/>
+      <g class.screen-only={@has_operated}>
+        <Symbol kind={part.kind} has_operated={@has_operated}/>
+      </g>
+      if @has_operated { <g class="paper-only"><Symbol kind={part.kind}/></g> }
       <Balloon number={part.number}/>
       if not editing.is_on and findings.suggestion?.detector == part.number { <NextFlag/> }
       <text class="name" y="46">{layout.clipped(part.name, 20)}</text>
     </g>
     if part.kind.role is :effect {
-      <Stamp reading={@reading} y={if @is_traced { -16 } else { 0 }}/>
+      <g class.paper-only={@line is not none}><Stamp reading={@overall} y={0}/></g>
     }
     if editing.is_on and part.kind.sends() { <LinkHandle number={part.number}/> }
-    if @line is some(line) { <TickBoxes line={line}/> }
+    if @line is some(line) {
+      <g class="screen-only"><Stamp reading={line.reading} y={-16}/><TickBoxes line={line}/></g>
+    }
   </g>
 }
 

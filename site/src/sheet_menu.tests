@@ -77,7 +77,7 @@ test "a file opens as it was saved, and a bad one changes nothing" {
   run(tab, "Open a file…")
   tab.drop_files(css(".drop-zone"), ["bad.json"])
   expect tab.is_visible("That file isn't a sheet that this page can read.")
-  expect tab.count(css(".stamp.failed")) == 2
+  expect stamps(tab) == "worked worked untested failed failed untested"
   tab.drop_files(css(".drop-zone"), ["good.json"])
   expect stamps(tab) == "worked worked failed failed failed untested"
 }

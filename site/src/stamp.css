@@ -9,5 +9,3 @@
 .tick-box path { fill: none; stroke: var(--tone); stroke-width: 2; stroke-linecap: round; stroke-linejoin: round }
 .tick-box.ticked rect { fill: var(--tone); stroke: var(--tone) }
 .tick-box.ticked path { stroke: var(--paper) }
-
-@media print { .tick-box { display: none } }

@@ -23,3 +23,5 @@ path { fill: none; stroke-linejoin: round }
 .wire:focus-visible .reach { stroke: var(--ink); stroke-width: 23 }
 .wire.selected .reach { stroke: var(--blue); stroke-width: 23; stroke-opacity: 0.6 }
 .stroke, .trace { pointer-events: none }
+
+@media print { .trace, .reach { display: none } }
