@@ -1,4 +1,4 @@
-import test_tabs { css, open_tab }
+import test_tabs { css, open_tab, role }
 import ./reading_back { links_drawn, part, stamps }
 
 with test_tabs
@@ -46,4 +46,17 @@ test "paper has no trace, and stamps over all detectors, and then the screen is 
   expect stamps(tab) == "untested untested untested worked worked untested"
   expect tab.is_visible(css(".trace")) and tab.is_visible(css(".operated"))
   expect tab.has_text(css(".note"), "Tracing Stair head (5).")
+}
+
+test "every stamp is on the paper, however the drawing is zoomed and panned" {
+  set_time_limit(2m)
+  tab = open_tab("/")
+  tab.click("Zoom in")
+  tab.press_in(role(:group, "Drawing"), each("left", "+"))
+  tab.set_printing(true)
+  paper = tab.bounding_box(css(".figure"))
+  for box in tab.bounding_boxes(css(".stamp")) {
+    expect paper.x <= box.x and box.x + box.width <= paper.x + paper.width
+    expect paper.y <= box.y and box.y + box.height <= paper.y + paper.height
+  }
 }
