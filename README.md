@@ -81,7 +81,8 @@ refused as a whole if any edit is.
 - **Highlighted equipment shows its result for the chosen detector.** Other equipment is stamped over
   all its detectors. A stale failure counts there until it's marked again or rubbed out, even if the
   two are no longer wired together, but it hatches nothing.
-- **On paper nothing is highlighted,** and all equipment is stamped over all its detectors.
+- **On paper nothing is highlighted,** and all equipment is stamped over all its detectors. The whole
+  drawing is printed, even if it's zoomed on screen.
 - **The next test** supposes that one hatched link is broken, and picks the detector whose missing
   results would leave the fewest candidates, on average. It counts all hatched links alike, since
   there may be several faults. It passes over a check whose success would contradict a failure. If no

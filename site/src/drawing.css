@@ -12,5 +12,6 @@ svg.editing { touch-action: none; --part-cursor: grab }
 
 @media print {
   .figure :global(.zoomable-buttons) { display: none }
+  .figure :global(.zoomable-picture) { scale: none !important; translate: none !important; transition: none }
   svg { max-height: 90vh }
 }
