@@ -1,3 +1,4 @@
+import json
 import test_tabs { BrowserTab, css, open_tab }
 import ./buildings
 import ./logbook { Check }
@@ -265,4 +266,18 @@ test "going ahead discards nothing that another tab did while she was being aske
     expect not tab.has_text(css(".toasts"), "Undo brings back")
     test_tabs.wait(6s)
   }
+}
+
+test "a file with two results for one check is refused, with no question" {
+  set_time_limit(2m)
+  var file = saved.from_sheet(sample.library())
+  var again = copy file.results[2]
+  expect again.check == Check { detector: 3, equipment: 18 }
+  again.seen.outcome = each(:worked, :failed)
+  file.results.push(again)
+  tab = open_tab("/")
+  tab.click("Smoke fan (17) worked")
+  open(tab, json.encode(file))
+  expect question(tab) is none and kept(tab) == with_fan_marked()
+  expect tab.is_visible("That file isn't a sheet that this page can read.")
 }
