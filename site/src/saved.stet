@@ -52,6 +52,12 @@ pub fn Saved.to_sheet(self) -> Sheet? {
     if describes(self, original) { result == original }
   }
 
+  // A file that opens keeps every result that's in it, and has no two for one check.
+  claim if result is some(opened) {
+    (every entry in @results { opened.log.observations.get(entry.check) == entry.seen })
+      and @results.all_distinct(entry => entry.check)
+  }
+
   if @next_number > sheet.max_number { return none }
   var drawn = try with_parts(@building, @parts.sorted_by(it => it.number), @next_number)
   drawn.skip_to_number(@next_number)

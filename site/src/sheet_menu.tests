@@ -281,3 +281,16 @@ test "a file with two results for one check is refused, with no question" {
   expect question(tab) is none and kept(tab) == with_fan_marked()
   expect tab.is_visible("That file isn't a sheet that this page can read.")
 }
+
+test "a file can't hide a failure by giving one of its fields twice" {
+  set_time_limit(2m)
+  text = saved.write(with_fan_marked())
+  tab = open_tab("/")
+  open(tab, match each("outcome", "results") {
+    "outcome" => text.replace(`"outcome":"failed"`, `"outcome":"failed","outcome":"worked"`)
+    else => text[..text.size - 1] + `,"results":[]}`
+  })
+
+  expect kept(tab) == sample.library()
+  expect tab.is_visible("That file isn't a sheet that this page can read.")
+}
