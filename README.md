@@ -46,7 +46,7 @@ link that the signal could cross between the two. These rules are proved, for an
 | Given any checks that are still open, there's a next test, and it asks only for some of those. To narrow the suspects, it never asks for a check that's bound to fail, because its success would make a new contradiction. If unproved links are behind the failures, no check that would really work counts as one of those. | advice.stet, clashes.stet |
 | A new part is offered a free cell just when there's one that it may stand in, and a number for it. | placing.stet |
 | Clearing the results, starting afresh and opening a file need her consent, unless the sheet is the untouched example or has no parts, or nothing would change. Consent holds only for the very sheet that she was asked about. Without it, none of her own parts or results is lost. | discarding.stet |
-| Any sheet that's written out reads back with the same parts, links and results. A file that opens, even one written by hand, has no loop, no two parts in a cell, and no link or result for a missing part. | saved.stet, sheet.stet |
+| Any sheet that's written out reads back with the same parts, links and results. A file that opens, even one written by hand, has no loop, no two parts in a cell, and no link or result for a missing part. It keeps every result that's in it, and is refused if it has two for one detector and piece of equipment, even if they agree. | saved.stet, sheet.stet |
 
 paths.stet defines the words that those claims use, apart from the code that searches the wiring.
 
@@ -96,7 +96,7 @@ refused as a whole if any edit is.
 - **The question before discarding** names the building and counts its results, stale ones included.
   Saving to a file leaves it open. Cancel has the focus, and Escape cancels too. Going ahead is one
   step for Undo. If another tab has changed the sheet in any way since she was asked, going ahead is
-  refused, and the page says so.
+  refused, and the page says so. A bad file is refused with no question.
 - **Two tabs share one sheet.** Each change starts from the newest copy in the browser. If that has a
   drawing that this tab hadn't yet shown, the change is refused, and the page says so. Of two changes
   within a few milliseconds, one may be lost, since the browser has no lock. A tab that couldn't save

@@ -24,6 +24,7 @@ spec fn describes(file: Saved, drawn: Sheet) -> Bool {
     and has_parts(drawn, file.parts)
     and file.parts.all_distinct(part => part.number)
     and file.links == drawn.wiring.links
+    and file.results.all_distinct(entry => entry.check)
     and (every entry in file.results { drawn.log.observations.get(entry.check) == entry.seen })
     and every check, seen in drawn.log.observations { file.results.has(Entry { check, seen }) }
 }
@@ -128,7 +129,9 @@ fn restore_all(edit drawn: Sheet, entries: [Entry]) -> Bool {
   proved require drawn.log.observations.is_empty()
   claim drawn.building == old drawn.building and drawn.next_number == old drawn.next_number
   claim identical(drawn.parts, old drawn.parts) and identical(drawn.wiring, old drawn.wiring)
-  claim result == every entry in entries { could_be_seen(old drawn, entry) }
+  claim result
+    == (entries.all_distinct(entry => entry.check)
+      and every entry in entries { could_be_seen(old drawn, entry) })
   claim if result {
     (every entry in entries { drawn.log.observations.has(entry.check) })
       and every check, seen in drawn.log.observations { entries.has(Entry { check, seen }) }
@@ -141,8 +144,12 @@ fn restore_all(edit drawn: Sheet, entries: [Entry]) -> Bool {
       could_be_seen(old drawn, done) and drawn.log.observations.has(done.check)
     }
 
-    invariant every check, seen in drawn.log.observations { entries.has(Entry { check, seen }) }
+    invariant entries[..at].all_distinct(done => done.check)
+    invariant every check, seen in drawn.log.observations {
+      entries[..at].has(Entry { check, seen })
+    }
 
+    if drawn.log.observations.has(entry.check) { return false }
     if not drawn.restore(entry.check, entry.seen) { return false }
   }
 
