@@ -127,3 +127,10 @@ test "whatever the size and the names, both tables fit the paper, with each resu
   // A line of 8 point type is about 12 pixels high.
   expect tab.bounding_boxes(css("#matrix td span")).all(box => box.height >= 12.0)
 }
+
+test "a phone shows all twenty names whole in the key" {
+  tab = open_tab("/")
+  tab.resize(390, 800)
+  expect tab.texts(css("#parts td:nth-child(2)")).size == 20
+  expect fits(tab, "#parts td:nth-child(2)", 390)
+}
