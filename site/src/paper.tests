@@ -1,4 +1,6 @@
 import test_tabs { BrowserTab, css, open_tab }
+import ./sample
+import ./saved
 
 with test_tabs
 
@@ -27,4 +29,34 @@ test "a long name in capitals is whole, and inside the title block" {
   tab.click("Edit")
   tab.type("Building", name)
   expect is_in_title_block(tab, ".building") and shows_whole(tab, name)
+}
+
+test "any name stays in the title block, and is whole unless it's very wide" {
+  set_time_limit(3m)
+  tab = open_tab("/")
+  tab.resize(each(390, 1280), 800)
+  var drawn = sample.library()
+
+  // Each has some letters to repeat, and how many of them have to show.
+  patterns: List<(Text, Int)> = [
+    ("Alder Street Library, ", 60),
+    ("COMMUNITY HOSPITAL ", 50),
+    ("W", 40),
+    ("m", 50),
+    ("Ж", 40),
+    ("i", 60),
+  ]
+  for (letters, most) in patterns {
+    for length in [15, 20, 25, 30, 40, 50, 60, 300] {
+      var name = ""
+      for letter in letters.repeat(length).chars {
+        if name.char_count() < length { name.push_char(letter) }
+      }
+
+      drawn.building = name.trim()
+      tab.store(:unsent, "sheet", saved.write(drawn))
+      expect is_in_title_block(tab, ".building")
+      if length <= most { expect shows_whole(tab, drawn.building) }
+    }
+  }
 }

@@ -106,10 +106,11 @@ fn headed_cells(tab: BrowserTab, row_count: Int) -> List<Text> {
   found.sorted()
 }
 
+const names: List<Text> = ["W".repeat(60), "Door", "Second floor east corridor, by the lift"]
+
 test "whatever the size and the names, both tables fit the paper, with each result in its place" {
   set_time_limit(3m)
   (detector_count, door_count) = each((2, 0), (2, 6), (2, 7), (30, 16), (2, 30))
-  names: List<Text> = ["W".repeat(60), "Door", "Second floor east corridor, by the lift"]
   drawn = tower(
     List.filled_by(detector_count, i => names[i % 3]),
     List.filled_by(door_count, i => names[i % 3]),
@@ -133,4 +134,14 @@ test "a phone shows all twenty names whole in the key" {
   tab.resize(390, 800)
   expect tab.texts(css("#parts td:nth-child(2)")).size == 20
   expect fits(tab, "#parts td:nth-child(2)", 390)
+}
+
+test "neither table cuts off any cell or heading, on a phone or a wide screen" {
+  set_time_limit(2m)
+  tab = opened(tower(names, names + names + names))
+  for width in [320, 390, 1280] {
+    tab.resize(width, 800)
+    expect fits(tab, "#parts td:nth-child(2)", width)
+    expect not tab.overflows_horizontally(css("th, td, th *"))
+  }
 }
