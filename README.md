@@ -65,7 +65,7 @@ parts.stet as it's written.
 | Undo and Redo, for each kind of change, and Undo's 200 steps | job.tests |
 | Keeping each change in the browser, with a second tab, or storage that's full, cleared or unreadable, and opening files | job.tests, sheet_menu.tests, and a `tested claim` in job.stet |
 | That the Sheet menu goes by the rule on consent, what its question says, and that cancelling or saving changes nothing | sheet_menu.tests, wording.tests |
-| That the tables fit the paper | schedules.tests measures them in print styles. |
+| That the tables and the stamps fit the paper, and that names aren't cut off | schedules.tests, stamp.tests and paper.tests measure them. |
 | The other handlers, the keys, dragging, the wording and the layout of the wires | The .tests file beside each |
 
 **Checked at run time:** a file, or the browser's copy, is drawn again an edit at a time, and is
@@ -105,6 +105,8 @@ refused as a whole if any edit is.
   can't be read is replaced at the next change. While a sheet isn't saved, leaving asks first.
 - **On paper, both tables fit upright A4,** in type of 8 points or more. Table 1 is split into blocks
   of six pieces of equipment, each with its headings and the detectors' names.
+- **Names wrap in the tables.** In the title block, a long building name shrinks, then takes a second
+  line, and only then ends in "…".
 - **A sheet has five columns and up to 30 rows,** which is room for 30 detectors and 30 pieces of
   equipment. Part numbers stop below a billion.
 

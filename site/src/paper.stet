@@ -3,9 +3,30 @@ import ./layout { footer_height, margin, width }
 import ./parts { Cell }
 
 const title_width = 400.0
+const name_width = title_width - 32.0
+
+// A long name shrinks, and at the smallest size it gets a second line.
+const largest_type = 23.0
+const smallest_type = 15.0
+
+fn type_size(name: Str) -> F64 {
+  var ems = 0.0
+  for letter in name.chars { ems += ems_for(letter) }
+  if ems * largest_type <= name_width { largest_type } else { max(name_width / ems, smallest_type) }
+}
+
+// These are generous, since the font depends on the device.
+table ems_for(letter: Char) -> F64 {
+  ' ' or 'i' or 'l'        => 0.36
+  'm' or 'w' or 'M' or 'W' => 1.15
+  'a'..='z' or '0'..='9' or '.' or ',' or '-' or '\'' => 0.7
+  'A'..='Z'                => 0.92
+  else                     => 1.3
+}
 
 pub view Paper(building: Str, height: F64) {
   footer_top = height - margin - footer_height
+  size = type_size(building)
 
   <rect
     class="border"
@@ -21,7 +42,11 @@ pub view Paper(building: Str, height: F64) {
   <g transform="translate({width - margin - title_width} {footer_top})">
     <line class="rule" y2={footer_height}/>
     <text class="caption" x="16" y="23">"Fig. 1 · Fire alarm cause and effect"</text>
-    <text class="building" x="16" y="50">{layout.clipped(building, 30)}</text>
+    <foreignObject x="16" y="29" width={name_width} height="35">
+      <div class="building" class.two-lines={size <= smallest_type} style.font-size="{size}px">
+        <span>{building}</span>
+      </div>
+    </foreignObject>
   </g>
 }
 

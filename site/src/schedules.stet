@@ -86,9 +86,9 @@ view MatrixTable(table: data_table.table<Row>) {
 
 pub view PartsList() {
   live columns = [
-    data_table.column("number", "No."),
-    data_table.column("name", "Part"),
-    data_table.column("kind", "Kind"),
+    data_table.column("number", "No.", width: 56),
+    data_table.column("name", "Part", width: 208),
+    data_table.column("kind", "Kind", width: 96),
     data_table.column("feeds", "Feeds", sortable: false),
     data_table.column("results", "Results", cell_class: "wrap", has_data: false),
   ]
