@@ -64,7 +64,7 @@ parts.stet as it's written.
 | Which detector is best to try next, and the evidence that's named for a link | advice.tests and evidence.tests compare generated buildings with that model. |
 | Undo and Redo, for each kind of change, and Undo's 200 steps | job.tests |
 | Keeping each change in the browser, with a second tab, or storage that's full, cleared or unreadable, and opening files | job.tests, sheet_menu.tests, and a `tested claim` in job.stet |
-| That the Sheet menu goes by the rule on consent, what its question says, and that cancelling or saving changes nothing | sheet_menu.tests, wording.tests |
+| That the Sheet menu goes by the rule on consent, which sheet each command leaves, what its question says, and that cancelling or saving changes nothing | sheet_menu.tests, wording.tests |
 | That the tables and the stamps fit the paper, and that names aren't cut off | schedules.tests, stamp.tests and paper.tests measure them. |
 | The other handlers, the keys, dragging, the wording and the layout of the wires | The .tests file beside each |
 
