@@ -71,6 +71,30 @@ parts.stet as it's written.
 **Checked at run time:** a file, or the browser's copy, is drawn again an edit at a time, and is
 refused as a whole if any edit is.
 
+## Repairs
+
+- **A repair touches** each result marked before it whose route, as it was when marked, includes the
+  repaired link or part, ends included. Successes and stale results count too. "Before" goes by the
+  order of work, never the clock. A result that had already been replaced or rubbed out isn't touched.
+- **A touched result reads as RETEST** until it's marked again or rubbed out, or as STALE while its
+  route differs. It proves, hatches and contradicts nothing. Beside a RETEST, the checklist names
+  all that has been repaired on its route since.
+- **Try next puts retests first.** It picks the detector with the most failures reading RETEST, then
+  the lowest number, and names all of its RETEST equipment.
+- **Table 3** lists the repairs, oldest first. Each keeps the local date on which it was recorded, its
+  note, the failures that it touched, and the numbers and names that the parts had then. Its status
+  is the first that applies:
+  1. FAILED RETEST: a check that it touched now reads as failed.
+  2. AWAITING RETEST: one is still wired, and doesn't read as worked.
+  3. VERIFIED: every failure that it touched now reads as worked, and some current success had no
+     way round the repaired link or part.
+  4. NOT PROVED, with the reason.
+- **Withdrawing a repair** asks first. Results then read as if it had never been recorded, and later
+  marks stay. Recording and withdrawing are each one step for Undo.
+- **Repairs are kept** in the browser and in files, and old sheets open with none. "Clear all results"
+  clears them too. The questions before discarding count them, and protect them even on a sheet that
+  has no parts left.
+
 ## Other rules and limits
 
 - **Results go stale one at a time.** Rewiring a door doesn't spoil what the bells did in the same
@@ -80,10 +104,18 @@ refused as a whole if any edit is.
   are marked, and not zones or relays.
 - **Highlighted equipment shows its result for the chosen detector.** Other equipment is stamped over
   all its detectors. A stale failure counts there until it's marked again or rubbed out, even if the
-  two are no longer wired together, but it hatches nothing.
+  two are no longer wired together, but it hatches nothing. Any failure outweighs any success, and
+  within each the order is current, RETEST, STALE. Highlighted equipment also says when it has a
+  current failure for another detector.
+- **Each detector's button** shows a cross if it has a current failure, or else a dashed circle if it
+  has wired checks that are untested, stale or to retest, or else a tick. One that's wired to no
+  equipment shows none.
+- **At 1440×900, the verdict, the first lead and Try next stay in view,** however many detectors
+  there are. The detectors and the checklist scroll above them.
 - **On paper nothing is highlighted,** and all equipment is stamped over all its detectors. The whole
   drawing is printed, even if it's zoomed on screen.
-- **The next test** supposes that one hatched link is broken, and picks the detector whose missing
+- **The next test,** once there are no retests,
+  supposes that one hatched link is broken, and picks the detector whose missing
   results would leave the fewest candidates, on average. It counts all hatched links alike, since
   there may be several faults. It passes over a check whose success would contradict a failure. If no
   test can tell the suspects apart, it picks the one that could prove the most new links, from all
@@ -103,7 +135,7 @@ refused as a whole if any edit is.
   keeps its own sheet, and may later write it over the other's work.
 - **The open sheet outlasts the browser's copy.** A copy that has gone is written again, and one that
   can't be read is replaced at the next change. While a sheet isn't saved, leaving asks first.
-- **On paper, both tables fit upright A4,** in type of 8 points or more. Table 1 is split into blocks
+- **On paper, all the tables fit upright A4,** in type of 8 points or more. Table 1 is split into blocks
   of six pieces of equipment, each with its headings and the detectors' names.
 - **Names wrap in the tables.** In the title block, a long building name shrinks, then takes a second
   line, and only then ends in "…".
