@@ -1,27 +1,64 @@
 // What the inspector saw. Nothing here says "stale": each observation keeps the route that it was
 // made on, and is compared with the wiring whenever it's read. So an edit has nothing to update,
-// and undoing one has nothing to put back.
+// and undoing one has nothing to put back. Nor does anything say "retest": each observation keeps
+// its place among the repairs, and is compared with those that came after it.
+import time { Date }
 import ./paths { Link, can_cross }
+import ./repairs { Repair, Subject }
 import ./routes
 
 // One thing to check: that tripping this detector operates this piece of equipment.
 pub data Check { detector: Int, equipment: Int }
 
 pub type Outcome = worked | failed
-pub data Observation { outcome: Outcome, route: List<Link> }
+pub data Observation { outcome: Outcome, route: List<Link>, repairs_before: Int = 0 }
 
-pub type Reading = untested | stale | worked | failed
+pub type Reading = untested | stale | retest | worked | failed
 
 pub fn Outcome.reading(self) -> Reading {
   if self is :worked { :worked } else { :failed }
 }
 
 // Whether someone still has to go and look.
-pub fn Reading.is_open(self) -> Bool { self is :untested | :stale }
+pub fn Reading.is_open(self) -> Bool { self is :untested | :stale | :retest }
 
-pub type Logbook { pub readonly observations: Map<Check, Observation> }
+pub type Logbook {
+  pub readonly observations: Map<Check, Observation>,
+  pub readonly repairs: List<Repair>,  // The oldest is first.
+}
+  claim every check, seen in @observations { agrees_with(@repairs, check, seen) }
 
-pub fn Logbook.new() -> Logbook { Logbook { observations: Map() } }
+pub fn Logbook.new(take repairs: List<Repair> = []) -> Logbook {
+  Logbook { observations: Map(), repairs }
+}
+
+// Whether the result has a place among the repairs, and each later one lists it just if it's
+// touched.
+pub spec fn agrees_with(recorded: [Repair], check: Check, seen: Observation) -> Bool {
+  0 <= seen.repairs_before <= recorded.size
+    and every at in seen.repairs_before..recorded.size { lists_rightly(recorded[at], check, seen) }
+}
+
+fn lists_rightly(later: Repair, check: Check, seen: Observation) -> Bool {
+  listed = later.touched.get(check)
+  if later.subject.is_on(seen.route) { listed == seen.outcome } else { listed is none }
+}
+
+pub fn Logbook.admits(self, check: Check, seen: Observation) -> Bool {
+  claim result == agrees_with(@repairs, check, seen)
+
+  0 <= seen.repairs_before <= @repairs.size
+    and @repairs[seen.repairs_before..].all(later => lists_rightly(later, check, seen))
+}
+
+// A repair touches each result marked before it whose route, as it was then, includes its subject.
+pub spec fn is_touched_by(recorded: [Repair], at: Int, seen: Observation) -> Bool {
+  0 <= seen.repairs_before <= at < recorded.size and recorded[at].subject.is_on(seen.route)
+}
+
+pub spec fn is_touched(recorded: [Repair], seen: Observation) -> Bool {
+  any at in 0..recorded.size { is_touched_by(recorded, at, seen) }
+}
 
 // Whether `route` is just the links that the check's signal can cross.
 pub spec fn is_route(route: [Link], links: [Link], check: Check) -> Bool {
@@ -30,20 +67,32 @@ pub spec fn is_route(route: [Link], links: [Link], check: Check) -> Bool {
   }
 }
 
-// Whether the check had this outcome, on the route that it has now.
+// Whether the check had this outcome, on the route that it has now, and no repair has touched it.
 pub spec fn shows(log: Logbook, links: [Link], check: Check, outcome: Outcome) -> Bool {
   seen = log.observations.get(check) else return false
-  seen.outcome == outcome and is_route(seen.route, links, check)
+  seen.outcome == outcome
+    and is_route(seen.route, links, check)
+    and not is_touched(log.repairs, seen)
+}
+
+pub spec fn needs_retest(log: Logbook, links: [Link], check: Check) -> Bool {
+  seen = log.observations.get(check) else return false
+  is_route(seen.route, links, check) and is_touched(log.repairs, seen)
 }
 
 pub fn Logbook.reading(self, links: [Link], check: Check) -> Reading {
   claim (result is :untested) == not @observations.has(check)
   claim (result is :worked) == shows(self, links, check, :worked)
   claim (result is :failed) == shows(self, links, check, :failed)
+  claim (result is :retest) == needs_retest(self, links, check)
 
   seen = @observations.get(check) else return :untested
   route = routes.route(links, check.detector, check.equipment)
   if not have_same_links(seen.route, route) { return :stale }
+  if @repairs[seen.repairs_before..].any(later => later.subject.is_on(seen.route)) {
+    return :retest
+  }
+
   seen.outcome.reading()
 }
 
@@ -53,7 +102,7 @@ fn have_same_links(a: [Link], b: [Link]) -> Bool {
 
 // A result goes stale if its route gains or loses a link, and otherwise reads as it did.
 pub proof fn stale_just_if_rerouted(log: Logbook, before: [Link], after: [Link], check: Check) {
-  require log.reading(before, check) is :worked | :failed
+  require log.reading(before, check) is :worked | :failed | :retest
 
   spec is_rerouted = any link: Link {
     can_cross(before, link, check.detector, check.equipment)
@@ -77,27 +126,43 @@ pub proof fn stale_just_if_cut(log: Logbook, before: [Link], after: [Link]) {
   }
 }
 
+// Whether one of the equipment's results had this outcome, and now reads like this.
+spec fn has_result(
+  log: Logbook,
+  links: [Link],
+  equipment: Int,
+  outcome: Outcome,
+  reading: Reading,
+) -> Bool {
+  any check, seen in log.observations {
+    check.equipment == equipment and seen.outcome == outcome and match reading {
+      :stale => not is_route(seen.route, links, check)
+      :retest => needs_retest(log, links, check)
+      else => shows(log, links, check, outcome)
+    }
+  }
+}
+
 // Sums up one piece of equipment over all of its detectors. One failure outweighs any successes,
-// even if it's stale.
+// even if it's stale or has been repaired.
 pub fn Logbook.overall(self, links: [Link], equipment: Int) -> Reading {
   claim (result is :untested) == every check, _ in @observations { check.equipment != equipment }
-  claim (result is :failed) == any check, _ in @observations {
-    check.equipment == equipment and shows(self, links, check, :failed)
-  }
-
-  spec has_stale_failure = any check, seen in @observations {
-    check.equipment == equipment
-      and seen.outcome is :failed
-      and not is_route(seen.route, links, check)
-  }
-
-  spec has_current_success = any check, _ in @observations {
-    check.equipment == equipment and shows(self, links, check, :worked)
-  }
-
-  claim if result is not :failed {
-    (result is :worked) == (has_current_success and not has_stale_failure)
-  }
+  claim result
+    == if has_result(self, links, equipment, :failed, :failed) {
+      :failed
+    } else if has_result(self, links, equipment, :failed, :retest) {
+      :retest
+    } else if has_result(self, links, equipment, :failed, :stale) {
+      :stale
+    } else if has_result(self, links, equipment, :worked, :worked) {
+      :worked
+    } else if has_result(self, links, equipment, :worked, :retest) {
+      :retest
+    } else if has_result(self, links, equipment, :worked, :stale) {
+      :stale
+    } else {
+      :untested
+    }
 
   // The harm would be to pass equipment that failed, and that nobody has tried again.
   claim every check, seen in @observations {
@@ -108,15 +173,22 @@ pub fn Logbook.overall(self, links: [Link], equipment: Int) -> Reading {
   has_failure =
     @observations.any((check, seen) => check.equipment == equipment and seen.outcome is :failed)
   worst: Outcome = if has_failure { :failed } else { :worked }
+  var has_retest = false
   for check, seen in @observations {
     if check.equipment != equipment or seen.outcome != worst { continue }
-    if @reading(links, check) is not :stale { return worst.reading() }
+    match @reading(links, check) {
+      :stale => {}
+      :retest => has_retest = true
+      else => return worst.reading()
+    }
   }
 
-  :stale
+  if has_retest { :retest } else { :stale }
 }
 
 pub fn Logbook.record(edit self, check: Check, take seen: Observation) {
+  proved require agrees_with(@repairs, check, seen)
+
   @observations[check] = seen
 }
 
@@ -131,4 +203,28 @@ pub fn Logbook.forget(edit self, check: Check) {
 
 pub fn Logbook.forget_part(edit self, number: Int) {
   @observations.retain((check, _) => check.detector != number and check.equipment != number)
+}
+
+pub fn Logbook.record_repair(
+  edit self,
+  day: Date,
+  subject: Subject,
+  note: Str,
+  take names: Map<Int, Text>,
+) {
+  var touched = Map<Check, Outcome>()
+  for check, seen in @observations {
+    if subject.is_on(seen.route) { touched[check] = seen.outcome }
+  }
+
+  @repairs.push(Repair { day, subject, note, touched, names })
+}
+
+pub fn Logbook.withdraw(edit self, at: Int) {
+  require 0 <= at < @repairs.size
+
+  _ = @repairs.remove(at)
+  for _, edit seen in @observations {
+    if seen.repairs_before > at { seen.repairs_before -= 1 }
+  }
 }

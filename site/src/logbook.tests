@@ -1,4 +1,4 @@
-import ./model { Few, all_ways, links_of, log_of, rising_links }
+import ./model { Few, all_ways, day, links_of, log_of, rising_links }
 
 const bell = Check { detector: 1, equipment: 4 }
 const door = Check { detector: 1, equipment: 5 }
@@ -47,4 +47,15 @@ test "a result is stale just when its list of ways has changed" (
   is_same = Set.of(all_ways(before, 1, 5)) == Set.of(all_ways(after, 1, 5))
   expected: Reading = if is_same { :failed } else { :stale }
   expect log_of(before, [(1, 5, :failed)]).reading(after, door) == expected
+}
+
+test "overall, failures come before successes, and each go current, retest, stale" {
+  // Detectors 1 to 6 have those six results in that order, and any two of them are compared.
+  order: List<Reading> = [:failed, :retest, :stale, :worked, :retest, :stale]
+  star = List.filled_by(6, i => Link { from: i + 1, to: 9 })
+  (a, b) = (each(1..=6), each(1..=6))
+  var log =
+    log_of(star, [a, b].map(it => (it, 9, if it <= 3 { Outcome.failed } else { Outcome.worked })))
+  for detector in [2, 5] { log.record_repair(day, :part(detector), "", Map()) }
+  expect log.overall(star.filter(link => link.from % 3 != 0), 9) == order[min(a, b) - 1]
 }

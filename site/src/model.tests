@@ -1,9 +1,12 @@
 // A slow and obvious model of the rules, which lists every way through the links.
+import time { Date }
 import ./logbook { Check, Logbook, Observation, Outcome }
 import ./paths { Link }
 
 // With so few parts, generated links often meet, branch and join again.
 pub type Few = Int where 0 <= it <= 6
+
+pub const day = Date { year: 2027, month: 1, day: 8 }
 
 pub fn links_of(pairs: [(Int, Int)]) -> List<Link> { pairs.map(((from, to)) => Link { from, to }) }
 

@@ -1,5 +1,5 @@
 // Every check that the sheet has something to say about, and how it reads.
-import ./logbook { Check, Reading, shows }
+import ./logbook { Check, Reading, needs_retest, shows }
 import ./paths { leads }
 import ./sheet { Sheet }
 
@@ -13,6 +13,7 @@ spec fn should_operate(drawn: Sheet, check: Check) -> Bool {
 
 spec fn reads_as(drawn: Sheet, check: Check) -> Reading {
   if not drawn.log.observations.has(check) { return :untested }
+  if needs_retest(drawn.log, drawn.wiring.links, check) { return :retest }
   if shows(drawn.log, drawn.wiring.links, check, :worked) { return :worked }
   if shows(drawn.log, drawn.wiring.links, check, :failed) { :failed } else { :stale }
 }

@@ -1,7 +1,12 @@
-// The whole document: the parts, their wiring and the results. Every edit goes through here.
-import ./logbook { Check, Logbook, Observation, Outcome, Reading, is_route, shows }
+// The whole document: the parts, their wiring, the results and the repairs. Every edit goes
+// through here.
+import time { Date }
+import ./logbook {
+  Check, Logbook, Observation, Outcome, Reading, is_route, is_touched, is_touched_by, shows,
+}
 import ./parts { Cell, Kind, Part, Role }
 import ./paths { Link, can_cross, leads, touches }
+import ./repairs { Subject }
 import ./routes
 import ./wiring { Wiring }
 
@@ -19,6 +24,7 @@ pub type Sheet {
   claim every number, part in @parts { part.number == number and 1 <= number < @next_number }
   claim 1 <= @next_number <= max_number
   claim every _, seen in @log.observations { is_numbered_below(seen.route, @next_number) }
+  claim every repair in @log.repairs { repair.fits(@next_number) }
   // Each part has a cell to itself, in its own columns.
   claim every number, part in @parts {
     part.kind.fits(part.cell)
@@ -45,6 +51,10 @@ pub fn Sheet.add_part(edit self, kind: Kind, name: Str, cell: Cell) -> Int? {
     result != check.detector
       and result != check.equipment
       and every link in seen.route { result != link.from and result != link.to }
+  }
+
+  claim every repair in @log.repairs {
+    every number, _ in repair.names { result != number }
   }
 
   claim (result is not none)
@@ -80,6 +90,7 @@ pub fn Sheet.skip_to_number(edit self, number: Int) {
 // Its links go with it, and so do its own results. Just those that passed through it go stale.
 pub fn Sheet.remove_part(edit self, number: Int) {
   claim @building == old @building and @next_number == old @next_number
+  claim identical(@log.repairs, old @log.repairs)
   claim every other: Int {
     @parts.get(other) == if other == number { none } else { (old @parts).get(other) }
   }
@@ -217,11 +228,18 @@ pub fn Sheet.mark(edit self, check: Check, outcome: Outcome) {
   }
 
   claim identical(self, Sheet { ..old self, log: @log })
+    and identical(@log.repairs, old @log.repairs)
   claim every other: Check {
     other == check or @log.observations.get(other) == (old @log).observations.get(other)
   }
 
-  _ = @restore(check, Observation { outcome, route: @route(check) })
+  // Saying it again is no step for Undo, even after a repair somewhere else.
+  if @reading(check) == outcome.reading() { return }
+  _ = @restore(check, Observation {
+    outcome,
+    route: @route(check),
+    repairs_before: @log.repairs.size,
+  })
 }
 
 // Enters a result with the route that it was seen on. Returns false if nobody could have seen it.
@@ -232,6 +250,7 @@ pub fn Sheet.restore(edit self, check: Check, take seen: Observation) -> Bool {
 
   if seen.route.is_empty() { return false }
   if seen.route.any(link => max(link.from, link.to) >= @next_number) { return false }
+  if not @log.admits(check, seen) { return false }
   @log.record(check, seen)
   true
 }
@@ -239,6 +258,7 @@ pub fn Sheet.restore(edit self, check: Check, take seen: Observation) -> Bool {
 // What the same equipment did for other detectors is still evidence.
 pub fn Sheet.unmark(edit self, check: Check) {
   claim identical(self, Sheet { ..old self, log: @log })
+    and identical(@log.repairs, old @log.repairs)
   claim not @log.observations.has(check)
   claim every other: Check {
     other == check or @log.observations.get(other) == (old @log).observations.get(other)
@@ -247,13 +267,73 @@ pub fn Sheet.unmark(edit self, check: Check) {
   @log.forget(check)
 }
 
+pub fn Sheet.has(self, subject: Subject) -> Bool {
+  match subject {
+    :part(number) => @parts.has(number)
+    :link(link) => @wiring.links.has(link)
+  }
+}
+
+// Does nothing unless the subject is on the drawing.
+pub fn Sheet.record_repair(edit self, day: Date, subject: Subject, note: Str) {
+  claim identical(self, Sheet { ..old self, log: @log })
+  claim identical(@log.observations, old @log.observations)
+  claim if @has(subject) {
+    @log.repairs.last() is some(added)
+      and @log.repairs == old @log.repairs + [added]
+      and (added.day == day and added.subject == subject and added.note == note)
+      and (every number, part in @parts { added.names.get(number) == part.name })
+      and every check: Check {
+        added.touched.get(check)
+          == if @log.observations.get(check) is some(seen) and subject.is_on(seen.route) {
+            some(seen.outcome)
+          } else {
+            none
+          }
+      }
+  } else {
+    identical(self, old self)
+  }
+
+  // It sets aside the results that came this way, and changes no other.
+  claim every _, seen in @log.observations {
+    is_touched(@log.repairs, seen)
+      == (is_touched(old @log.repairs, seen) or (@has(subject) and subject.is_on(seen.route)))
+  }
+
+  if not @has(subject) { return }
+  var names = Map<Int, Text>()
+  for number, part in @parts { names[number] = part.name }
+  @log.record_repair(day, subject, note, names)
+}
+
+// Every result stays, and is touched just if one of the other repairs touched it.
+pub fn Sheet.withdraw_repair(edit self, at: Int) {
+  require 0 <= at < @log.repairs.size
+  spec before = old @log
+  claim identical(self, Sheet { ..old self, log: @log })
+  claim @log.repairs == before.repairs[..at] + before.repairs[at + 1..]
+  claim every check, _ in @log.observations { before.observations.has(check) }
+  claim every check, was in before.observations {
+    @log.observations.get(check) is some(now)
+      and now.outcome == was.outcome
+      and now.route == was.route
+      and is_touched(@log.repairs, now) == any other in 0..before.repairs.size {
+        other != at and is_touched_by(before.repairs, other, was)
+      }
+  }
+
+  @log.withdraw(at)
+}
+
 pub fn Sheet.clear_results(edit self) {
-  claim identical(self, Sheet { ..old self, log: @log }) and @log.observations.is_empty()
+  claim identical(self, Sheet { ..old self, log: @log })
+  claim @log.observations.is_empty() and @log.repairs.is_empty()
 
   @log = Logbook()
 }
 
-// Whether the two differ only in their results, if at all.
+// Whether the two differ only in their results and repairs, if at all.
 pub fn Sheet.has_same_drawing(self, other: Sheet) -> Bool {
   @building == other.building
     and @parts == other.parts

@@ -1,4 +1,4 @@
-import ./model { links_of }
+import ./model { day, links_of }
 
 const bell = Check { detector: 1, equipment: 4 }
 const door = Check { detector: 1, equipment: 5 }
@@ -71,4 +71,56 @@ test "a part swaps with the one in its way, and keeps to its own columns" {
   expect sheet.parts.map((_, part) => (part.cell.column, part.cell.row))
     == [(0, 0), (2, 1), (1, 0), (4, 0), (4, 1)]
   expect sheet.add_part(:fan, "Fan", Cell { column: 4, row: 1 }) is none
+}
+
+test "a repair touches the results that came by its link or part, ends included" {
+  cases: List<(Subject, Reading, Reading)> = [
+    (:part(1), :retest, :retest),
+    (:part(3), :worked, :retest),
+    (:part(4), :retest, :failed),
+    (:link(Link { from: 2, to: 3 }), :worked, :retest),
+  ]
+  for (subject, bell_reads, door_reads) in cases {
+    var sheet = hall()
+    sheet.record_repair(day, subject, "")
+    expect (sheet.reading(bell), sheet.reading(door)) == (bell_reads, door_reads)
+    sheet.withdraw_repair(0)
+    expect sheet == hall()
+  }
+}
+
+test "only what's on the drawing can be repaired" {
+  var sheet = hall()
+  sheet.record_repair(day, each(Subject.part(6), Subject.link(Link { from: 1, to: 3 })), "")
+  expect sheet == hall()
+}
+
+test "a stale result is touched by the route that it had, and not the one that it has" {
+  var sheet = hall()
+  short_cut = Link { from: 2, to: 5 }
+  _ = sheet.connect(short_cut)
+  (subject, restored) =
+    each((Subject.link(short_cut), Reading.failed), (Subject.part(3), Reading.retest))
+  sheet.record_repair(day, subject, "")
+  expect sheet.reading(door) == :stale
+  sheet.disconnect(short_cut)
+  expect sheet.reading(door) == restored
+}
+
+test "a mark between two repairs keeps its place when either is withdrawn" {
+  var sheet = hall()
+  sheet.record_repair(day, :part(2), "")
+  sheet.mark(door, :failed)
+  sheet.record_repair(day, :part(2), "")
+  (at, door_reads) = each((0, Reading.retest), (1, Reading.failed))
+  sheet.withdraw_repair(at)
+  expect (sheet.reading(bell), sheet.reading(door)) == (:retest, door_reads)
+}
+
+test "marking a result as it already reads changes nothing, even after a repair elsewhere" {
+  var sheet = hall()
+  sheet.record_repair(day, :part(3), "")
+  before = copy sheet
+  sheet.mark(bell, :worked)
+  expect sheet == before
 }
