@@ -3,6 +3,7 @@ import json { Json }
 import ./logbook { Check, Observation }
 import ./parts { Part }
 import ./paths { Link, leads }
+import ./repairs { Repair }
 import ./sheet { Sheet }
 
 pub data Entry { check: Check, seen: Observation }
@@ -13,6 +14,7 @@ pub data Saved {
   parts: List<Part>,
   links: List<Link>,
   results: List<Entry>,
+  repairs: List<Repair> = [],
 }
 
 pub Saved is Json
@@ -24,6 +26,7 @@ spec fn describes(file: Saved, drawn: Sheet) -> Bool {
     and has_parts(drawn, file.parts)
     and file.parts.all_distinct(part => part.number)
     and file.links == drawn.wiring.links
+    and file.repairs == drawn.log.repairs
     and file.results.all_distinct(entry => entry.check)
     and (every entry in file.results { drawn.log.observations.get(entry.check) == entry.seen })
     and every check, seen in drawn.log.observations { file.results.has(Entry { check, seen }) }
@@ -43,6 +46,7 @@ pub fn from_sheet(drawn: Sheet) -> Saved {
     parts: drawn.parts.values(),
     links: drawn.wiring.links,
     results: drawn.log.observations.map((check, seen) => Entry { check, seen }),
+    repairs: drawn.log.repairs,
   }
 }
 
@@ -53,16 +57,18 @@ pub fn Saved.to_sheet(self) -> Sheet? {
     if describes(self, original) { result == original }
   }
 
-  // A file that opens keeps every result that's in it, and has no two for one check.
+  // A file that opens keeps every result and repair that's in it, and has no two for one check.
   claim if result is some(opened) {
     (every entry in @results { opened.log.observations.get(entry.check) == entry.seen })
       and @results.all_distinct(entry => entry.check)
+      and opened.log.repairs == @repairs
   }
 
   if @next_number > sheet.max_number { return none }
   var drawn = try with_parts(@building, @parts.sorted_by(it => it.number), @next_number)
   drawn.skip_to_number(@next_number)
   if not connect_all(edit drawn, @links) { return none }
+  if not drawn.restore_repairs(@repairs) { return none }
   if not restore_all(edit drawn, @results) { return none }
   drawn
 }
@@ -75,6 +81,7 @@ fn with_parts(building: Str, listed: [Part], limit: Int) -> Sheet? {
       and placed.next_number <= max(limit, 1)
       and placed.wiring.links.is_empty()
       and placed.log.observations.is_empty()
+      and placed.log.repairs.is_empty()
       and has_parts(placed, listed)
   }
 
@@ -129,6 +136,7 @@ fn restore_all(edit drawn: Sheet, entries: [Entry]) -> Bool {
   proved require drawn.log.observations.is_empty()
   claim drawn.building == old drawn.building and drawn.next_number == old drawn.next_number
   claim identical(drawn.parts, old drawn.parts) and identical(drawn.wiring, old drawn.wiring)
+  claim identical(drawn.log.repairs, old drawn.log.repairs)
   claim result
     == (entries.all_distinct(entry => entry.check)
       and every entry in entries { could_be_seen(old drawn, entry) })
@@ -140,6 +148,7 @@ fn restore_all(edit drawn: Sheet, entries: [Entry]) -> Bool {
   for at, entry in entries {
     invariant drawn.building == old drawn.building and drawn.next_number == old drawn.next_number
     invariant identical(drawn.parts, old drawn.parts) and identical(drawn.wiring, old drawn.wiring)
+    invariant identical(drawn.log.repairs, old drawn.log.repairs)
     invariant every done in entries[..at] {
       could_be_seen(old drawn, done) and drawn.log.observations.has(done.check)
     }
@@ -160,6 +169,7 @@ spec fn could_be_seen(drawn: Sheet, entry: Entry) -> Bool {
   sheet.has_ends(drawn.parts, entry.check)
     and not entry.seen.route.is_empty()
     and sheet.is_numbered_below(entry.seen.route, drawn.next_number)
+    and logbook.agrees_with(drawn.log.repairs, entry.check, entry.seen)
 }
 
 pub fn read(text: Str) -> Sheet? { (try json.try_decode<Saved>(text)).to_sheet() }

@@ -1,4 +1,5 @@
 import ./buildings
+import ./model { day }
 import ./parts { Cell }
 import ./sample
 
@@ -39,3 +40,51 @@ test "a sheet that has used up its numbers still reads back" {
 }
 
 expect read(each("", "[]", "\{}")) is none
+
+fn repaired() -> Sheet {
+  var drawn = sample.library()
+  drawn.record_repair(day, :link(Link { from: 10, to: 11 }), "Loose \"terminal\"")
+  drawn.mark(Check { detector: 3, equipment: 19 }, :worked)
+  drawn.record_repair(day, :part(9), "")
+  drawn
+}
+
+test "repairs read back, whichever part has gone since" {
+  var drawn = repaired()
+  drawn.remove_part(each(1..=20))
+  expect read(write(drawn)) == drawn
+}
+
+test "a file from before there were repairs opens with its results, and no repairs" {
+  text = `{"building":"Hall","next_number":3,"parts":[`
+    + `{"number":1,"kind":"detector","name":"Head","cell":{"column":0,"row":0}},`
+    + `{"number":2,"kind":"door","name":"Door","cell":{"column":4,"row":0}}],`
+    + `"links":[{"from":1,"to":2}],"results":[{"check":{"detector":1,"equipment":2},`
+    + `"seen":{"outcome":"failed","route":[{"from":1,"to":2}]}}]}`
+  drawn = read(text) else panic("an old file was refused")
+  expect drawn.reading(Check { detector: 1, equipment: 2 }) == :failed
+  expect drawn.log.repairs.is_empty()
+}
+
+test "a file whose repairs don't fit its results or its parts is refused" {
+  var file = from_sheet(repaired())
+  east = Check { detector: 3, equipment: 18 }
+  match each(0..=8) {
+    0 => file.results[0].seen.repairs_before = -1
+    1 => file.results[0].seen.repairs_before = 3
+    2 => file.results[3].seen.repairs_before = 0
+    3 => file.repairs[0].touched[east] = :worked
+    4 => _ = file.repairs[0].touched.swap_remove(east)
+    5 => file.repairs[1].touched[east] = :failed
+    6 => _ = file.repairs[0].names.swap_remove(each(3, 10, 11, 18))
+    7 => file.repairs[0].names[21] = "Yet to be drawn"
+    else => file.repairs = []
+  }
+
+  expect read(json.encode(file)) is none
+}
+
+test "a file can't hide a repair's failure by listing its check twice" {
+  west = `[{"detector":3,"equipment":19},"failed"]`
+  expect read(write(repaired()).replace(west, "{west},{west.replace("failed", "worked")}")) is none
+}

@@ -6,7 +6,7 @@ import ./logbook {
 }
 import ./parts { Cell, Kind, Part, Role }
 import ./paths { Link, can_cross, leads, touches }
-import ./repairs { Subject }
+import ./repairs { Repair, Subject }
 import ./routes
 import ./wiring { Wiring }
 
@@ -324,6 +324,15 @@ pub fn Sheet.withdraw_repair(edit self, at: Int) {
   }
 
   @log.withdraw(at)
+}
+
+// Starts the logbook with these repairs. Returns false if they couldn't be from this sheet.
+pub fn Sheet.restore_repairs(edit self, recorded: List<Repair>) -> Bool {
+  proved require @log.observations.is_empty() and @log.repairs.is_empty()
+
+  if not recorded.all(repair => repair.fits(@next_number)) { return false }
+  @log = Logbook(recorded)
+  true
 }
 
 pub fn Sheet.clear_results(edit self) {
