@@ -1,4 +1,4 @@
-// The commands that discard a sheet or its results, and when she has to agree first.
+// The commands that discard a sheet or its results and repairs, and when she has to agree first.
 import ./sample
 import ./sheet { Sheet }
 
@@ -32,21 +32,24 @@ pub fn carry_out(edit drawn: Sheet, command: Command, agreed: read Sheet?) -> En
   claim (result is :needs_consent)
     == (agreed is none
       and old drawn != sample.library()
-      and (old drawn).parts.size > 0
+      and ((old drawn).parts.size > 0 or (old drawn).log.repairs.size > 0)
       and command.leaves(old drawn) != old drawn)
 
-  // The harm would be to lose a part or a result of her own that she hadn't agreed to lose.
+  // The harm would be to lose a part, result or repair of her own that she hadn't agreed to lose.
   claim if agreed != old drawn and old drawn != sample.library() {
     (every number, part in (old drawn).parts { drawn.parts.get(number) == part })
+      and drawn.log.repairs == (old drawn).log.repairs
       and every check, seen in (old drawn).log.observations {
         drawn.log.observations.get(check) == seen
       }
   }
 
+  // A repair outlasts its parts, so a sheet that has none may still have something to lose.
+  is_blank = drawn.parts.is_empty() and drawn.log.repairs.is_empty()
   next = command.leaves(drawn)
   if agreed is some(told) {
     if told != drawn { return :outdated }
-  } else if next != drawn and not drawn.parts.is_empty() and drawn != sample.library() {
+  } else if next != drawn and not is_blank and drawn != sample.library() {
     return :needs_consent
   }
 

@@ -2,6 +2,7 @@ import json
 import test_tabs { BrowserTab, css, open_tab }
 import ./buildings
 import ./logbook { Check }
+import ./model { day }
 import ./parts { Cell }
 import ./reading_back { checklist, kept, links_drawn, next_test, part, question, stamps }
 
@@ -293,4 +294,17 @@ test "a file can't hide a failure by giving one of its fields twice" {
 
   expect kept(tab) == sample.library()
   expect tab.is_visible("That file isn't a sheet that this page can read.")
+}
+
+test "a repair is protected even when every part has gone" {
+  set_time_limit(2m)
+  var drawn = sample.library()
+  drawn.record_repair(day, :part(11), "")
+  for number in 1..=20 { drawn.remove_part(number) }
+  tab = reading_back.opened(drawn)
+  choose(tab, discarding_items[each(0..4)])
+  expect question(tab) is some(asked) and asked.ends_with(" 0 results and 1 repair.")
+  expect kept(tab) == drawn
+  tab.click("Go ahead")
+  expect kept(tab).log.repairs.is_empty()
 }

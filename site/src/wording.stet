@@ -67,8 +67,14 @@ pub fn loss(drawn: Sheet, command: Command) -> Text {
   stale = drawn.log.observations.count((check, _) => drawn.reading(check) is :stale)
   var results = drawn.log.observations.size.with_noun("result", "results")
   if stale > 0 { results += ", of which {stale.with_noun("is", "are")} stale" }
+  repair_count = drawn.log.repairs.size
+  if repair_count > 0 {
+    results += "{if stale > 0 { "," } else { "" }} and {repair_count.with_noun("repair", "repairs")}"
+  }
+
   if command is :clear_results { return "{building} will lose its {results}." }
-  "{building} will go, with its {drawn.parts.size.with_noun("part", "parts")} and {results}."
+  joint = if repair_count > 0 { "," } else { " and" }
+  "{building} will go, with its {drawn.parts.size.with_noun("part", "parts")}{joint} {results}."
 }
 
 fn listed(drawn: Sheet, numbers: [Int]) -> Text {

@@ -1,3 +1,4 @@
+import ./model { day }
 import ./sample
 
 test "a survey owns up to the suspects that it can't tell apart" {
@@ -25,4 +26,15 @@ test "the question says what will go, even from a building with no name" {
   drawn.disconnect(Link { from: 11, to: 18 })
   expect loss(drawn, :start_example)
     == "This unnamed building will go, with its 18 parts and 2 results, of which 1 is stale."
+}
+
+test "the question counts the repairs too" {
+  var drawn = sample.library()
+  drawn.record_repair(day, :part(11), "")
+  expect loss(drawn, :start_blank)
+    == "Alder Street Library will go, with its 20 parts, 4 results and 1 repair."
+  drawn.record_repair(day, :part(1), "")
+  drawn.disconnect(Link { from: 11, to: 18 })
+  expect loss(drawn, :clear_results)
+    == "Alder Street Library will lose its 4 results, of which 1 is stale, and 2 repairs."
 }
