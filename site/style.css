@@ -38,6 +38,7 @@ h1, h2, h3 { font-family: var(--font-narrow); font-weight: 700; letter-spacing: 
 .worked, .proved { --tone: var(--green) }
 .failed, .suspect { --tone: var(--red) }
 .stale { --tone: var(--amber) }
+.retest { --tone: light-dark(#1f5c9e, #9cc9ff) }
 
 /* Chromium reports an SVG group as visible even when it isn't displayed, so these set both. */
 @media screen { .paper-only { display: none; visibility: hidden } }

@@ -11,6 +11,7 @@ import ./editing { Mode }
 import ./editor { Editor }
 import ./findings { Findings, NextTest }
 import ./job
+import ./recording { Recorder }
 
 view Page() {
   <div class="manual" on.keydown={commands.press(event)}>
@@ -51,6 +52,7 @@ view Page() {
       <Matrix/>
       <PartsList/>
     </main>
+    <Recorder/>
     <toasts.ToastList/>
     <tooltips.Tooltips/>
   </div>

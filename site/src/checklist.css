@@ -5,3 +5,5 @@ li [aria-pressed="true"] { background: var(--tone); border-color: var(--tone); c
 li > button:first-of-type { margin-left: 0.3rem }
 small { display: block }
 section { outline: none }
+li:has(.since) { flex-wrap: wrap; row-gap: 0 }
+.since { width: 100%; color: var(--soft-ink); font-size: 0.8rem; overflow-wrap: anywhere }

@@ -5,6 +5,7 @@ import ./labels { PartName, ReadingWord }
 import ./logbook { Outcome }
 import ./results { Line }
 import ./tracing
+import ./wording
 
 pub view DetectorPicker() {
   <section class="step">
@@ -76,5 +77,10 @@ view Row(line: Line) {
     >
       <Icon name={icons.eraser}/>
     </button>
+    if line.reading is :retest {
+      <p class="since">
+        "Repaired since: {job.log.touching(line.check).map(wording.repaired).join("; ")}"
+      </p>
+    }
   </li>
 }

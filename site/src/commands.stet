@@ -6,13 +6,15 @@ import widgets/shortcuts { Command }
 import ./dragging
 import ./editing
 import ./job
+import ./recording
 
-type Action = undo | redo | switch_mode | remove | cancel | help
+type Action = undo | redo | switch_mode | repair | remove | cancel | help
 
 const commands: List<Command<Action>> = [
   Command { id: Action.undo, label: "Undo", keys: "mod+z" },
   Command { id: Action.redo, label: "Redo", keys: "mod+shift+z" },
   Command { id: Action.switch_mode, label: "Switch between Test and Edit", keys: "e" },
+  Command { id: Action.repair, label: "Record a repair of what's selected", keys: "r" },
   Command { id: Action.remove, label: "Remove what's selected, under Edit", keys: "delete" },
   Command { id: Action.cancel, label: "Let go of a drag or a selection", keys: "escape" },
   Command { id: Action.help, label: "Show this help", keys: "?" },
@@ -32,6 +34,7 @@ pub fn press(event: KeyEvent) {
     :undo => job.step_back()
     :redo => job.step_forward()
     :switch_mode => editing.switch_to(if editing.is_on { :testing } else { :drawing })
+    :repair => if editing.subject is some(subject) { recording.begin(subject) }
     :remove => if editing.is_on { editing.remove_selected() }
     :cancel => editing.select(:nothing)
     :help => @shows_help = true
@@ -62,9 +65,14 @@ pub view Help() {
         <b>"stale"</b> ". It proves and hatches nothing until you test it again, or undo the edit."
       </p>
       <p>
+        "Select any link or part to record a repair. Each result that came that way then reads "
+        <b>"retest"</b> ", and proves and hatches nothing until you mark it again. "
+        "Table 3 keeps the failures, and lets you withdraw a repair."
+      </p>
+      <p>
         "Highlighted equipment shows its result for the chosen detector. "
         "The rest is stamped over all its detectors, where a failure outweighs any success, "
-        "even if it's stale."
+        "even if it's stale or needs a retest."
       </p>
       <p>"To read a link's evidence without a pointer, Tab to the links and use the arrow keys."</p>
       <shortcuts.Sheet commands={commands}/>

@@ -6,6 +6,7 @@ import ./job
 import ./labels { PartName }
 import ./parts { Kind, Part }
 import ./paths { Link }
+import ./recording { RepairButton }
 import ./symbols { Symbol }
 
 pub view Editor() {
@@ -48,6 +49,7 @@ view PartDetails(part: Part) {
   <div class="row">
     if part.kind.receives() { <LinkMenu number={part.number} is_outgoing={false}/> }
     if part.kind.sends() { <LinkMenu number={part.number} is_outgoing={true}/> }
+    <RepairButton subject={:part(part.number)}/>
   </div>
 }
 

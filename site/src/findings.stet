@@ -5,6 +5,7 @@ import ./clashes
 import ./editing
 import ./job
 import ./labels { PartName }
+import ./recording { RepairButton }
 import ./tracing
 import ./wording
 
@@ -24,8 +25,9 @@ pub live suggestion = advice.suggest(job.links, job.found, @failures, @successes
 pub view Findings() {
   live leads = advice.rank_suspects(job.links, job.found.suspects, @failures)
   live stale_count = job.lines.count(line => line.reading is :stale)
+  live retest_count = job.lines.count(line => line.reading is :retest)
 
-  <section class="step" id="findings">
+  <section class="step" id="findings" tabindex="-1">
     <h2>"Where to send the technician"</h2>
     <p class="verdict" role="status">
       {wording.verdict(@failures.size, @contradictions.size, @leads)}
@@ -47,12 +49,18 @@ pub view Findings() {
             <small data-tip="The failures that a break here would cause by itself">
               "explains {lead.explains} of {@failures.size}"
             </small>
+            <RepairButton subject={:link(lead.link)} is_compact={true}/>
           </li>
         }
       </ol>
     }
     for check in @contradictions key (check.detector, check.equipment) {
       <p class="caution">{wording.contradiction(job.drawn, check)}</p>
+    }
+    if @retest_count > 0 {
+      <p class="caution">
+        "{@retest_count.with_noun("result needs", "results need")} a retest after a repair, and won't count until then."
+      </p>
     }
     if @stale_count > 0 {
       <p class="caution">

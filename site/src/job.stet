@@ -1,6 +1,7 @@
 // The sheet that's open, what follows from it, and its history.
 import router
 import storage
+import time { Date }
 import extra/undo
 import widgets/toasts
 import ./diagnosis
@@ -12,6 +13,8 @@ import ./saved
 import ./sheet { Sheet }
 import ./parts { Cell, Kind }
 import ./paths { Link }
+import ./repairs { Subject }
+import ./wording
 
 live slot = storage.slot(
   "sheet",
@@ -53,7 +56,7 @@ fn change(make_change: fn(edit Sheet), field: Field? = none) -> ignorable Bool {
   seen = copy @drawn
   catch_up()
   if not @drawn.has_same_drawing(seen) {
-    toasts.show("Another tab has changed the drawing. Check it, and try again.", kind: :warning)
+    toasts.show(wording.drawing_changed, kind: :warning)
     return false
   }
 
@@ -114,6 +117,10 @@ pub fn mark(check: Check, outcome: Outcome) { change(it => it.mark(check, outcom
 pub fn unmark(check: Check) { change(it => it.unmark(check)) }
 pub fn connect(link: Link) { change(it => _ = it.connect(link)) }
 pub fn disconnect(link: Link) { change(it => it.disconnect(link)) }
+
+pub fn record_repair(day: Date, subject: Subject, note: Str) -> Bool {
+  change(it => it.record_repair(day, subject, note))
+}
 
 pub fn add_part(kind: Kind, cell: Cell) -> Bool {
   change(it => _ = it.add_part(kind, kind.title, cell))

@@ -96,6 +96,12 @@ pub fn Logbook.reading(self, links: [Link], check: Check) -> Reading {
   seen.outcome.reading()
 }
 
+// The repairs that touch this check's result, oldest first.
+pub fn Logbook.touching(self, check: Check) -> List<Repair> {
+  seen = @observations.get(check) else return []
+  @repairs[seen.repairs_before..].filter(later => later.subject.is_on(seen.route))
+}
+
 fn have_same_links(a: [Link], b: [Link]) -> Bool {
   a.all(link => b.has(link)) and b.all(link => a.has(link))
 }

@@ -4,6 +4,7 @@ import ./editing
 import ./evidence
 import ./job
 import ./paths { Link }
+import ./recording { RepairButton }
 import ./tracing
 
 pub view Note() {
@@ -16,13 +17,28 @@ pub view Note() {
       <p>
         "Drag from a ⊕ to another part to link them. Drag a part to move it. Select a link to remove it."
       </p>
+    } else if editing.part is some(part) {
+      <PartNote number={part.number}/>
     } else if tracing.detector is some(detector) {
       <p>
         <mark>"Tracing {job.drawn.label(detector.number)}."</mark>
-        " Mark what it operated, choose another detector, or select a link to see its evidence."
+        " Mark what it operated, or select a link to see its evidence, or any link or part to record a repair."
       </p>
     }
   </div>
+}
+
+view PartNote(number: Int) {
+  label = job.drawn.label(number)
+
+  <p>
+    if number == tracing.detector?.number {
+      <mark>"Tracing {label}."</mark> " Mark what it operated, or choose another detector."
+    } else {
+      <strong>"{label} is selected."</strong>
+    }
+  </p>
+  <RepairButton subject={:part(number)}/>
 }
 
 view LinkNote(link: Link) {
@@ -32,6 +48,7 @@ view LinkNote(link: Link) {
     <strong class="standing {standing.name}">"{link.from} → {link.to} {standing.title}."</strong>
     " {evidence.explain(job.drawn, link, standing)}"
   </p>
+  <RepairButton subject={:link(link)}/>
   if editing.is_on {
     <button class="small" on.click={editing.remove_selected()}>
       <Icon name={icons.unlink}/>"Remove link"

@@ -8,17 +8,19 @@ text { text-anchor: middle }
 
 .terminal { stroke: var(--ink); stroke-width: 1.2; stroke-linejoin: round }
 
-.body { outline: none }
-.body[role="button"] { cursor: var(--part-cursor, pointer) }
+.body { outline: none; cursor: var(--part-cursor, pointer) }
 .halo { fill: transparent }
 
 @media screen {
   .traced { --lamp: var(--red) }
   .traced .halo { fill: var(--highlighter) }
   .traced .name { font-weight: 700 }
-  [role="button"]:hover .halo { stroke: var(--soft-ink); stroke-dasharray: 3 3 }
+  .body:hover .halo { stroke: var(--soft-ink); stroke-dasharray: 3 3 }
   .body:focus-visible .halo { stroke: var(--ink); stroke-width: 2.5 }
-  .selected .body .halo { fill: var(--highlighter); stroke: var(--ink); stroke-dasharray: 6 3 }
+  .selected .body .halo { stroke: var(--ink); stroke-dasharray: 6 3 }
+
+  /* Under Test, the highlighter is kept for the trace. */
+  :global(.editing) .selected .halo { fill: var(--highlighter) }
 }
 
 .next-flag text { fill: var(--paper); font-size: 13px; font-weight: 700; letter-spacing: 0.06em; text-transform: uppercase }

@@ -12,7 +12,6 @@ import ./tracing
 pub view PartView(part: Part) {
   live at = layout.center(part.cell)
   live is_traced = tracing.reached.has(part.number)
-  live is_button = editing.is_on or part.kind is :detector
 
   // Equipment that the traced detector operates shows that test's result, and the rest is summed
   // up. Paper has no trace, so there it's all summed up.
@@ -21,8 +20,8 @@ pub view PartView(part: Part) {
   live overall = job.log.overall(job.links, part.number)
 
   fn activate() {
-    if editing.is_on { return editing.select(:part(part.number)) }
-    if part.kind is :detector { tracing.choose(part.number) }
+    if not editing.is_on and part.kind is :detector { tracing.choose(part.number) }
+    editing.select(:part(part.number))
   }
 
   <g
@@ -35,8 +34,8 @@ pub view PartView(part: Part) {
   >
     <g
       class="body"
-      role={if @is_button { "button" } else { "img" }}
-      tabindex={if @is_button { some(0) } else { none }}
+      role="button"
+      tabindex="0"
       aria-label={job.drawn.label(part.number)}
       on.pointerdown={dragging.grab(:move, part.number, event)}
       on.pointermove={}

@@ -19,6 +19,19 @@ pub fn kept(tab: BrowserTab) -> Sheet {
 
 pub fn part(number: Int) -> Text { css("[data-part='{number}'] .symbol") }
 
+pub fn repair_part(tab: BrowserTab, number: Int) {
+  tab.click(part(number))
+  tab.click(css(":is(.note, #details) .repair"))
+  tab.click("Record")
+}
+
+pub fn repair_link(tab: BrowserTab, from: Int, to: Int, note: Str = "") {
+  tab.press_in("Link from {from} to {to}", "enter")
+  tab.click(css(".note .repair"))
+  tab.type("Note (optional)", note)
+  tab.click("Record")
+}
+
 // The links that are drawn with this class, written as "7-10" and sorted as text.
 pub fn links_drawn(tab: BrowserTab, look: Str) -> List<Text> {
   links_among(tab, ".wire", " .{look}")

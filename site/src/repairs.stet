@@ -42,3 +42,5 @@ pub fn Repair.fits(self, next_number: Int) -> Bool {
     and @touched.all((check, _) => @names.has(check.detector) and @names.has(check.equipment))
     and @names.all((number, _) => number < next_number)
 }
+
+pub fn Repair.label(self, number: Int) -> Text { "{@names[number]} ({number})" }

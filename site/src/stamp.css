@@ -1,6 +1,7 @@
 .stamp rect { fill: none; stroke: var(--tone); stroke-width: 2 }
 .stamp text { fill: var(--tone); font-size: 15px; font-weight: 700; letter-spacing: 0.08em; text-anchor: middle; text-transform: uppercase }
 .stamp:is(.untested, .stale) rect { stroke-width: 1; stroke-dasharray: 3 3 }
+.stamp.retest rect { stroke-dasharray: 8 3 }
 .stamp.untested text { font-weight: 400 }
 
 .tick-box { cursor: pointer }

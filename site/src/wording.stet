@@ -3,7 +3,10 @@ import ./advice { Lead, Suggestion }
 import ./discarding { Command }
 import ./logbook { Check }
 import ./paths { Link }
+import ./repairs { Repair, Subject }
 import ./sheet { Refusal, Sheet }
+
+pub const drawing_changed = "Another tab has changed the drawing. Check it, and try again."
 
 pub fn verdict(failure_count: Int, contradiction_count: Int, leads: [Lead]) -> Text {
   if failure_count == 0 {
@@ -52,6 +55,18 @@ pub fn refusal(drawn: Sheet, link: Link, reason: Refusal) -> Text {
     :from_equipment => "{from} is the end of the line, so it can't feed anything."
     :into_detector => "{to} is a detector, so nothing can feed it."
     :no_such_part => "That part is no longer on the sheet."
+  }
+}
+
+pub fn subject(drawn: Sheet, chosen: Subject) -> Text { named(chosen, number => drawn.label(number)) }
+
+// What was repaired, as it was called then.
+pub fn repaired(repair: Repair) -> Text { named(repair.subject, number => repair.label(number)) }
+
+fn named(chosen: Subject, label: fn(Int) -> Text) -> Text {
+  match chosen {
+    :part(number) => label(number)
+    :link(link) => "{label(link.from)} → {label(link.to)}"
   }
 }
 
