@@ -93,13 +93,36 @@ fn gets_through(links: [Link], check: Check) -> Bool {
   routes.downstream(links, check.detector).has(check.equipment)
 }
 
-// A test either tells suspects apart, or just carries on with the inspection.
-pub type Purpose = narrow | survey
+// A test follows up a repair, tells suspects apart, or just carries on with the inspection.
+pub type Purpose = retest | narrow | survey
 pub data Suggestion { detector: Int, watch: List<Int>, purpose: Purpose }
 
 // A check that could be made, and the links that its success would newly prove.
 data Probe { check: Check, proves: List<Link> }
 data Candidate { detector: Int, probes: List<Probe> }
+
+// `due` has the checks that read as RETEST, and `failed` those of them that were failures.
+pub fn suggest_retest(due: [Check], failed: [Check]) -> Suggestion? {
+  claim (result is none) == due.is_empty()
+  claim if result is some(next) {
+    next.purpose is :retest and not next.watch.is_empty() and every equipment: Int {
+      next.watch.has(equipment) == due.has(Check { detector: next.detector, equipment })
+    }
+  }
+
+  // No other detector has more failures to retest, or as many and a lower number.
+  claim if result is some(next) {
+    every other in due {
+      own = failed.count(check => check.detector == next.detector)
+      theirs = failed.count(check => check.detector == other.detector)
+      own > theirs or (own == theirs and next.detector <= other.detector)
+    }
+  }
+
+  best = try due.min_by(it => (-failed.count(check => check.detector == it.detector), it.detector))
+  watch = due.filter(check => check.detector == best.detector).map(check => check.equipment)
+  Suggestion { detector: best.detector, watch, purpose: :retest }
+}
 
 // `open` has the checks that are untested or stale. In a tie, the lowest detector wins.
 pub fn suggest(

@@ -142,3 +142,12 @@ test "in a made-up building, the contradictions are the model's" (seed: u32) {
   expect clashes.contradictions(drawn.wiring.links, proved, failed, worked)
     == expected.contradictions(drawn, proved)
 }
+
+test "retests go by the most failures and then the lowest number, and not by how many there are" {
+  due = checks([(3, 20), (3, 21), (1, 20), (1, 21), (1, 22), (2, 20)])
+  expect suggest_retest(due, checks([(3, 21)]))
+    == Suggestion { detector: 3, watch: [20, 21], purpose: :retest }
+  expect suggest_retest(due, checks([(3, 21), (2, 20)]))?.detector == 2
+  expect suggest_retest(due, [])?.detector == 1
+  expect suggest_retest([], []) is none
+}

@@ -1,6 +1,6 @@
 // What the results add up to: where to look, and what to try next.
 import icons { Icon }
-import ./advice
+import ./advice { Suggestion }
 import ./clashes
 import ./editing
 import ./job
@@ -20,12 +20,15 @@ live dead_parts = job.drawn.parts.keys()
 live open =
   job.lines.filter(line => line.is_wired and line.reading.is_open()).map(line => line.check)
 
-pub live suggestion = advice.suggest(job.links, job.found, @failures, @successes, @open)
+live retests = job.lines.filter(line => line.reading is :retest).map(line => line.check)
+live failures_to_retest = @retests.filter(check => job.log.observations[check].outcome is :failed)
+
+pub live suggestion: Suggestion? = advice.suggest_retest(@retests, @failures_to_retest)
+  else advice.suggest(job.links, job.found, @failures, @successes, @open)
 
 pub view Findings() {
   live leads = advice.rank_suspects(job.links, job.found.suspects, @failures)
   live stale_count = job.lines.count(line => line.reading is :stale)
-  live retest_count = job.lines.count(line => line.reading is :retest)
 
   <section class="step" id="findings" tabindex="-1">
     <h2>"Where to send the technician"</h2>
@@ -57,9 +60,9 @@ pub view Findings() {
     for check in @contradictions key (check.detector, check.equipment) {
       <p class="caution">{wording.contradiction(job.drawn, check)}</p>
     }
-    if @retest_count > 0 {
+    if not @retests.is_empty() {
       <p class="caution">
-        "{@retest_count.with_noun("result needs", "results need")} a retest after a repair, and won't count until then."
+        "{@retests.size.with_noun("result needs", "results need")} a retest after a repair, and won't count until then."
       </p>
     }
     if @stale_count > 0 {

@@ -2,7 +2,7 @@ import test_tabs { BrowserTab, css, open_tab }
 import ./logbook { Check }
 import ./parts { Cell }
 import ./paths { Link }
-import ./reading_back { links_drawn, next_test, verdict }
+import ./reading_back { checklist, links_drawn, next_test, repair_part, stamps, verdict }
 import ./sample
 import ./saved
 
@@ -122,4 +122,39 @@ test "a success over the same two branches contradicts a failure" {
 
   // Neither branch has been proved.
   expect links_drawn(tab, "hatching") == ["12-14", "13-14", "8-12", "8-13"]
+}
+
+test "a zone's repair sets aside its successes too, and they're retested first" {
+  set_time_limit(2m)
+  tab = open_tab("/")
+  for step in ["Test Stair head (5)", "Lobby bell (15) worked", "East fire door (18) worked"] {
+    tab.click(step)
+  }
+
+  repair_part(tab, 7)
+  expect stamps(tab) == "worked untested untested worked untested untested"
+  expect links_drawn(tab, "proved") == ["11-18", "5-8", "8-11", "8-9", "9-15"]
+  expect next_test(tab)
+    == "Retest after the repair. Trip Corridor (3), and watch Lobby bell (15), "
+      + "Landing bell (16), East fire door (18) and West fire door (19)."
+  tab.click(css("#next button"))
+  expect checklist(tab).map(row => row.ends_with("retest")) == [true, true, false, true, true]
+  tab.set_printing(true)
+  expect stamps(tab) == "worked retest untested retest retest untested"
+}
+
+test "another detector's success on a mended link contradicts nothing" {
+  tab = open_tab("/")
+  repair_part(tab, 10)
+  for step in [
+    "Test Reading room (4)",
+    "East fire door (18) worked",
+    "West fire door (19) worked",
+  ] {
+    tab.click(step)
+  }
+
+  expect verdict(tab) == "No current result is a failure, so nothing is hatched."
+  expect tab.texts(css(".caution"))
+    == ["2 results need a retest after a repair, and won't count until then."]
 }

@@ -40,6 +40,7 @@ pub fn contradiction(drawn: Sheet, check: Check) -> Text {
 pub fn suggestion(drawn: Sheet, next: Suggestion, suspect_count: Int) -> Text {
   step = "Trip {drawn.label(next.detector)}, and watch {listed(drawn, next.watch)}."
   match next.purpose {
+    :retest => "Retest after the repair. {step}"
     :narrow => "{step} That best tells the hatched links apart."
     :survey if suspect_count > 1 =>
       "No test that's left can tell the hatched links apart, so carry on with the rest. {step}"
