@@ -7,7 +7,7 @@ import ./sheet { Sheet }
 pub data Line { check: Check, reading: Reading, is_wired: Bool }
 
 // Whether tripping this detector should operate this piece of equipment.
-spec fn should_operate(drawn: Sheet, check: Check) -> Bool {
+pub spec fn should_operate(drawn: Sheet, check: Check) -> Bool {
   sheet.has_ends(drawn.parts, check) and leads(drawn.wiring.links, check.detector, check.equipment)
 }
 

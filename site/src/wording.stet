@@ -4,7 +4,9 @@ import ./discarding { Command }
 import ./logbook { Check }
 import ./paths { Link }
 import ./repairs { Repair, Subject }
+import ./routes
 import ./sheet { Refusal, Sheet }
+import ./verifying { Doubt }
 
 pub const drawing_changed = "Another tab has changed the drawing. Check it, and try again."
 
@@ -69,6 +71,30 @@ fn named(chosen: Subject, label: fn(Int) -> Text) -> Text {
     :part(number) => label(number)
     :link(link) => "{label(link.from)} → {label(link.to)}"
   }
+}
+
+// Why a repair isn't proved.
+pub fn doubt(drawn: Sheet, repair: Repair, reason: Doubt) -> Text {
+  match reason {
+    :cut_off(check) =>
+      "{repair.label(check.equipment)} is no longer wired to {repair.label(check.detector)}, "
+        + "so its failure can't be retested."
+    :way_round(check) => {
+      success = "{drawn.label(check.equipment)} worked for {drawn.label(check.detector)}"
+      other = part_beside(drawn.route(check), repair.subject)
+        else return "{success}, but the signal had another route."
+      "{success}, but the signal could have gone by {drawn.label(other)}."
+    }
+    :removed => "What was repaired is no longer on the drawing."
+    :no_success => "No current success has come this way."
+  }
+}
+
+// A part of the route that comes neither before the subject nor after it.
+fn part_beside(route: [Link], chosen: Subject) -> Int? {
+  (start, end) = chosen.ends()
+  (before, after) = (routes.upstream(route, start), routes.downstream(route, end))
+  route.map(link => link.to).first_where(part => not before.has(part) and not after.has(part))
 }
 
 pub table question(command: Command) -> Str {
