@@ -48,6 +48,7 @@ h1, h2, h3 { font-family: var(--font-narrow); font-weight: 700; letter-spacing: 
 .step { display: grid; grid-template-columns: minmax(0, 1fr); gap: 0.5rem; padding: 0.8rem 1rem }
 .step + .step { border-top: 1px solid var(--border) }
 .step :is(h2, p, ul, ol) { margin: 0 }
+.step p { overflow-wrap: anywhere }
 .step h2 { font-size: 0.95rem }
 .step :is(ul, ol) { padding: 0; list-style: none }
 .step li { display: flex; align-items: center; gap: 0.3rem; margin: 0; padding-block: 0.15rem }

@@ -2,7 +2,7 @@ import icons { Icon }
 import widgets/tabs
 import widgets/toasts
 import widgets/tooltips
-import ./schedules { Matrix, PartsList }
+import ./schedules { Matrix, PartsList, RepairsList }
 import ./sheet_menu { SheetMenu }
 import ./checklist { Checklist, DetectorPicker }
 import ./commands { Help }
@@ -51,6 +51,7 @@ view Page() {
       </div>
       <Matrix/>
       <PartsList/>
+      if not job.log.repairs.is_empty() { <RepairsList/> }
     </main>
     <Recorder/>
     <toasts.ToastList/>

@@ -64,3 +64,12 @@ pub fn next_test(tab: BrowserTab) -> Text { tab.texts(css("#next p"))[0] }
 
 // What a Sheet command says that she'll lose, if it's asking.
 pub fn question(tab: BrowserTab) -> Text? { tab.texts(css("#loss")).first() }
+
+pub fn statuses(tab: BrowserTab) -> List<Text> {
+  tab.texts(css("#repairs b")).map(status => status.upper_ascii())
+}
+
+// Each row of Table 3, as its date, subject, note and failures.
+pub fn repairs_listed(tab: BrowserTab) -> List<List<Text>> {
+  tab.texts(css("#repairs tbody td:nth-child(-n+4)")).chunks(4).map(cells => cells.list())
+}

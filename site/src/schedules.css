@@ -4,6 +4,14 @@ p { margin-bottom: 0.5rem; color: var(--soft-ink); font: italic 1rem var(--font-
 section :global(:is(th, td)) { white-space: normal; overflow-wrap: anywhere }
 .tally { display: inline-block; margin-right: 1rem }
 
+#repairs :global(td) { padding-block: 0.4rem; vertical-align: baseline }
+#repairs :global(th:first-child) { width: 7.5rem }
+b { color: var(--tone); font: 700 0.8rem var(--font-narrow); letter-spacing: 0.07em; text-transform: uppercase }
+
+@media screen {
+  #repairs :global(table) { min-width: 50rem; table-layout: fixed }
+}
+
 /* Paper can't be scrolled, so the columns share its width. */
 @media print {
   section :global(table) { width: 100%; table-layout: fixed }

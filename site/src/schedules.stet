@@ -1,11 +1,15 @@
-// The two tables under the drawing.
+// The tables under the drawing.
 import fields
+import locale
 import extra/data_table
 import ./job
 import ./labels { PartName, ReadingWord }
 import ./logbook { Check, Reading }
 import ./parts { Part }
+import ./repairs { Repair }
 import ./tracing
+import ./verifying { Status }
+import ./wording
 
 data Row { number: Int, name: Text, kind: Text, feeds: Text }
 Row is fields.Fields
@@ -118,6 +122,62 @@ view Tally(number: Int) {
     count = @own.count(line => line.reading == reading)
     if count > 0 {
       <span class="tally">"{count} "<ReadingWord reading={reading}/></span>" "
+    }
+  }
+}
+
+// A repair is known by its place in the logbook.
+data RepairRow { at: Int }
+RepairRow is fields.Fields
+
+pub view RepairsList() {
+  live statuses = verifying.statuses(job.drawn)
+  live columns = [
+    data_table.column("date", "Date", has_data: false),
+    data_table.column("subject", "Repaired", has_data: false),
+    data_table.column("note", "Note", has_data: false),
+    data_table.column("failures", "Failures touched", has_data: false),
+    data_table.column("status", "Status", has_data: false),
+  ]
+  live rows = List.filled_by(job.log.repairs.size, at => RepairRow { at })
+
+  // As in a printed block, one page has every row.
+  live table =
+    data_table.table(@rows, row => "{row.at}", @columns, data_table.Query { page_size: @rows.size })
+
+  <section id="repairs">
+    <h2>"Table 3 · Repairs"</h2>
+    <data_table.Table table={@table} label="Repairs" cards={false}>
+      view cell(row, field) {
+        if job.log.repairs.get(row.at) is some(repair) and @statuses.get(row.at) is some(status) {
+          match field {
+            "date" => <time datetime="{repair.day}">{locale.date(repair.day)}</time>
+            "subject" => "{wording.repaired(repair)}"
+            "note" => "{repair.note}"
+            "failures" => <Failures repair={repair}/>
+            else => <StatusWords repair={repair} status={status}/>
+          }
+        }
+      }
+    </data_table.Table>
+  </section>
+}
+
+view Failures(repair: Repair) {
+  live lines = wording.failures(repair)
+
+  if @lines.is_empty() { "None" }
+  for line in @lines { <div>{line}</div> }
+}
+
+view StatusWords(repair: Repair, status: Status) {
+  match status {
+    :failed_retest => <b class="failed">"Failed retest"</b>
+    :awaiting_retest => <b class="retest">"Awaiting retest"</b>
+    :verified => <b class="proved">"Verified"</b>
+    :not_proved(doubt) => {
+      <b class="unproved">"Not proved"</b>
+      <div>{wording.doubt(job.drawn, repair, doubt)}</div>
     }
   }
 }

@@ -1,4 +1,5 @@
 import test_tabs { BrowserTab, css, open_tab }
+import ./model { day }
 import ./parts { Cell }
 import ./paths { Link }
 import ./reading_back { opened }
@@ -144,4 +145,20 @@ test "neither table cuts off any cell or heading, on a phone or a wide screen" {
     expect fits(tab, "#parts td:nth-child(2)", width)
     expect not tab.overflows_horizontally(css("th, td, th *"))
   }
+}
+
+test "every repair is on the paper, however many there are and however long their words" {
+  set_time_limit(3m)
+  var drawn = tower(names, names)
+  for i in 0..60 {
+    drawn.record_repair(day, :link(drawn.wiring.links[i % 6]), names[i % 3].repeat(3))
+  }
+
+  tab = printed(drawn)
+  expect tab.texts(css("#repairs td:nth-child(3)")) == drawn.log.repairs.map(repair => repair.note)
+  expect fits(tab, "#repairs :is(th, td)", paper_width)
+  expect tab.bounding_boxes(css("#repairs :is(time, b)")).all(box => box.height >= 12.0)
+  tab.set_printing(false)
+  tab.resize(320, 800)
+  expect not tab.overflows_horizontally(css("html, #repairs :is(th, td)"))
 }

@@ -73,6 +73,17 @@ fn named(chosen: Subject, label: fn(Int) -> Text) -> Text {
   }
 }
 
+// The failures that a repair touched, in a sentence for each detector.
+pub fn failures(repair: Repair) -> List<Text> {
+  var by_detector = Map<Int, List<Text>>()
+  for check in repair.touched.keys().sorted_by(it => (it.detector, it.equipment)) {
+    if repair.touched[check] is :worked { continue }
+    by_detector.get_or_insert(check.detector, []).push(repair.label(check.equipment))
+  }
+
+  by_detector.map((detector, labels) => "{joined(labels)} failed for {repair.label(detector)}.")
+}
+
 // Why a repair isn't proved.
 pub fn doubt(drawn: Sheet, repair: Repair, reason: Doubt) -> Text {
   match reason {
@@ -120,7 +131,10 @@ pub fn loss(drawn: Sheet, command: Command) -> Text {
 }
 
 fn listed(drawn: Sheet, numbers: [Int]) -> Text {
-  var labels = numbers.map(number => drawn.label(number))
+  joined(numbers.map(number => drawn.label(number)))
+}
+
+fn joined(take labels: List<Text>) -> Text {
   last = labels.pop() else return "nothing"
   if labels.is_empty() { last } else { "{labels.join(", ")} and {last}" }
 }
