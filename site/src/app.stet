@@ -12,6 +12,7 @@ import ./editor { Editor }
 import ./findings { Findings, NextTest }
 import ./job
 import ./recording { Recorder }
+import ./withdrawing { WithdrawQuestion }
 
 view Page() {
   <div class="manual" on.keydown={commands.press(event)}>
@@ -54,6 +55,7 @@ view Page() {
       if not job.log.repairs.is_empty() { <RepairsList/> }
     </main>
     <Recorder/>
+    <WithdrawQuestion/>
     <toasts.ToastList/>
     <tooltips.Tooltips/>
   </div>

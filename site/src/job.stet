@@ -122,6 +122,17 @@ pub fn record_repair(day: Date, subject: Subject, note: Str) -> Bool {
   change(it => it.record_repair(day, subject, note))
 }
 
+// `agreed` is the sheet that she was asked about. Returns none as `discard` does.
+pub fn withdraw_repair(at: Int, agreed: Sheet) -> Ending? {
+  var ending: Ending? = none
+  change(it => {
+    ending = if it == agreed { :done } else { :outdated }
+    if ending == :done { it.withdraw_repair(at) }
+  })
+
+  ending
+}
+
 pub fn add_part(kind: Kind, cell: Cell) -> Bool {
   change(it => _ = it.add_part(kind, kind.title, cell))
 }

@@ -15,6 +15,7 @@ b { color: var(--tone); font: 700 0.8rem var(--font-narrow); letter-spacing: 0.0
 /* Paper can't be scrolled, so the columns share its width. */
 @media print {
   section :global(table) { width: 100%; table-layout: fixed }
+  #repairs :global(:is(th, td):last-child) { display: none }
   .block :global(td) { height: auto; padding-block: 2px }
   .block + .block { margin-top: 1.5rem; break-inside: avoid }
 }

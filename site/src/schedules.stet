@@ -9,6 +9,7 @@ import ./parts { Part }
 import ./repairs { Repair }
 import ./tracing
 import ./verifying { Status }
+import ./withdrawing { WithdrawButton }
 import ./wording
 
 data Row { number: Int, name: Text, kind: Text, feeds: Text }
@@ -138,6 +139,7 @@ pub view RepairsList() {
     data_table.column("note", "Note", has_data: false),
     data_table.column("failures", "Failures touched", has_data: false),
     data_table.column("status", "Status", has_data: false),
+    data_table.actions_column("Withdraw", width: 104),
   ]
   live rows = List.filled_by(job.log.repairs.size, at => RepairRow { at })
 
@@ -155,7 +157,8 @@ pub view RepairsList() {
             "subject" => "{wording.repaired(repair)}"
             "note" => "{repair.note}"
             "failures" => <Failures repair={repair}/>
-            else => <StatusWords repair={repair} status={status}/>
+            "status" => <StatusWords repair={repair} status={status}/>
+            else => <WithdrawButton at={row.at} repair={repair}/>
           }
         }
       }

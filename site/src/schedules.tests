@@ -158,7 +158,9 @@ test "every repair is on the paper, however many there are and however long thei
   expect tab.texts(css("#repairs td:nth-child(3)")) == drawn.log.repairs.map(repair => repair.note)
   expect fits(tab, "#repairs :is(th, td)", paper_width)
   expect tab.bounding_boxes(css("#repairs :is(time, b)")).all(box => box.height >= 12.0)
+  expect not tab.is_visible(css("#repairs button"))
   tab.set_printing(false)
+  expect tab.is_visible(css("#repairs button"))
   tab.resize(320, 800)
   expect not tab.overflows_horizontally(css("html, #repairs :is(th, td)"))
 }

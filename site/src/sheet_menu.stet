@@ -46,8 +46,7 @@ fn attempt(command: Command, agreed: read Sheet? = none) {
   ending = job.discard(command, agreed) else return
   match ending {
     :needs_consent => @question = Question { command, about: job.drawn }
-    :outdated =>
-      toasts.show("Another tab has changed the sheet. Check it, and try again.", kind: :warning)
+    :outdated => toasts.show(wording.sheet_changed, kind: :warning)
     :done => {
       if command is :clear_results { return }
       if job.drawn != before { toasts.show("Undo brings back the sheet that you had.") }

@@ -8,6 +8,7 @@ import ./routes
 import ./sheet { Refusal, Sheet }
 import ./verifying { Doubt }
 
+pub const sheet_changed = "Another tab has changed the sheet. Check it, and try again."
 pub const drawing_changed = "Another tab has changed the drawing. Check it, and try again."
 
 pub fn verdict(failure_count: Int, contradiction_count: Int, leads: [Lead]) -> Text {
@@ -106,6 +107,13 @@ fn part_beside(route: [Link], chosen: Subject) -> Int? {
   (start, end) = chosen.ends()
   (before, after) = (routes.upstream(route, start), routes.downstream(route, end))
   route.map(link => link.to).first_where(part => not before.has(part) and not after.has(part))
+}
+
+pub fn withdrawal(repair: Repair) -> Text {
+  count = repair.touched.count((_, outcome) => outcome is :failed)
+  record = if count == 0 { "" } else { ", with its record of {count.with_noun("failure", "failures")}" }
+  "The repair of {repaired(repair)} will go{record}. "
+    + "Results will read as if it had never been recorded, and later marks will stay."
 }
 
 pub table question(command: Command) -> Str {
