@@ -34,8 +34,8 @@
 h1, h2, h3 { font-family: var(--font-narrow); font-weight: 700; letter-spacing: 0.07em; text-transform: uppercase }
 
 /* A reading, or the standing of a link, has the same color wherever it's shown. */
-.untested, .unproved { --tone: var(--soft-ink) }
-.worked, .proved { --tone: var(--green) }
+.untested, .unproved, .unfinished { --tone: var(--soft-ink) }
+.worked, .proved, .done { --tone: var(--green) }
 .failed, .suspect { --tone: var(--red) }
 .stale { --tone: var(--amber) }
 .retest { --tone: light-dark(#1f5c9e, #9cc9ff) }

@@ -1,6 +1,7 @@
 // Made-up buildings, which are small enough for the model and tangled enough to have ways round.
 import random
 import ./expected
+import ./logbook { Check }
 import ./parts { Cell, Kind }
 import ./paths { Link }
 import ./sheet { Sheet }
@@ -44,6 +45,24 @@ pub fn inspected(seed: u32) -> Sheet {
   }
 
   if rng.below(4) == 0 { drawn.remove_part(1 + rng.below(kinds.size)) }
+  drawn
+}
+
+// The detectors are numbered from 1, and feed one zone, which feeds the doors. Every door worked for
+// the first detector, and the first door failed for the second.
+pub fn long_round(detectors: Int = 16, doors: Int = 10, name: Str = "Floor 1 head") -> Sheet {
+  var drawn = Sheet("Tower")
+  zone = detectors + 1
+  for row in 0..detectors { _ = drawn.add_part(:detector, "{name} {row + 1}", Cell { column: 0, row }) }
+  _ = drawn.add_part(:zone, "Floor 1", Cell { column: 1, row: 0 })
+  for from in 1..=detectors { _ = drawn.connect(Link { from, to: zone }) }
+  for row in 0..doors {
+    door = drawn.add_part(:door, "Door {row + 1}", Cell { column: 4, row }) else panic("there's room")
+    _ = drawn.connect(Link { from: zone, to: door })
+    drawn.mark(Check { detector: 1, equipment: door }, :worked)
+  }
+
+  drawn.mark(Check { detector: 2, equipment: zone + 1 }, :failed)
   drawn
 }
 

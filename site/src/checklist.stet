@@ -3,7 +3,7 @@ import icons { Icon }
 import ./job
 import ./labels { PartName, ReadingWord }
 import ./logbook { Outcome }
-import ./results { Line }
+import ./results { Line, Progress }
 import ./tracing
 import ./wording
 
@@ -15,17 +15,36 @@ pub view DetectorPicker() {
     }
     <div class="detectors">
       for part in tracing.detectors {
+        progress = results.progress(job.lines, part.number)
         <button
           class="small"
+          aria-describedby={if progress is none { none } else { "progress-{part.number}" }}
           aria-label="Test {job.drawn.label(part.number)}"
           aria-pressed={part.number == tracing.detector?.number}
           on.click={tracing.choose(part.number)}
         >
           <PartName number={part.number}/>
+          if progress is some(known) { <Badge detector={part.number} progress={known}/> }
         </button>
       }
     </div>
   </section>
+}
+
+view Badge(detector: Int, progress: Progress) {
+  <span
+    id="progress-{detector}"
+    class="progress {progress.name}"
+    role="img"
+    aria-label={progress.title}
+    data-tip={progress.title}
+  >
+    match progress {
+      :failed => <Icon name={icons.x}/>
+      :unfinished => <Icon name={icons.circle_dashed}/>
+      :done => <Icon name={icons.check}/>
+    }
+  </span>
 }
 
 pub view Checklist() {

@@ -1,5 +1,8 @@
 import test_tabs { css, open_tab }
-import ./reading_back { checklist, links_drawn, links_traced, part, stamps }
+import ./buildings
+import ./reading_back {
+  checklist, links_drawn, links_traced, opened, part, progress, repair_part, stamps,
+}
 
 with test_tabs
 
@@ -76,4 +79,22 @@ test "marking twice is one step to undo and to redo" {
   expect tab.is_disabled("Undo") and checklist(tab)[2] == "17 Smoke fan: untested"
   tab.click("Redo")
   expect checklist(tab)[2] == "17 Smoke fan: failed"
+}
+
+test "each detector's button shows whether it's done, has a failure or has more to do" {
+  set_time_limit(2m)
+  shown = progress(opened(buildings.long_round()))
+  expect shown[..2] == ["Done", "Has a failure"] and shown.count(it => it == "More to do") == 14
+}
+
+test "a retest is more to do, and a detector that's been cut off shows nothing" {
+  set_time_limit(2m)
+  tab = open_tab("/")
+  tab.click("Smoke fan (17) worked")
+  repair_part(tab, 11)
+  expect progress(tab)[2] == "More to do"
+  for step in ["Edit", part(11), "Unlink Floor relay (10)", "Test"] { tab.click(step) }
+  expect progress(tab)[2] == "Done"
+  for step in ["Edit", part(3), "Unlink First floor (7)", "Test"] { tab.click(step) }
+  expect progress(tab)[2] == ""
 }

@@ -73,3 +73,11 @@ pub fn statuses(tab: BrowserTab) -> List<Text> {
 pub fn repairs_listed(tab: BrowserTab) -> List<List<Text>> {
   tab.texts(css("#repairs tbody td:nth-child(-n+4)")).chunks(4).map(cells => cells.list())
 }
+
+// What each detector's button shows, or "" if it shows nothing.
+pub fn progress(tab: BrowserTab) -> List<Text> {
+  List.filled_by(tab.count(css(".detectors button")), i => {
+    badge = css(".detectors button:nth-child({i + 1}) .progress")
+    if tab.is_visible(badge) { tab.name_of(badge) } else { "" }
+  })
+}

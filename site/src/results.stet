@@ -56,3 +56,25 @@ pub fn lines(drawn: Sheet) -> List<Line> {
   prove every at in 1..checks.size { comes_before(checks[at - 1], checks[at]) }
   checks.map(check => Line { check, reading: drawn.reading(check), is_wired: wired.has(check) })
 }
+
+pub table Progress | title: Str {
+  failed | "Has a failure"
+  unfinished | "More to do"
+  done | "Done"
+}
+
+// How far one detector's test has got. It's none if the detector is wired to nothing.
+pub fn progress(all_lines: [Line], detector: Int) -> Progress? {
+  claim (result is none) == every line in all_lines { not line.is_for(detector) }
+  claim (result == :failed) == any line in all_lines { line.is_for(detector) and line.reading is :failed }
+  claim (result is none or result == :done) == every line in all_lines {
+    if line.is_for(detector) { line.reading is :worked }
+  }
+
+  own = all_lines.filter(line => line.is_wired and line.check.detector == detector)
+  if own.is_empty() { return none }
+  if own.any(line => line.reading is :failed) { return :failed }
+  if own.any(line => line.reading.is_open()) { :unfinished } else { :done }
+}
+
+spec fn Line.is_for(self, detector: Int) -> Bool { @check.detector == detector and @is_wired }
