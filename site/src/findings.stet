@@ -9,7 +9,7 @@ import ./recording { RepairButton }
 import ./tracing
 import ./wording
 
-live failures = job.lines.filter(line => line.reading is :failed).map(line => line.check)
+pub live failures = job.lines.filter(line => line.reading is :failed).map(line => line.check)
 live successes = job.lines.filter(line => line.reading is :worked).map(line => line.check)
 
 live contradictions = clashes.contradictions(job.links, job.found.proved, @failures, @successes)

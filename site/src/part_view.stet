@@ -5,7 +5,7 @@ import ./findings
 import ./job
 import ./layout
 import ./parts { Cell, Kind, Part }
-import ./stamp { Stamp, TickBoxes }
+import ./stamp { FailedElsewhere, Stamp, TickBoxes }
 import ./symbols { Symbol }
 import ./tracing
 
@@ -18,6 +18,9 @@ pub view PartView(part: Part) {
   live line = tracing.lines.first_where(it => @is_traced and it.check.equipment == part.number)
   live has_operated = @line?.reading == :worked
   live overall = job.log.overall(job.links, part.number)
+  live has_failed_elsewhere = findings.failures.any(
+    check => check.equipment == part.number and check.detector != tracing.detector?.number
+  )
 
   fn activate() {
     if not editing.is_on and part.kind is :detector { tracing.choose(part.number) }
@@ -59,7 +62,11 @@ pub view PartView(part: Part) {
     }
     if editing.is_on and part.kind.sends() { <LinkHandle number={part.number}/> }
     if @line is some(line) {
-      <g class="screen-only"><Stamp reading={line.reading} y={-16}/><TickBoxes line={line}/></g>
+      <g class="screen-only">
+        <Stamp reading={line.reading} y={-16}/>
+        <TickBoxes line={line}/>
+        if @has_failed_elsewhere { <FailedElsewhere/> }
+      </g>
     }
   </g>
 }

@@ -81,3 +81,6 @@ pub fn progress(tab: BrowserTab) -> List<Text> {
     if tab.is_visible(badge) { tab.name_of(badge) } else { "" }
   })
 }
+
+// The numbers of the equipment that says that it failed for another detector.
+pub fn failed_elsewhere(tab: BrowserTab) -> List<Text> { tab.texts(css(".part:has(.elsewhere) .balloon")) }

@@ -3,6 +3,7 @@
 .stamp:is(.untested, .stale) rect { stroke-width: 1; stroke-dasharray: 3 3 }
 .stamp.retest rect { stroke-dasharray: 8 3 }
 .stamp.untested text { font-weight: 400 }
+.elsewhere { fill: var(--tone); font-size: 14px; font-weight: 700; text-anchor: middle }
 
 .tick-box { cursor: pointer }
 .tick-box rect { fill: var(--paper); stroke: var(--soft-ink); stroke-width: 0.8 }

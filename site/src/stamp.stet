@@ -10,6 +10,12 @@ pub view Stamp(reading: Reading, y: Int) {
   </g>
 }
 
+pub view FailedElsewhere() {
+  <text class="elsewhere failed" y="47">
+    <tspan x="116">"Failed for "</tspan><tspan x="116" dy="14">"another detector"</tspan>
+  </text>
+}
+
 // The checklist has the same buttons, for a keyboard or a screen reader.
 pub view TickBoxes(line: Line) {
   for i, outcome in Outcome.all key i {

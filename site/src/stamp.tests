@@ -1,5 +1,6 @@
 import test_tabs { css, open_tab, role }
-import ./reading_back { links_drawn, part, stamps }
+import ./buildings
+import ./reading_back { failed_elsewhere, links_drawn, opened, part, repair_part, stamps }
 
 with test_tabs
 
@@ -59,4 +60,16 @@ test "every stamp is on the paper, however the drawing is zoomed and panned" {
     expect paper.x <= box.x and box.x + box.width <= paper.x + paper.width
     expect paper.y <= box.y and box.y + box.height <= paper.y + paper.height
   }
+}
+
+test "a highlighted door keeps its stamp, and says when it has a current failure for another detector" {
+  set_time_limit(2m)
+  tab = opened(buildings.long_round())
+  tab.click("Test Floor 1 head 2 (2)")
+  expect failed_elsewhere(tab).is_empty()
+  tab.click("Test Floor 1 head 1 (1)")
+  expect stamps(tab) == "worked ".repeat(10).trim() and failed_elsewhere(tab) == ["18"]
+  expect tab.texts(css(".elsewhere")) == ["Failed for another detector"]
+  repair_part(tab, 18)
+  expect failed_elsewhere(tab).is_empty()
 }
