@@ -76,7 +76,9 @@ view SidePanel() {
       }
     </tabs.Tabs>
     <tabs.Panel id="mode">
-      if editing.is_on { <Editor/> } else { <DetectorPicker/> <Checklist/> }
+      <div class="work">
+        if editing.is_on { <Editor/> } else { <DetectorPicker/> <Checklist/> }
+      </div>
       <Findings/>
       if not editing.is_on { <NextTest/> }
     </tabs.Panel>

@@ -1,5 +1,7 @@
-import test_tabs { css, open_tab }
-import ./reading_back { checklist, links_drawn, part }
+import test_tabs { BrowserTab, css, open_tab }
+import ./buildings
+import ./logbook { Check }
+import ./reading_back { checklist, links_drawn, opened, part }
 
 with test_tabs
 
@@ -33,6 +35,45 @@ test "a detector can be chosen on a zoomed drawing" {
   expect not tab.is_disabled("Zoom out")
   tab.click(part(2))
   expect tab.has_text(css(".note"), "Tracing Lobby (2).") and checklist(tab).size == 2
+}
+
+// Whether each is inside all that could cut it off, and Try next covers none of the others.
+fn findings_are_in_view(tab: BrowserTab) -> Bool {
+  nested = [
+    (".verdict[role=status]", "#findings"),
+    ("#findings li:first-child", "#findings"),
+    ("#next button", "#next"),
+    ("#findings", "aside"),
+    ("#next", "aside"),
+  ]
+  for (inner, outer) in nested {
+    (box, frame) = (tab.bounding_box(css(inner)), tab.bounding_box(css(outer)))
+    if box.y < max(frame.y, 0.0) or box.y + box.height > min(frame.y + frame.height, 900.0) {
+      return false
+    }
+  }
+
+  not tab.bounding_box(css("#next")).overlaps(tab.bounding_box(css("#findings li:first-child")))
+}
+
+test "in a long round, the verdict, the lead and Try next stay in view as she marks" {
+  set_time_limit(2m)
+  tab = opened(buildings.long_round())
+  tab.resize(1440, 900)
+  tab.click("Test Floor 1 head 1 (1)")
+  expect tab.count(css(".lead")) == 1 and findings_are_in_view(tab)
+  tab.click("Door 10 (27) failed")
+  expect findings_are_in_view(tab)
+}
+
+test "so they do on the longest sheet, with long names and many leads" {
+  set_time_limit(3m)
+  var drawn =
+    buildings.long_round(30, 30, "Second floor east corridor, by the goods lift, smoke head")
+  for detector in 1..=30 { drawn.mark(Check { detector, equipment: 32 }, :failed) }
+  tab = opened(drawn)
+  tab.resize(1440, 900)
+  expect tab.count(css(".lead")) == 30 and findings_are_in_view(tab)
 }
 
 test "clicking and typing at random breaks nothing" {
