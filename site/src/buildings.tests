@@ -2,8 +2,10 @@
 import random
 import ./expected
 import ./logbook { Check }
+import ./model { day }
 import ./parts { Cell, Kind }
 import ./paths { Link }
+import ./repairs { Subject }
 import ./sheet { Sheet }
 
 const kinds: List<Kind> = [
@@ -45,6 +47,24 @@ pub fn inspected(seed: u32) -> Sheet {
   }
 
   if rng.below(4) == 0 { drawn.remove_part(1 + rng.below(kinds.size)) }
+  drawn
+}
+
+pub fn any_subject(drawn: Sheet, roll: Int) -> Subject {
+  subjects = drawn.parts.keys().map(it => Subject.part(it)) + drawn.wiring.links.map(it => Subject.link(it))
+  subjects[roll % subjects.size]
+}
+
+// Some of it has been marked again after each repair.
+pub fn repaired(seed: u32) -> Sheet {
+  var rng = random.new(Int(seed) + 2), drawn = inspected(seed)
+  for _ in 0..4 {
+    drawn.record_repair(day, any_subject(drawn, rng.below(1000)), "")
+    for check in copy drawn.all_checks() {
+      if rng.below(4) == 0 { drawn.mark(check, if rng.below(4) == 0 { :failed } else { :worked }) }
+    }
+  }
+
   drawn
 }
 

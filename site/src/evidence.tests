@@ -20,7 +20,7 @@ fn true_notes(drawn: Sheet, link: Link, standing: Standing) -> List<Text> {
 }
 
 test "the result that's named for a link really is evidence for it" (seed: u32) {
-  drawn = buildings.inspected(seed)
+  drawn = if each(false, true) { buildings.repaired(seed) } else { buildings.inspected(seed) }
   found = diagnosis.diagnose(drawn.log, drawn.wiring.links)
   for link in drawn.wiring.links {
     standing = found.standing(link)

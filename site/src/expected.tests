@@ -4,6 +4,7 @@ import ./advice { Suggestion }
 import ./logbook { Check, Reading }
 import ./model { all_ways }
 import ./paths { Link }
+import ./repairs { Subject }
 import ./sheet { Sheet }
 
 pub fn detectors(drawn: Sheet) -> List<Int> {
@@ -18,12 +19,23 @@ pub fn ways(drawn: Sheet, check: Check) -> List<List<Link>> {
   all_ways(drawn.wiring.links, check.detector, check.equipment)
 }
 
+pub fn includes(route: [Link], subject: Subject) -> Bool {
+  match subject {
+    :link(link) => route.has(link)
+    :part(number) => route.map(link => link.from).has(number) or route.map(link => link.to).has(number)
+  }
+}
+
 // This is none if the two aren't wired together, and nobody saw them when they were.
 pub fn reading(drawn: Sheet, check: Check) -> Reading? {
   crossed = Set.of(ways(drawn, check).flatten())
   seen = drawn.log.observations.get(check)
     else return if crossed.is_empty() { none } else { :untested }
   if Set.of(seen.route) != crossed { return :stale }
+  for at, repair in drawn.log.repairs {
+    if at >= seen.repairs_before and includes(seen.route, repair.subject) { return :retest }
+  }
+
   if seen.outcome is :worked { :worked } else { :failed }
 }
 
@@ -69,7 +81,34 @@ pub fn contradictions(drawn: Sheet, sound: [Link]) -> List<Check> {
   })
 }
 
+pub fn statuses(drawn: Sheet) -> List<Text> {
+  (failed, worked) = (checks(drawn, :failed), checks(drawn, :worked))
+  drawn.log.repairs.map(repair => {
+    left = repair.touched.keys().filter(check => not worked.has(check))
+    if left.any(check => failed.has(check)) { return "FAILED RETEST" }
+    if left.any(check => not ways(drawn, check).is_empty()) { return "AWAITING RETEST" }
+    is_verified = left.all(check => repair.touched[check] is :worked)
+      and worked.any(check => ways(drawn, check).all(way => includes(way, repair.subject)))
+    if is_verified { "VERIFIED" } else { "NOT PROVED" }
+  })
+}
+
+fn next_retest(drawn: Sheet) -> Suggestion? {
+  var best: Suggestion? = none, most = -1
+  due = checks(drawn, :retest)
+  for detector in detectors(drawn) {
+    own = due.filter(check => check.detector == detector)
+    failures = own.count(check => drawn.log.observations[check].outcome is :failed)
+    if own.is_empty() or failures <= most { continue }
+    most = failures
+    best = Suggestion { detector, watch: own.map(check => check.equipment), purpose: :retest }
+  }
+
+  best
+}
+
 pub fn next_test(drawn: Sheet) -> Suggestion? {
+  if next_retest(drawn) is some(retest) { return retest }
   (sound, hatched) = (proved(drawn), suspects(drawn))
   open = (checks(drawn, :untested) + checks(drawn, :stale)).filter(
     check => not ways(drawn, check).is_empty()

@@ -6,22 +6,30 @@ import ./expected
 import ./logbook { Check, Outcome, Reading }
 import ./model { all_ways }
 import ./paths { Link }
-import ./reading_back { checklist, links_drawn, links_traced, next_test, opened, stamps }
+import ./reading_back {
+  checklist, failed_elsewhere, links_drawn, links_traced, next_test, opened, progress, stamps,
+  statuses,
+}
 import ./sheet { Sheet }
 import ./wording
 
 with test_tabs
 
-// Between them they have stale results, contradictions, ways round, and nothing left to try. In the
-// last, a success with two branches contradicts a failure, and that changes the advice.
-fn building() -> Sheet { buildings.inspected(each(2, 3, 11, 13, 14, 15, 541)) }
+// Between them they have stale results, contradictions, ways round, and nothing left to try. In
+// 541, a success with two branches contradicts a failure, and that changes the advice. The last two
+// have repairs of every status, and the lowest detector with a retest isn't the one to try.
+fn building() -> Sheet {
+  seed: u32 = each(2, 3, 11, 13, 14, 15, 541, 55, 172)
+  if seed is 55 | 172 { buildings.repaired(seed) } else { buildings.inspected(seed) }
+}
 
 fn named(links: [Link]) -> List<Text> { links.map(link => "{link.from}-{link.to}").sorted() }
 
 // What's stamped beside equipment that isn't highlighted.
 fn worst(drawn: Sheet, equipment: Int) -> Reading {
   order: List<(Reading, Outcome)> = [
-    (:failed, :failed), (:stale, :failed), (:worked, :worked), (:stale, :worked),
+    (:failed, :failed), (:retest, :failed), (:stale, :failed),
+    (:worked, :worked), (:retest, :worked), (:stale, :worked),
   ]
   for (reading, outcome) in order {
     own = expected.checks(drawn, reading).filter(check => check.equipment == equipment)
@@ -73,6 +81,14 @@ test "each detector's trace, checklist and stamps are the model's" {
       == named(links.filter(link => not all_ways(links, detector, link.from).is_empty()))
     expect checklist(tab) == rows and stamps(tab) == stamped.join(" ")
     expect tab.texts(css("#checklist li:has(small) .part-name")) == cut_off
+    others = expected.checks(drawn, :failed).filter(check => check.detector != detector)
+    expect failed_elsewhere(tab)
+      == expected.equipment(drawn)
+        .filter(
+          it => others.any(check => check.equipment == it)
+            and not all_ways(links, detector, it).is_empty()
+        )
+        .map(it => "{it}")
   }
 }
 
@@ -105,6 +121,13 @@ test "the leads, the cautions and the next test are the model's" {
 
   var cautions = expected.contradictions(drawn, expected.proved(drawn))
     .map(check => wording.contradiction(drawn, check))
+  due = expected.checks(drawn, :retest).size
+  if due > 0 {
+    cautions.push(
+      "{due.with_noun("result needs", "results need")} a retest after a repair, and won't count until then."
+    )
+  }
+
   stale = expected.checks(drawn, :stale).size
   if stale > 0 {
     cautions.push(
@@ -117,4 +140,22 @@ test "the leads, the cautions and the next test are the model's" {
     some(next) => wording.suggestion(drawn, next, leads.size)
     none => "There's nothing left to try: all that's wired to a detector has a result."
   }
+}
+
+test "the repairs' statuses and the detectors' buttons are the model's" {
+  set_time_limit(2m)
+  drawn = building()
+  tab = opened(drawn)
+  expect statuses(tab) == expected.statuses(drawn)
+  badges = expected.detectors(drawn).map(detector => {
+    readings = expected.equipment(drawn)
+      .map(equipment => Check { detector, equipment })
+      .filter(check => not expected.ways(drawn, check).is_empty())
+      .map(check => expected.reading(drawn, check))
+    if readings.is_empty() { return "" }
+    if readings.has(:failed) { return "Has a failure" }
+    if readings.all(it => it == :worked) { "Done" } else { "More to do" }
+  })
+
+  expect progress(tab).join(", ") == badges.join(", ")
 }
