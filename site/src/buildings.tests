@@ -51,7 +51,8 @@ pub fn inspected(seed: u32) -> Sheet {
 }
 
 pub fn any_subject(drawn: Sheet, roll: Int) -> Subject {
-  subjects = drawn.parts.keys().map(it => Subject.part(it)) + drawn.wiring.links.map(it => Subject.link(it))
+  subjects =
+    drawn.parts.keys().map(it => Subject.part(it)) + drawn.wiring.links.map(it => Subject.link(it))
   subjects[roll % subjects.size]
 }
 
@@ -61,23 +62,29 @@ pub fn repaired(seed: u32) -> Sheet {
   for _ in 0..4 {
     drawn.record_repair(day, any_subject(drawn, rng.below(1000)), "")
     for check in copy drawn.all_checks() {
-      if rng.below(4) == 0 { drawn.mark(check, if rng.below(4) == 0 { :failed } else { :worked }) }
+      if rng.below(4) == 0 {
+        drawn.mark(check, if rng.below(4) == 0 { :failed } else { :worked })
+      }
     }
   }
 
   drawn
 }
 
-// The detectors are numbered from 1, and feed one zone, which feeds the doors. Every door worked for
-// the first detector, and the first door failed for the second.
+// The detectors are numbered from 1, and feed one zone, which feeds the doors. Every door worked
+// for the first detector, and the first door failed for the second.
 pub fn long_round(detectors: Int = 16, doors: Int = 10, name: Str = "Floor 1 head") -> Sheet {
   var drawn = Sheet("Tower")
   zone = detectors + 1
-  for row in 0..detectors { _ = drawn.add_part(:detector, "{name} {row + 1}", Cell { column: 0, row }) }
+  for row in 0..detectors {
+    _ = drawn.add_part(:detector, "{name} {row + 1}", Cell { column: 0, row })
+  }
+
   _ = drawn.add_part(:zone, "Floor 1", Cell { column: 1, row: 0 })
   for from in 1..=detectors { _ = drawn.connect(Link { from, to: zone }) }
   for row in 0..doors {
-    door = drawn.add_part(:door, "Door {row + 1}", Cell { column: 4, row }) else panic("there's room")
+    door =
+      drawn.add_part(:door, "Door {row + 1}", Cell { column: 4, row }) else panic("there's room")
     _ = drawn.connect(Link { from: zone, to: door })
     drawn.mark(Check { detector: 1, equipment: door }, :worked)
   }

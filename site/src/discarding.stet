@@ -38,7 +38,7 @@ pub fn carry_out(edit drawn: Sheet, command: Command, agreed: read Sheet?) -> En
   // The harm would be to lose a part, result or repair of her own that she hadn't agreed to lose.
   claim if agreed != old drawn and old drawn != sample.library() {
     (every number, part in (old drawn).parts { drawn.parts.get(number) == part })
-      and drawn.log.repairs == (old drawn).log.repairs
+      and (every at, repair in (old drawn).log.repairs { drawn.log.repairs.get(at) == repair })
       and every check, seen in (old drawn).log.observations {
         drawn.log.observations.get(check) == seen
       }

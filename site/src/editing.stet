@@ -22,7 +22,12 @@ pub live is_on = @mode is :drawing
 // An Undo can take away what's selected, so these look it up afresh.
 pub live part: Part? = if @selection is :part(number) { job.drawn.parts.get(number) } else { none }
 pub live link: Link? = job.links.first_where(it => @selection == :link(it))
-pub live subject: Subject? = if @link is some(link) { :link(link) } else { @part.map(it => Subject.part(it.number)) }
+
+pub live subject: Subject? = if @link is some(link) {
+  :link(link)
+} else {
+  @part.map(it => Subject.part(it.number))
+}
 
 pub fn switch_to(next: Mode) {
   @mode = next

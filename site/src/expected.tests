@@ -22,7 +22,8 @@ pub fn ways(drawn: Sheet, check: Check) -> List<List<Link>> {
 pub fn includes(route: [Link], subject: Subject) -> Bool {
   match subject {
     :link(link) => route.has(link)
-    :part(number) => route.map(link => link.from).has(number) or route.map(link => link.to).has(number)
+    :part(number) =>
+      route.map(link => link.from).has(number) or route.map(link => link.to).has(number)
   }
 }
 

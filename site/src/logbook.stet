@@ -181,6 +181,13 @@ pub fn Logbook.overall(self, links: [Link], equipment: Int) -> Reading {
   worst: Outcome = if has_failure { :failed } else { :worked }
   var has_retest = false
   for check, seen in @observations {
+    invariant if has_retest { has_result(self, links, equipment, worst, :retest) }
+    invariant every done, was in @observations {
+      if not _rest.has(done) and done.equipment == equipment and was.outcome == worst {
+        not shows(self, links, done, worst) and (has_retest or not is_route(was.route, links, done))
+      }
+    }
+
     if check.equipment != equipment or seen.outcome != worst { continue }
     match @reading(links, check) {
       :stale => {}
@@ -218,12 +225,28 @@ pub fn Logbook.record_repair(
   note: Str,
   take names: Map<Int, Text>,
 ) {
+  @repairs.push(Repair { day, subject, note, touched: @outcomes_by(subject), names })
+}
+
+fn Logbook.outcomes_by(self, subject: Subject) -> Map<Check, Outcome> {
+  claim every check: Check { result.get(check) == @outcome_by(subject, check) }
+
   var touched = Map<Check, Outcome>()
   for check, seen in @observations {
+    invariant every other: Check {
+      touched.get(other) == if _rest.has(other) { none } else { @outcome_by(subject, other) }
+    }
+
     if subject.is_on(seen.route) { touched[check] = seen.outcome }
   }
 
-  @repairs.push(Repair { day, subject, note, touched, names })
+  touched
+}
+
+// The check's outcome, if it has one whose route included the subject.
+pub spec fn Logbook.outcome_by(self, subject: Subject, check: Check) -> Outcome? {
+  seen = @observations.get(check) else return none
+  if subject.is_on(seen.route) { seen.outcome } else { none }
 }
 
 pub fn Logbook.withdraw(edit self, at: Int) {

@@ -83,4 +83,6 @@ pub fn progress(tab: BrowserTab) -> List<Text> {
 }
 
 // The numbers of the equipment that says that it failed for another detector.
-pub fn failed_elsewhere(tab: BrowserTab) -> List<Text> { tab.texts(css(".part:has(.elsewhere) .balloon")) }
+pub fn failed_elsewhere(tab: BrowserTab) -> List<Text> {
+  tab.texts(css(".part:has(.elsewhere) .balloon"))
+}

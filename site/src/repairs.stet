@@ -24,7 +24,15 @@ pub fn Subject.is_at(self, link: Link) -> Bool {
   }
 }
 
-pub fn Subject.is_on(self, route: [Link]) -> Bool { route.any(link => @is_at(link)) }
+pub fn Subject.is_on(self, route: [Link]) -> Bool {
+  claim if self is :part(number) {
+    result == any link in route { touches(link, number) }
+  }
+
+  claim if self is :link(own) { result == route.has(own) }
+
+  route.any(link => @is_at(link))
+}
 
 // The parts at which a signal enters it and leaves it.
 pub fn Subject.ends(self) -> (Int, Int) {

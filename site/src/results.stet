@@ -58,15 +58,16 @@ pub fn lines(drawn: Sheet) -> List<Line> {
 }
 
 pub table Progress | title: Str {
-  failed | "Has a failure"
-  unfinished | "More to do"
-  done | "Done"
+  failed           | "Has a failure"
+  unfinished       | "More to do"
+  done             | "Done"
 }
 
 // How far one detector's test has got. It's none if the detector is wired to nothing.
 pub fn progress(all_lines: [Line], detector: Int) -> Progress? {
   claim (result is none) == every line in all_lines { not line.is_for(detector) }
-  claim (result == :failed) == any line in all_lines { line.is_for(detector) and line.reading is :failed }
+  claim (result == :failed)
+    == any line in all_lines { line.is_for(detector) and line.reading is :failed }
   claim (result is none or result == :done) == every line in all_lines {
     if line.is_for(detector) { line.reading is :worked }
   }

@@ -268,6 +268,9 @@ pub fn Sheet.unmark(edit self, check: Check) {
 }
 
 pub fn Sheet.has(self, subject: Subject) -> Bool {
+  claim every number, _ in @parts { subject != :part(number) or result }
+  claim every link in @wiring.links { subject != :link(link) or result }
+
   match subject {
     :part(number) => @parts.has(number)
     :link(link) => @wiring.links.has(link)
@@ -278,19 +281,16 @@ pub fn Sheet.has(self, subject: Subject) -> Bool {
 pub fn Sheet.record_repair(edit self, day: Date, subject: Subject, note: Str) {
   claim identical(self, Sheet { ..old self, log: @log })
   claim identical(@log.observations, old @log.observations)
+  claim every at, repair in old @log.repairs {
+    @log.repairs.get(at) is some(kept) and identical(kept, repair)
+  }
+
   claim if @has(subject) {
-    @log.repairs.last() is some(added)
-      and @log.repairs == old @log.repairs + [added]
+    @log.repairs.size == old @log.repairs.size + 1
+      and @log.repairs.last() is some(added)
       and (added.day == day and added.subject == subject and added.note == note)
       and (every number, part in @parts { added.names.get(number) == part.name })
-      and every check: Check {
-        added.touched.get(check)
-          == if @log.observations.get(check) is some(seen) and subject.is_on(seen.route) {
-            some(seen.outcome)
-          } else {
-            none
-          }
-      }
+      and every check: Check { added.touched.get(check) == @log.outcome_by(subject, check) }
   } else {
     identical(self, old self)
   }
@@ -302,9 +302,16 @@ pub fn Sheet.record_repair(edit self, day: Date, subject: Subject, note: Str) {
   }
 
   if not @has(subject) { return }
+  @log.record_repair(day, subject, note, @names())
+}
+
+fn Sheet.names(self) -> Map<Int, Text> {
+  claim every number, part in @parts { result.get(number) == part.name }
+  claim every number, _ in result { @parts.has(number) }
+
   var names = Map<Int, Text>()
   for number, part in @parts { names[number] = part.name }
-  @log.record_repair(day, subject, note, names)
+  names
 }
 
 // Every result stays, and is touched just if one of the other repairs touched it.

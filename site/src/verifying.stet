@@ -84,6 +84,14 @@ fn status_of(drawn: Sheet, checks: Checks, repair: Repair) -> Status {
   crossing = drawn.log.observations.keys().filter(
     check => checks.worked.has(check) and repair.subject.is_on(drawn.log.observations[check].route)
   )
+  prove every check: Check {
+    if works(drawn, check) and relies_on(drawn.wiring.links, repair.subject, check) {
+      crossing.has(check)
+    }
+  } by {
+    came_by_it(drawn, repair.subject, check)
+  }
+
   if any_relies_on(drawn.wiring.links, repair.subject, crossing) { return :verified }
   if crossing.first() is some(check) { return :not_proved(:way_round(check)) }
   :not_proved(if drawn.has(repair.subject) { :no_success } else { :removed })
@@ -92,15 +100,39 @@ fn status_of(drawn: Sheet, checks: Checks, repair: Repair) -> Status {
 fn any_relies_on(links: [Link], subject: Subject, checks: [Check]) -> Bool {
   claim result == any check in checks { relies_on(links, subject, check) }
 
-  rest = links.filter(link => not subject.is_at(link))
-  for detector in Set.of(checks.map(check => check.detector)) {
-    reached = routes.downstream(rest, detector)
+  others = links.filter(link => not subject.is_at(link))
+  prove every check: Check {
+    relies_on(links, subject, check) != paths.leads(others, check.detector, check.equipment)
+  }
+
+  detectors = Set.of(checks.map(check => check.detector))
+  for detector in detectors {
+    invariant every check in checks {
+      _rest.has(check.detector) or paths.leads(others, check.detector, check.equipment)
+    }
+
+    reached = routes.downstream(others, detector)
     if checks.any(check => check.detector == detector and not reached.has(check.equipment)) {
       return true
     }
   }
 
   false
+}
+
+// What a success had no way round is on the route that was kept with it.
+proof fn came_by_it(drawn: Sheet, subject: Subject, check: Check) {
+  require works(drawn, check) and relies_on(drawn.wiring.links, subject, check)
+  claim subject.is_on(drawn.log.observations[check].route)
+
+  links = drawn.wiring.links
+  route = drawn.log.observations[check].route
+  paths.leads_if_crossed(links, route[0], check.detector, check.equipment)
+  prove every way: Way {
+    if joins(links, way, check.detector, check.equipment) { subject.is_on(route) }
+  } by {
+    paths.crosses_each_step(links, way, check.detector, check.equipment)
+  }
 }
 
 // The harm would be to sign off a repair on the strength of what was seen before it.
@@ -114,6 +146,16 @@ pub proof fn verified_only_by_later_marks(drawn: Sheet, at: Int) {
 
   claim any check: Check {
     has_worked_since(drawn, check, at) and relies_on(drawn.wiring.links, repair.subject, check)
+  }
+
+  // Had such a success been marked before the repair, it would have been touched.
+  prove every check: Check {
+    if works(drawn, check) and relies_on(drawn.wiring.links, repair.subject, check) {
+      has_worked_since(drawn, check, at)
+    }
+  } by {
+    came_by_it(drawn, repair.subject, check)
+    prove not logbook.is_touched_by(drawn.log.repairs, at, drawn.log.observations[check])
   }
 }
 

@@ -62,7 +62,9 @@ pub fn refusal(drawn: Sheet, link: Link, reason: Refusal) -> Text {
   }
 }
 
-pub fn subject(drawn: Sheet, chosen: Subject) -> Text { named(chosen, number => drawn.label(number)) }
+pub fn subject(drawn: Sheet, chosen: Subject) -> Text {
+  named(chosen, number => drawn.label(number))
+}
 
 // What was repaired, as it was called then.
 pub fn repaired(repair: Repair) -> Text { named(repair.subject, number => repair.label(number)) }
@@ -111,7 +113,12 @@ fn part_beside(route: [Link], chosen: Subject) -> Int? {
 
 pub fn withdrawal(repair: Repair) -> Text {
   count = repair.touched.count((_, outcome) => outcome is :failed)
-  record = if count == 0 { "" } else { ", with its record of {count.with_noun("failure", "failures")}" }
+  record = if count == 0 {
+    ""
+  } else {
+    ", with its record of {count.with_noun("failure", "failures")}"
+  }
+
   "The repair of {repaired(repair)} will go{record}. "
     + "Results will read as if it had never been recorded, and later marks will stay."
 }
