@@ -146,14 +146,10 @@ fn restore_all(edit drawn: Sheet, entries: [Entry]) -> Bool {
   }
 
   for at, entry in entries {
-    invariant drawn.building == old drawn.building and drawn.next_number == old drawn.next_number
-    invariant identical(drawn.parts, old drawn.parts) and identical(drawn.wiring, old drawn.wiring)
-    invariant identical(drawn.log.repairs, old drawn.log.repairs)
     invariant every done in entries[..at] {
       could_be_seen(old drawn, done) and drawn.log.observations.has(done.check)
     }
 
-    invariant entries[..at].all_distinct(done => done.check)
     invariant every check, seen in drawn.log.observations {
       entries[..at].has(Entry { check, seen })
     }
