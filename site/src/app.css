@@ -18,7 +18,7 @@ aside :global([role="tabpanel"]) { margin: 0; padding: 0 }
 }
 
 /* In a window that's tall enough, the long lists scroll, and the findings under them stay in view. */
-@media screen and (width > 60rem) and (height >= 44rem) {
+@media screen and (width > 60rem) and (height >= 48rem) {
   aside, aside :global([role="tabpanel"]) { display: flex; flex-direction: column; min-height: 0 }
   aside :global([role="tablist"]) { flex: none }
   .work { overflow-y: auto; scrollbar-width: thin }

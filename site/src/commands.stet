@@ -74,6 +74,10 @@ pub view Help() {
         "The rest is stamped over all its detectors, where a failure outweighs any success, "
         "even if it's stale or needs a retest."
       </p>
+      <p>
+        "A detector's button has a cross if something failed, a dashed circle if there's more to do, "
+        "and a tick once it's done."
+      </p>
       <p>"To read a link's evidence without a pointer, Tab to the links and use the arrow keys."</p>
       <shortcuts.Sheet commands={commands}/>
       <footer><button class="primary" on.click={@shows_help = false}>"Close"</button></footer>

@@ -15,7 +15,7 @@ small { flex: none }
   #next { position: sticky; bottom: 0; max-height: 10rem; overflow-y: auto }
 }
 
-@media screen and (width > 60rem) and (height >= 44rem) {
+@media screen and (width > 60rem) and (height >= 48rem) {
   section { flex: none }
   #findings { max-height: 38dvh; overflow-y: auto; scrollbar-width: thin }
 }

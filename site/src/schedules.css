@@ -5,7 +5,8 @@ section :global(:is(th, td)) { white-space: normal; overflow-wrap: anywhere }
 .tally { display: inline-block; margin-right: 1rem }
 
 #repairs :global(td) { padding-block: 0.4rem; vertical-align: baseline }
-#repairs :global(th:first-child) { width: 7.5rem }
+#repairs :global(th:first-child) { width: 6.5rem }
+#repairs :global(th:nth-child(4)) { width: 30% }
 b { color: var(--tone); font: 700 0.8rem var(--font-narrow); letter-spacing: 0.07em; text-transform: uppercase }
 
 @media screen {
@@ -15,6 +16,7 @@ b { color: var(--tone); font: 700 0.8rem var(--font-narrow); letter-spacing: 0.0
 /* Paper can't be scrolled, so the columns share its width. */
 @media print {
   section :global(table) { width: 100%; table-layout: fixed }
+  #repairs :global(td) { font-size: 9pt }
   #repairs :global(:is(th, td):last-child) { display: none }
   .block :global(td) { height: auto; padding-block: 2px }
   .block + .block { margin-top: 1.5rem; break-inside: avoid }
