@@ -20,8 +20,11 @@ test "a lead offers a repair, which sets aside the failures and is one step to u
   expect tab.texts(css(".caution"))
     == ["2 results need a retest after a repair, and won't count until then."]
   expect tab.is_focused(css("#findings"))
+  recorded = kept(tab)
   tab.click("Undo")
   expect kept(tab) == sample.library() and tab.is_disabled("Undo")
+  tab.click("Redo")
+  expect kept(tab) == recorded
 }
 
 test "the checklist names just the repairs that touched each result" {

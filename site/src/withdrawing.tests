@@ -30,6 +30,8 @@ test "a repair touches stale results, and withdrawing it brings them back until 
   tab.press("ctrl+z")
   expect stamps(tab) == "worked worked untested retest retest untested"
   expect statuses(tab) == ["AWAITING RETEST"] and tab.is_disabled("Undo")
+  tab.click("Redo")
+  expect kept(tab).log.repairs.is_empty() and tab.is_disabled("Redo")
 }
 
 test "the question names the repair, cancelling keeps it, and later marks outlast it" {
