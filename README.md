@@ -17,6 +17,8 @@ come down to one.
 - **Test.** Choose a detector, and all that it should operate is highlighted. Mark each bell, door
   and fan as worked or failed. Select any link to see the result that proves or accuses it.
   Without a pointer, Tab to the links and use the arrow keys.
+- **Repair.** Select any link or part and choose **Record a repair**, or press R. The wrench beside
+  a lead does the same. Table 3 shows how each repair stands, and can withdraw it.
 - **Edit.** Add parts, drag from a ⊕ to link them, and drag them to move them. The side panel and
   the arrow keys do the same without a pointer.
 - **Sheet** saves or opens a file, prints, clears the results or starts afresh, and asks before it
@@ -26,16 +28,23 @@ come down to one.
 ## The rules
 
 A *result* is what one piece of equipment did when one detector was tripped. Its *route* is every
-link that the signal could cross between the two. These rules are proved, for any wiring and results.
+link that the signal could cross between the two. It's *current* if it isn't stale and no repair has
+touched it. These rules are proved, for any wiring, results and repairs.
 
 | Rule | Where, in site/src |
 |-|-|
-| A link is proved just when a success that isn't stale had no way round it. | diagnosis.stet |
-| A link is suspect just when it isn't proved, and is on the route of a failure that isn't stale. | diagnosis.stet |
+| A link is proved just when a current success had no way round it. | diagnosis.stet |
+| A link is suspect just when it isn't proved, and is on the route of a current failure. | diagnosis.stet |
 | If what's marked as worked really does work, no broken link is ever called proved. | diagnosis.stet |
-| A result is stale just while its route differs from the one that it was seen on, so putting the wiring back restores it. | logbook.stet |
-| Equipment reads as untested just when nobody has observed it. Over all its detectors, it goes by the first that it has of a current failure (failed), a stale failure (stale), a current success (worked) and a stale success (stale). So it never reads as worked while any of its results is a failure. | logbook.stet |
+| A result is stale just while its route differs from the one that it was seen on, so putting the wiring back restores it. Otherwise it reads as RETEST just if a repair touched it. | logbook.stet |
+| Equipment reads as untested just when nobody has observed it. Over all its detectors, it goes by the first that it has of a current failure (failed), a failure to retest (retest), a stale failure (stale), a current success (worked), a success to retest (retest) and a stale success (stale). So it never reads as worked while any of its results is a failure. | logbook.stet |
 | Marking or rubbing out one result changes no other, and no part or link. | sheet.stet |
+| Any link or part on the drawing can be repaired. The repair keeps the date and note that it's given, the parts' names, and just the results that it touches. Those stop counting, and no other result or repair changes. | sheet.stet, logbook.stet |
+| Marking, rubbing out and each edit to the parts and links leave every repair as it was. No repair mentions a new part. | sheet.stet |
+| Withdrawing a repair keeps the other repairs and every result. A result is then touched just if one of the others touched it. | sheet.stet |
+| Each repair has the first status that applies, of the four under Repairs below. If it's VERIFIED, each failure that it touched has been marked as worked since, and a success marked since had no way round it. | verifying.stet |
+| Given the checks to retest, the detector that's picked has the most failures among them, and then the lowest number, and just its retests are named. | advice.stet |
+| A detector's progress is a failure just when one of its wired checks reads as failed, and done just when they all read as worked. It has none just when none is wired. | results.stet |
 | The wiring never has a loop, and a refused link changes nothing. The only other links between parts that are refused are repeats, those into a detector and those out of equipment. | wiring.stet, sheet.stet |
 | Adding, linking, unlinking, renaming and moving never alter what was observed. No result mentions a new part, even on its route. | sheet.stet |
 | Removing a part takes its own links and results, and nothing else. Of the other current results, just those that passed through it go stale. Removing a link spoils just those that crossed it. | sheet.stet |
@@ -45,8 +54,8 @@ link that the signal could cross between the two. These rules are proved, for an
 | A part could be dead just when every failure needed it and no success did. | advice.stet |
 | Given any checks that are still open, there's a next test, and it asks only for some of those. To narrow the suspects, it never asks for a check that's bound to fail, because its success would make a new contradiction. If unproved links are behind the failures, no check that would really work counts as one of those. | advice.stet, clashes.stet |
 | A new part is offered a free cell just when there's one that it may stand in, and a number for it. | placing.stet |
-| Clearing the results, starting afresh and opening a file need her consent, unless the sheet is the untouched example or has no parts, or nothing would change. Consent holds only for the very sheet that she was asked about. Without it, none of her own parts or results is lost. | discarding.stet |
-| Any sheet that's written out reads back with the same parts, links and results. A file that opens, even one written by hand, has no loop, no two parts in a cell, and no link or result for a missing part. It keeps every result that's in it, and is refused if it has two for one detector and piece of equipment, even if they agree. | saved.stet, sheet.stet |
+| Clearing the results, starting afresh and opening a file need her consent, unless the sheet is the untouched example or has no parts and no repairs, or nothing would change. Consent holds only for the very sheet that she was asked about. Without it, none of her own parts, results or repairs is lost. | discarding.stet |
+| Any sheet that's written out reads back with the same parts, links, results and repairs. A file that opens, even one written by hand, has no loop, no two parts in a cell, and no link or result for a missing part. It keeps every result and repair that's in it, and is refused if it has two for one detector and piece of equipment, even if they agree. | saved.stet, sheet.stet |
 
 paths.stet defines the words that those claims use, apart from the code that searches the wiring.
 
@@ -60,8 +69,11 @@ parts.stet as it's written.
 
 | What | How, in site/src |
 |-|-|
-| The hatching, trace, stamps on screen and on paper, checklist, matrix, leads and cautions, and what the page hands to the advice | whole_page.tests compares seven made-up buildings with a plain model, expected.tests. Other page tests use the example. |
+| The hatching, trace, stamps on screen and on paper, checklist, matrix, leads, cautions, detectors' buttons, failures for another detector and the statuses in Table 3, what the page hands to the advice, and that retests come first | whole_page.tests compares nine made-up buildings with a plain model, expected.tests. Other page tests use the example. |
 | Which detector is best to try next, and the evidence that's named for a link | advice.tests and evidence.tests compare generated buildings with that model. |
+| That a whole run of marks, repairs, withdrawals and rewiring goes by the order of work | diary.tests compares generated runs with a model that keeps every step. |
+| The form for a repair, its date, the rest of Table 3, the reason for NOT PROVED, the repairs that the checklist names, and the question before withdrawing | recording.tests, repairs.tests, verifying.tests, withdrawing.tests |
+| That the findings stay in view, and that old files open | app.tests, saved.tests |
 | Undo and Redo, for each kind of change, and Undo's 200 steps | job.tests |
 | Keeping each change in the browser, with a second tab, or storage that's full, cleared or unreadable, and opening files | job.tests, sheet_menu.tests, and a `tested claim` in job.stet |
 | That the Sheet menu goes by the rule on consent, which sheet each command leaves, what its question says, and that cancelling or saving changes nothing | sheet_menu.tests, wording.tests |
@@ -69,7 +81,7 @@ parts.stet as it's written.
 | The other handlers, the keys, dragging, the wording and the layout of the wires | The .tests file beside each |
 
 **Checked at run time:** a file, or the browser's copy, is drawn again an edit at a time, and is
-refused as a whole if any edit is.
+refused as a whole if any edit is, or if a repair's record disagrees with the results before it.
 
 ## Repairs
 
@@ -94,6 +106,8 @@ refused as a whole if any edit is.
 - **Repairs are kept** in the browser and in files, and old sheets open with none. "Clear all results"
   clears them too. The questions before discarding count them, and protect them even on a sheet that
   has no parts left.
+- **If another tab changes the drawing** while the form is open, nothing is recorded until she tries
+  again. If it changes the sheet at all while she's asked about withdrawing, nothing is withdrawn.
 
 ## Other rules and limits
 
@@ -111,16 +125,16 @@ refused as a whole if any edit is.
   has wired checks that are untested, stale or to retest, or else a tick. One that's wired to no
   equipment shows none.
 - **At 1440×900, the verdict, the first lead and Try next stay in view,** however many detectors
-  there are. The detectors and the checklist scroll above them.
+  there are. The detectors and the checklist scroll above them. In a window under 768 pixels high,
+  the side panel scrolls as a whole, and only Try next stays.
 - **On paper nothing is highlighted,** and all equipment is stamped over all its detectors. The whole
   drawing is printed, even if it's zoomed on screen.
-- **The next test,** once there are no retests,
-  supposes that one hatched link is broken, and picks the detector whose missing
-  results would leave the fewest candidates, on average. It counts all hatched links alike, since
-  there may be several faults. It passes over a check whose success would contradict a failure. If no
-  test can tell the suspects apart, it picks the one that could prove the most new links, from all
-  that are untested or stale. That includes checks that are bound to fail, since the inspection isn't
-  over until they've been seen.
+- **The next test,** once there are no retests, supposes that one hatched link is broken, and picks
+  the detector whose missing results would leave the fewest candidates, on average. It counts all
+  hatched links alike, since there may be several faults. It passes over a check whose success would
+  contradict a failure. If no test can tell the suspects apart, it picks the one that could prove
+  the most new links, from all that are untested or stale. That includes checks that are bound to
+  fail, since the inspection isn't over until they've been seen.
 - **If no one link explains every failure,** the page names any part whose death would. A failure
   on a route that's been seen to work is reported as a contradiction.
 - **A failure is compared with one success at a time,** along with the proved links, so a
@@ -147,4 +161,4 @@ refused as a whole if any edit is.
 The page uses the starter's look, zoomable, data_table, undo, uploads, icons, dialog, menus, tabs,
 toasts, tooltips and shortcuts. It leaves out panes, since the side panel goes under the drawing on
 a phone and a long sheet scrolls with the page. It also leaves out combobox, since a link is made by
-one pick from a menu, and may be refused.
+one pick from a menu, and may be refused, and what's repaired is chosen on the drawing.
