@@ -17,6 +17,8 @@ come down to one.
 - **Test.** Choose a detector, and all that it should operate is highlighted. Mark each bell, door
   and fan as worked or failed. Select any link to see the result that proves or accuses it.
   Without a pointer, Tab to the links and use the arrow keys.
+- **Same as…**, under "Mark what happened", fills in the chosen detector's checklist from another
+  detector whose test went the same way.
 - **Repair.** Select any link or part and choose **Record a repair**, or press R. The wrench beside
   a lead does the same. Table 3 shows how each repair stands, and can withdraw it.
 - **Edit.** Add parts, drag from a ⊕ to link them, and drag them to move them. The side panel and
@@ -82,6 +84,22 @@ parts.stet as it's written.
 
 **Checked at run time:** a file, or the browser's copy, is drawn again an edit at a time, and is
 refused as a whole if any edit is, or if a repair's record disagrees with the results before it.
+
+## Same as…
+
+- **It fills in what's still to do:** each check that's wired to the chosen detector, and reads as
+  UNTESTED, STALE or RETEST. One that reads as worked or failed keeps its result.
+- **It copies only current results.** Equipment takes what it reads as for the other detector, if
+  that's worked or failed, and is otherwise left as it is. A result that reads as STALE or RETEST
+  isn't copied, since that would make it count again. The two detectors needn't share a zone.
+- **The menu** lists each other detector that would fill in a mark, lowest number first, as in
+  "3 Corridor · 4 marks". If there's none, its button is disabled. It isn't printed.
+- **A pick asks no question,** and is one step for Undo. The chosen detector stays chosen, and a
+  notice counts what was marked as worked and as failed.
+- **The new marks are the chosen detector's own,** as if she had just made them by hand: on its own
+  routes, and after every repair so far. Changing or removing the other detector leaves them alone.
+- **It makes just the marks that the menu counted.** If another tab has changed what they'd be, and
+  this one hadn't yet shown that, nothing is marked, and the page says so.
 
 ## Repairs
 
