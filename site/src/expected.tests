@@ -1,7 +1,7 @@
 // What the page should say about a sheet, worked out from README.md by listing every way. It shares
 // only types with the code that it checks.
 import ./advice { Suggestion }
-import ./logbook { Check, Reading }
+import ./logbook { Check, Outcome, Reading }
 import ./model { all_ways }
 import ./paths { Link }
 import ./repairs { Subject }
@@ -153,4 +153,18 @@ pub fn next_test(drawn: Sheet) -> Suggestion? {
   }
 
   best
+}
+
+// The marks that she'd make by hand for `detector`, if its test went as `source`'s did.
+pub fn same_as(drawn: Sheet, detector: Int, source: Int) -> List<(Int, Outcome)> {
+  var marks = List<(Int, Outcome)>()
+  for number in equipment(drawn) {
+    own = Check { detector, equipment: number }
+    if ways(drawn, own).is_empty() or reading(drawn, own) is some(:worked | :failed) { continue }
+    theirs = reading(drawn, Check { detector: source, equipment: number })
+    if theirs == :worked { marks.push((number, :worked)) }
+    if theirs == :failed { marks.push((number, :failed)) }
+  }
+
+  marks
 }
