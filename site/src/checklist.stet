@@ -4,6 +4,7 @@ import ./job
 import ./labels { PartName, ReadingWord }
 import ./logbook { Outcome }
 import ./results { Line, Progress }
+import ./same_as { SameAsMenu }
 import ./tracing
 import ./wording
 
@@ -51,7 +52,10 @@ pub view Checklist() {
   detector = tracing.detector else return
 
   <section class="step" id="checklist" tabindex="-1">
-    <h2>"Mark what happened"</h2>
+    <div class="row">
+      <h2>"Mark what happened"</h2>
+      <SameAsMenu detector={detector.number} key={detector.number}/>
+    </div>
     if tracing.lines.is_empty() {
       <p class="muted">"{detector.name} isn't wired to any bell, door or fan."</p>
     }

@@ -4,6 +4,7 @@ import storage
 import time { Date }
 import extra/undo
 import widgets/toasts
+import ./copying { Offer }
 import ./diagnosis
 import ./discarding { Command, Ending }
 import ./logbook { Check, Outcome }
@@ -117,6 +118,13 @@ pub fn mark(check: Check, outcome: Outcome) { change(it => it.mark(check, outcom
 pub fn unmark(check: Check) { change(it => it.unmark(check)) }
 pub fn connect(link: Link) { change(it => _ = it.connect(link)) }
 pub fn disconnect(link: Link) { change(it => it.disconnect(link)) }
+
+// Returns none as `discard` does.
+pub fn fill_in(offer: Offer) -> Ending? {
+  var ending: Ending? = none
+  change(it => ending = if copying.fill_in(edit it, offer) { :done } else { :outdated })
+  ending
+}
 
 pub fn record_repair(day: Date, subject: Subject, note: Str) -> Bool {
   change(it => it.record_repair(day, subject, note))

@@ -86,3 +86,12 @@ pub fn progress(tab: BrowserTab) -> List<Text> {
 pub fn failed_elsewhere(tab: BrowserTab) -> List<Text> {
   tab.texts(css(".part:has(.elsewhere) .balloon"))
 }
+
+// What the "Same as…" menu lists, or none if its button is disabled. It's left closed.
+pub fn same_as_listed(tab: BrowserTab) -> Text? {
+  if tab.is_disabled("Same as…") { return none }
+  tab.click("Same as…")
+  listed = tab.texts(css("[role=menuitem]")).join("; ")
+  tab.press("escape")
+  listed
+}

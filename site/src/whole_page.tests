@@ -7,8 +7,8 @@ import ./logbook { Check, Outcome, Reading }
 import ./model { all_ways }
 import ./paths { Link }
 import ./reading_back {
-  checklist, failed_elsewhere, links_drawn, links_traced, next_test, opened, progress, stamps,
-  statuses,
+  checklist, failed_elsewhere, links_drawn, links_traced, next_test, opened, progress,
+  same_as_listed, stamps, statuses,
 }
 import ./sheet { Sheet }
 import ./wording
@@ -158,4 +158,22 @@ test "the repairs' statuses and the detectors' buttons are the model's" {
   })
 
   expect progress(tab).join(", ") == badges.join(", ")
+}
+
+test "each detector's Same as… menu is the model's" {
+  set_time_limit(2m)
+  drawn = building()
+  tab = opened(drawn)
+  for detector in expected.detectors(drawn) {
+    var items = List<Text>()
+    for source in expected.detectors(drawn) {
+      count = expected.same_as(drawn, detector, source).size
+      if count > 0 {
+        items.push("{source} Detector · {count.with_noun("mark", "marks")}")
+      }
+    }
+
+    tab.click("Test Detector ({detector})")
+    expect same_as_listed(tab) == if items.is_empty() { none } else { items.join("; ") }
+  }
 }

@@ -1,5 +1,6 @@
 // The sentences that the page says about a sheet.
 import ./advice { Lead, Suggestion }
+import ./copying { Offer }
 import ./discarding { Command }
 import ./logbook { Check }
 import ./paths { Link }
@@ -49,6 +50,11 @@ pub fn suggestion(drawn: Sheet, next: Suggestion, suspect_count: Int) -> Text {
       "No test that's left can tell the hatched links apart, so carry on with the rest. {step}"
     :survey => "Carry on with the inspection. {step}"
   }
+}
+
+pub fn filled_in(offer: Offer) -> Text {
+  worked = offer.marks.count((_, outcome) => outcome is :worked)
+  "Marked {worked} as worked and {offer.marks.size - worked} as failed."
 }
 
 pub fn refusal(drawn: Sheet, link: Link, reason: Refusal) -> Text {
