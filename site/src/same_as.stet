@@ -16,7 +16,9 @@ pub view SameAsMenu(detector: Int) {
     if ending == :outdated { toasts.show(wording.sheet_changed, kind: :warning) }
   }
 
-  <menus.Menu class="small end" disabled={@offers.is_empty()}>
+  // A disabled button would drop the focus, and leave its menu open. So the key replaces it, which
+  // closes the menu and hands the focus to the checklist.
+  <menus.Menu class="small end" disabled={@offers.is_empty()} key={@offers.is_empty()}>
     view label() { <Icon name={icons.copy_check}/>"Same as…" }
     for offer in @offers {
       <menus.MenuItem on.click={pick(offer)}>

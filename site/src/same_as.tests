@@ -1,8 +1,11 @@
 import test_tabs { BrowserTab, css, open_tab }
 import ./logbook { Check }
-import ./reading_back { checklist, kept, links_drawn, part, progress, same_as_listed }
+import ./parts { Cell }
+import ./paths { Link }
+import ./reading_back { checklist, kept, links_drawn, opened, part, progress, same_as_listed }
 import ./sample
 import ./saved
+import ./sheet { Sheet }
 
 with test_tabs
 
@@ -156,4 +159,78 @@ test "the menu closes if another tab removes the chosen detector, so no other ta
   theirs.remove_part(4)
   tab.store(:unsent, "sheet", saved.write(theirs))
   expect not tab.is_visible(css("[role=menu]"))
+}
+
+// Thirty detectors feed one zone and one bell, which worked for the first 28 and failed for the
+// next.
+fn thirty_heads(name: Str) -> Sheet {
+  var drawn = Sheet("Office")
+  for row in 0..30 { _ = drawn.add_part(:detector, name, Cell { column: 0, row }) }
+  _ = drawn.add_part(:zone, "Zone", Cell { column: 1, row: 0 })
+  _ = drawn.add_part(:bell, "Bell", Cell { column: 4, row: 0 })
+  for from in 1..=30 { _ = drawn.connect(Link { from, to: 31 }) }
+  _ = drawn.connect(Link { from: 31, to: 32 })
+  for detector in 1..=29 {
+    drawn.mark(Check { detector, equipment: 32 }, if detector == 29 { :failed } else { :worked })
+  }
+
+  drawn
+}
+
+fn is_on_phone_screen(tab: BrowserTab, selector: Str) -> Bool {
+  box = tab.bounding_box(css(selector))
+  box.x >= 0.0 and box.y >= 0.0 and box.x + box.width <= 390.0 and box.y + box.height <= 844.0
+}
+
+test "a menu of 29 detectors fits a phone, and works by keyboard" {
+  set_time_limit(3m)
+  name: Text = each("Head", "W".repeat(60))
+  tab = opened(thirty_heads(name))
+  tab.resize(390, 844)
+  for step in ["Test {name} (30)", "Same as…"] { tab.click(step) }
+  expect tab.texts(css("[role=menuitem]")) == List.filled_by(29, i => "{i + 1} {name} · 1 mark")
+  expect is_on_phone_screen(tab, "[role=menu]")
+  expect not tab.overflows_horizontally(css("[role=menu]"))
+  expect not tab.overflows_horizontally(css("html"))
+  tab.press("escape")
+  expect not tab.is_visible(css("[role=menu]")) and tab.is_focused("Same as…")
+  expect readings(tab) == "untested" and tab.is_disabled("Undo")
+
+  for key in ["enter", "end"] { tab.press(key) }
+  expect is_on_phone_screen(tab, "[role=menuitem]:focus")
+  tab.press("enter")
+  expect readings(tab) == "failed" and tab.is_visible(css("#checklist:focus-within"))
+}
+
+test "the focus goes back to the button while it has more to offer" {
+  tab = open_tab("/")
+  for step in ["Test Kitchen (1)", "Lobby bell (15) failed", "Test Reading room (4)"] {
+    tab.click(step)
+  }
+
+  tab.press_in("Same as…", "enter")
+  tab.press("enter")
+  expect readings(tab) == "failed untested untested untested untested"
+  expect tab.is_focused("Same as…") and same_as_listed(tab) == "3 Corridor · 3 marks"
+}
+
+test "an open menu closes if another tab leaves it nothing to offer" {
+  tab = open_tab("/")
+  for step in ["Test Reading room (4)", "Same as…"] { tab.click(step) }
+  var theirs = sample.library()
+  theirs.clear_results()
+  tab.store(:unsent, "sheet", saved.write(theirs))
+  expect tab.is_disabled("Same as…") and not tab.is_visible(css("[role=menu]"))
+  expect tab.is_focused(css("#checklist"))
+}
+
+test "the button, the open menu and the notice aren't printed" {
+  tab = open_tab("/")
+  tab.click("Test Kitchen (1)")
+  pick(tab, "3 Corridor · 2 marks")
+  for step in ["Test Lobby (2)", "Same as…"] { tab.click(step) }
+  shown: List<Text> = ["Same as…", css("[role=menu]"), "Marked 2 as worked and 0 as failed."]
+  for target in shown { expect tab.is_visible(target) }
+  tab.set_printing(true)
+  for target in shown { expect not tab.is_visible(target) }
 }

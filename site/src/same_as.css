@@ -1,0 +1,2 @@
+/* A long name wraps, so that its count stays on a phone's screen. */
+span { white-space: normal }
