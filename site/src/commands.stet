@@ -56,6 +56,12 @@ pub view Help() {
         "Whatever nobody observed stays " <b>"untested"</b> "."
       </p>
       <p>
+        "If a test went the same way as another detector's, pick that one from the "
+        <b>"Same as…"</b>
+        " menu. Whatever is still to do here takes its marks, apart from any that are stale or "
+        "need a retest. The new marks are this detector's own, and one Undo takes them all back."
+      </p>
+      <p>
         "A success " <b>"proves"</b> " a link only if the signal had no other route. A link is "
         <b>"hatched"</b> " if it leads to a failure and hasn't been proved. It "
         <b>"explains"</b> " the failures that a break in it would cause by itself."

@@ -42,6 +42,7 @@ test "the help opens and closes" {
   tab = open_tab("/")
   tab.press("?")
   expect tab.is_visible("How to read this sheet")
+  expect tab.has_text(css("dialog"), "pick that one from the Same as… menu")
   tab.click("Close")
   expect not tab.is_visible("How to read this sheet")
 }
