@@ -90,6 +90,17 @@ pub proof fn crosses_each_step(links: [Link], way: Way, from: Int, to: Int) {
   }
 }
 
+pub proof fn crosses_if_leads(links: [Link], from: Int, to: Int) {
+  require leads(links, from, to) and from != to
+  claim any link: Link { can_cross(links, link, from, to) }
+
+  prove every way: Way {
+    if joins(links, way, from, to) { can_cross(links, way.steps[0], from, to) }
+  } by {
+    crosses_each_step(links, way, from, to)
+  }
+}
+
 // Taking away links that the signal couldn't cross leaves its route as it was.
 pub proof fn keeps_its_route(before: [Link], after: [Link], from: Int, to: Int) {
   require every link in after { before.has(link) }

@@ -357,6 +357,13 @@ pub fn Sheet.has_same_drawing(self, other: Sheet) -> Bool {
     and @next_number == other.next_number
 }
 
+pub spec fn Sheet.differs_only_in_results(self, other: Sheet) -> Bool {
+  identical(
+    (@building, @parts, @wiring, @next_number, @log.repairs),
+    (other.building, other.parts, other.wiring, other.next_number, other.log.repairs),
+  )
+}
+
 pub fn Sheet.part_at(self, cell: Cell) -> Int? {
   for number, part in @parts {
     if part.cell == cell { return number }
