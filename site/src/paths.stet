@@ -68,6 +68,8 @@ pub proof fn leads_across(links: [Link], link: Link, from: Int, to: Int) {
 
   leads_along(links, link)
   if leads(links, from, link.from) { leads_onward(links, from, link.from, link.to) }
+
+  // Likewise for a way that starts at its end.
   if leads(links, link.to, to) { leads_onward(links, link.from, link.to, to) }
 }
 
@@ -76,6 +78,8 @@ pub proof fn leads_if_crossed(links: [Link], link: Link, from: Int, to: Int) {
     // The stretch before the link, the link and the stretch after it join up.
     leads_along(links, link)
     leads_onward(links, from, link.from, link.to)
+
+    // This adds the stretch after it.
     leads_onward(links, from, link.to, to)
   }
 }
@@ -114,9 +118,13 @@ pub proof fn keeps_its_route(before: [Link], after: [Link], from: Int, to: Int) 
     if can_cross(before, link, from, to) { can_cross(after, link, from, to) }
   } by {
     leads_to_itself(before, from)
+
+    // The stretch after the link ends where the route does.
     leads_to_itself(before, to)
     leads_along(before, link)
     leads_onward(before, from, link.from, link.to)
+
+    // The link's start is on the route, as its end is.
     leads_onward(before, link.from, link.to, to)
     keeps_stretch(before, after, from, from, link.from, to)
     keeps_stretch(before, after, from, link.to, to, to)
@@ -126,7 +134,10 @@ pub proof fn keeps_its_route(before: [Link], after: [Link], from: Int, to: Int) 
   prove every link: Link {
     if can_cross(after, link, from, to) { can_cross(before, link, from, to) }
   } by {
+    // The stretch before the link was there already.
     leads_with_more(after, before, from, link.from)
+
+    // So was the stretch after it.
     leads_with_more(after, before, link.to, to)
   }
 }
@@ -145,6 +156,8 @@ proof fn keeps_stretch(before: [Link], after: [Link], from: Int, start: Int, end
     // Each step can be reached from `from`, and leads on to `to`.
     prove every link in way.steps { after.has(link) } by {
       leads_onward(before, from, start, link.from)
+
+      // It gets there by way of `end`.
       leads_onward(before, link.to, end, to)
     }
   }

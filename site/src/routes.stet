@@ -6,6 +6,8 @@ pub fn downstream(links: [Link], start: Int) -> Set<Int> {
   claim every part: Int { result.has(part) == leads(links, start, part) }
 
   var found = Set.of([start])
+
+  // The signal gets to `start` by a way that has no steps.
   proof paths.leads_to_itself(links, start)
   var has_grown = true
   while has_grown {
@@ -44,6 +46,8 @@ pub fn upstream(links: [Link], end: Int) -> Set<Int> {
   var has_grown = true
   while has_grown {
     invariant found.has(end) and every part in found { leads(links, part, end) }
+
+    // Once a sweep adds nothing, no link leads into what has been found.
     invariant has_grown or every link in links { found.has(link.from) or not found.has(link.to) }
 
     has_grown = false

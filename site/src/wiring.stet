@@ -74,6 +74,8 @@ proof fn stays_free_of_loops(links: [Link], added: Link) {
     if leads_with(links, added, link.to, link.from) {
       paths.leads_along(links, link)
       paths.leads_onward(links, added.to, link.from, link.to)
+
+      // So the new link's end would already have led back to its start.
       paths.leads_onward(links, added.to, link.to, added.from)
     }
   }
