@@ -41,6 +41,8 @@ touched it. These rules are proved, for any wiring, results and repairs.
 | A result is stale just while its route differs from the one that it was seen on, so putting the wiring back restores it. Otherwise it reads as RETEST just if a repair touched it. | logbook.stet |
 | Equipment reads as untested just when nobody has observed it. Over all its detectors, it goes by the first that it has of a current failure (failed), a failure to retest (retest), a stale failure (stale), a current success (worked), a success to retest (retest) and a stale success (stale). So it never reads as worked while any of its results is a failure. | logbook.stet |
 | Marking or rubbing out one result changes no other, and no part or link. | sheet.stet |
+| "Same as…" offers just the other detectors that would fill in a mark, once each, lowest number first. An offer has just that detector's current results, for the equipment that's wired to the chosen one and still to do. | copying.stet |
+| Taking an offer makes each of its marks, and changes nothing else. It's refused, and changes nothing, just when the sheet no longer gives exactly those marks. It never changes another detector's result, one that isn't wired, or one that reads as worked or failed. | copying.stet |
 | Any link or part on the drawing can be repaired. The repair keeps the date and note that it's given, the parts' names, and just the results that it touches. Those stop counting, and no other result or repair changes. | sheet.stet, logbook.stet |
 | Marking, rubbing out and each edit to the parts and links leave every repair as it was. No repair mentions a new part. | sheet.stet |
 | Withdrawing a repair keeps the other repairs and every result. A result is then touched just if one of the others touched it. | sheet.stet |
@@ -75,6 +77,7 @@ parts.stet as it's written.
 | Which detector is best to try next, and the evidence that's named for a link | advice.tests and evidence.tests compare generated buildings with that model. |
 | That a whole run of marks, repairs, withdrawals and rewiring goes by the order of work | diary.tests compares generated runs with a model that keeps every step. |
 | The form for a repair, its date, the rest of Table 3, the reason for NOT PROVED, the repairs that the checklist names, and the question before withdrawing | recording.tests, repairs.tests, verifying.tests, withdrawing.tests |
+| What the "Same as…" menu shows and hands to those rules, its notice, its one step for Undo, its keys, and that it fits a phone and isn't printed | same_as.tests. whole_page.tests compares the menu with the model, and copying.tests compares a pick with marking by hand. |
 | That the findings stay in view, and that old files open | app.tests, saved.tests |
 | Undo and Redo, for each kind of change, and Undo's 200 steps | job.tests |
 | Keeping each change in the browser, with a second tab, or storage that's full, cleared or unreadable, and opening files | job.tests, sheet_menu.tests, and a `tested claim` in job.stet |
