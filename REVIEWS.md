@@ -1,0 +1,60 @@
+# Reviews
+
+## 2027-01-08, at 6136efe
+
+I found one bug. Everything here was seen in the built page, in Chromium.
+
+**Tried, with nothing wrong:**
+- 1,500 random marks, "Same as…" picks, repairs, withdrawals, rewirings, undos and reloads, starting
+  from the example. After each, the hatching, stamps, leads' counts and Tables 1 and 3 matched a
+  separate model.
+- Two tabs, killing the browser, full storage, double clicks, shortcuts behind each kind of dialog
+  but the withdrawal's, touch at 390×844, odd names, and dates at UTC+14 and UTC−11.
+- Files that were empty, cut short, doubled or had a loop, all of which were refused.
+- Printing up to 121 parts and 900 results to an A4 PDF. The tables ran to their last rows.
+- 150 parts and 870 results. A mark took 2 s with 720 links, and 13 s with all 90 relays in one chain
+  drawn backward, which no real building has.
+
+### Bug: clicking a link selects its neighbor, once 13 or more detectors feed a zone
+
+**Input.** On a new sheet, add 16 detectors, a zone (17) and 10 doors. Link each detector to the zone,
+and the zone to each door. Mark all ten doors as worked for detector 1, and the first as failed for
+detector 2, so that only 2→17 is hatched. At 1440×900, click the very middle of that hatched band,
+on its upright stretch.
+
+**Right answer.** 2→17 is selected, and the note calls it Suspect and names the failure. README.md
+says "Select any link to see the result that proves or accuses it."
+
+**What it did.** It selected 3→17, and said "3 → 17 Not proved. No current result has come this way."
+The blue highlight covers the hatched stretch too, so the pick looks right. R and Enter then recorded
+a repair of 3→17, which touched no failure. Under Edit, the same click and Delete removed 3→17.
+
+With 16 detectors, 82% to 94% of the length of each one's link but the last selects another link.
+With 13, every second link does this, and with 14 all but the last. Zooming in fivefold doesn't help.
+The short stub beside the detector does select the right link.
+
+### For the owner to decide
+
+1. **"Same as…" can verify a repair with marks from before it.** In the example, mark both doors as
+   worked for Stair head, and record a repair of Floor relay → Door relay. Then mark Corridor as the
+   same as Stair head. The repair is VERIFIED, though the marks were copied from a test that came
+   before it and didn't cross that link. Nothing warns her.
+2. **Removing a detector asks nothing, and takes its failures.** Mark East fire door as worked for
+   Stair head. Under Edit, select Corridor, press Backspace and reload. The east door has gone from
+   FAILED to WORKED, the west door is UNTESTED, and there's no Undo.
+3. **Two failures that together rule out a check aren't noticed.** The limit that was accepted is
+   about two successes, and this is its mirror image. Take detectors A, B and C, and these links:
+   A → Zone; Zone → Duty, Standby and Bell 3; B → Duty and Standby; Duty → Bell 1 and Starter;
+   Standby → Bell 2 and Starter; C → Starter; Starter → Fan. For A, Bell 3 worked and Bells 1 and 2
+   failed. For B, Bells 1 and 2 worked. For C, Fan failed. So both of A's ways to the fan are broken.
+   Yet Try next says to trip A and watch the fan, as that "best tells the hatched links apart". If
+   it's marked as worked, no contradiction is reported, and Starter → Fan is no longer hatched.
+4. **A detector's button says Done while it has failures that are no longer wired.** Mark Smoke fan as
+   worked for Corridor, and unlink Floor relay from Door relay. Corridor gets a tick, though both
+   doors failed for it and still read STALE.
+5. **A tall drawing is hard to read on paper.** It's shrunk to one page, so the parts' names are about
+   6 points high with 16 rows, and about 3 with 30.
+6. **A reload forgets the chosen detector.** On the sheet in the bug above, choose detector 9 and
+   reload. The checklist is now detector 3's, so her next marks could go to the wrong one.
+7. **In a long round, the notice from "Same as…" covers part of Try next** for about 5 seconds, on
+   that same sheet at 1440×900.
