@@ -29,9 +29,12 @@ come down to one.
 
 ## The rules
 
-A *result* is what one piece of equipment did when one detector was tripped. Its *route* is every
-link that the signal could cross between the two. It's *current* if it isn't stale and no repair has
-touched it. These rules are proved, for any wiring, results and repairs.
+A *check* is one detector and one piece of equipment, and its *result* is what the equipment did when
+the detector was tripped. Its *route* is every link that the signal could cross between the two. A
+repair *touches* the earlier results whose routes included what was repaired. A result is *current*
+if it isn't stale and no repair has touched it. A *suspect* link is one that the drawing hatches.
+
+These rules are proved, for any wiring, results and repairs.
 
 | Rule | Where, in site/src |
 |-|-|
@@ -39,27 +42,27 @@ touched it. These rules are proved, for any wiring, results and repairs.
 | A link is suspect just when it isn't proved, and is on the route of a current failure. | diagnosis.stet |
 | If what's marked as worked really does work, no broken link is ever called proved. | diagnosis.stet |
 | A result is stale just while its route differs from the one that it was seen on, so putting the wiring back restores it. Otherwise it reads as RETEST just if a repair touched it. | logbook.stet |
-| Equipment reads as untested just when nobody has observed it. Over all its detectors, it goes by the first that it has of a current failure (failed), a failure to retest (retest), a stale failure (stale), a current success (worked), a success to retest (retest) and a stale success (stale). So it never reads as worked while any of its results is a failure. | logbook.stet |
+| Summed up over all its detectors, equipment reads as untested just when it has no result, and never as worked while any result is a failure. Failures come before successes. Within each, a current result comes first, then RETEST, then STALE. | logbook.stet |
 | Marking or rubbing out one result changes no other, and no part or link. | sheet.stet |
-| "Same as…" offers just the other detectors that would fill in a mark, once each, lowest number first. An offer has just that detector's current results, for the equipment that's wired to the chosen one and still to do. | copying.stet |
-| Taking an offer makes each of its marks, and changes nothing else. It's refused, and changes nothing, just when the sheet no longer gives exactly those marks. It never changes another detector's result, one that isn't wired, or one that reads as worked or failed. | copying.stet |
+| "Same as…" offers just the other detectors that would fill in a mark, once each, lowest number first. It copies just that detector's current results, for the equipment that's wired to the chosen one and still to do. | copying.stet |
+| A pick from "Same as…" makes the marks that were offered, and changes nothing else. If the sheet would now give different marks, it makes none. It never changes another detector's result, one that isn't wired, or one that reads as worked or failed. | copying.stet |
 | Any link or part on the drawing can be repaired. The repair keeps the date and note that it's given, the parts' names, and just the results that it touches. Those stop counting, and no other result or repair changes. | sheet.stet, logbook.stet |
 | Marking, rubbing out and each edit to the parts and links leave every repair as it was. No repair mentions a new part. | sheet.stet |
 | Withdrawing a repair keeps the other repairs and every result. A result is then touched just if one of the others touched it. | sheet.stet |
 | Each repair has the first status that applies, of the four under Repairs below. If it's VERIFIED, each failure that it touched has been marked as worked since, and a success marked since had no way round it. | verifying.stet |
-| Given the checks to retest, the detector that's picked has the most failures among them, and then the lowest number, and just its retests are named. | advice.stet |
-| A detector's progress is a failure just when one of its wired checks reads as failed, and done just when they all read as worked. It has none just when none is wired. | results.stet |
-| The wiring never has a loop, and a refused link changes nothing. The only other links between parts that are refused are repeats, those into a detector and those out of equipment. | wiring.stet, sheet.stet |
+| For a retest, Try next picks the detector with the most failures to retest, and then the lowest number. It names all of that detector's retests, and nothing else. | advice.stet |
+| A detector counts as failed just when one of its wired checks reads as failed, and as done just when they all read as worked. One that's wired to no equipment counts as neither. | results.stet |
+| The wiring never has a loop, and a refused link changes nothing. A link between two parts is refused just if it would form a loop, is already there, goes into a detector or comes out of equipment. | wiring.stet, sheet.stet |
 | Adding, linking, unlinking, renaming and moving never alter what was observed. No result mentions a new part, even on its route. | sheet.stet |
-| Removing a part takes its own links and results, and nothing else. Of the other current results, just those that passed through it go stale. Removing a link spoils just those that crossed it. | sheet.stet |
-| The list behind the checklist, the matrix and the advice has one line for each detector and piece of equipment that are wired together or have a result. Each line has the right reading and says rightly whether it's wired, and one that isn't wired reads as stale. | results.stet |
+| Removing a part takes its own links and results, and nothing else. Of the other current results, just those that passed through it go stale. Removing a link makes stale just those that crossed it. | sheet.stet |
+| The list behind the checklist, the matrix and the advice has one line for each check that's wired or has a result. Each line has the right reading and says rightly whether it's wired, and one that isn't wired reads as stale. | results.stet |
 | Each suspect is ranked once, by how many failures had no way round it. If one broken link is behind all that was seen, and something failed, that link is a suspect and explains every failure. | advice.stet |
-| A failure is a contradiction just when it has a way made of proved links, or would have one whichever way some one success took. If broken links, none of them proved, account for all that was seen, nothing is called a contradiction. | clashes.stet, gaps.stet |
+| A failure is called a contradiction just when its signal had a way through that's been seen to work. That way may use proved links, and the links of one success, so long as there's a way whichever branch that success took. If breaks in unproved links account for all that was seen, nothing is called a contradiction. | clashes.stet, gaps.stet |
 | A part could be dead just when every failure needed it and no success did. | advice.stet |
-| Given any checks that are still open, there's a next test, and it asks only for some of those. To narrow the suspects, it never asks for a check that's bound to fail, because its success would make a new contradiction. If unproved links are behind the failures, no check that would really work counts as one of those. | advice.stet, clashes.stet |
+| While any wired check is still to do, there's a next test, and it asks only for such checks. To narrow the suspects, it never asks for a check that one failure alone shows is bound to fail. If breaks in unproved links account for the failures, a check that would really work is never judged bound to fail. | advice.stet, clashes.stet |
 | A new part is offered a free cell just when there's one that it may stand in, and a number for it. | placing.stet |
-| Clearing the results, starting afresh and opening a file need her consent, unless the sheet is the untouched example or has no parts and no repairs, or nothing would change. Consent holds only for the very sheet that she was asked about. Without it, none of her own parts, results or repairs is lost. | discarding.stet |
-| Any sheet that's written out reads back with the same parts, links, results and repairs. A file that opens, even one written by hand, has no loop, no two parts in a cell, and no link or result for a missing part. It keeps every result and repair that's in it, and is refused if it has two for one detector and piece of equipment, even if they agree. | saved.stet, sheet.stet |
+| Clearing the results, starting afresh and opening a file need her consent, unless the sheet is the untouched example or has no parts and no repairs, or nothing would change. Consent holds only for the very sheet that she was asked about. Without it, those commands lose none of her own parts, results or repairs. | discarding.stet |
+| Any sheet that's written out reads back with the same parts, links, results and repairs. A file that opens, even one written by hand, has no loop, no two parts in a cell, and no link or result for a missing part. It keeps every result and repair that's in it, and is refused if it has two results for one check, even if they agree. | saved.stet, sheet.stet |
 
 paths.stet defines the words that those claims use, apart from the code that searches the wiring.
 
@@ -68,6 +71,13 @@ what a view draws, which values a view or a handler passes in, or that a call en
 The proof about saving ends at the text, and takes the browser's storage, files and JSON parser on
 trust. Which kinds of part send and receive, and which columns they stand in, is taken from
 parts.stet as it's written.
+
+Two of the rules promise less than they may seem to:
+- **"Marked since" a repair includes a mark that "Same as…" has copied since,** even from a test made
+  before the repair. So VERIFIED doesn't show that anyone tripped the detector again.
+- **Contradictions, and checks that are bound to fail, are judged one failure at a time.** If one
+  failure rules out one branch of a check and a second rules out the other, Try next may still ask
+  for that check, and its success isn't called a contradiction.
 
 **Only tested:**
 
