@@ -58,3 +58,66 @@ The short stub beside the detector does select the right link.
    reload. The checklist is now detector 3's, so her next marks could go to the wrong one.
 7. **In a long round, the notice from "Same as…" covers part of Try next** for about 5 seconds, on
    that same sheet at 1440×900.
+
+## 2027-01-08, second review, at aff8cac
+
+I looked mostly at editing, and found two more bugs. The code hasn't changed since the review above.
+Everything here was seen in the built page, in Chromium. Touch was Chromium's emulation, and not a
+real device.
+
+**Tried, with nothing wrong:**
+- 144 random buildings with branches, backward links and one to three broken links, following Try
+  next to the end, for 554 steps. The hatching, "no one break", the dead parts and "No test that's
+  left" agreed with a brute-force search, and no true failure was called a contradiction. No wire
+  lay on another or crossed a part.
+- Tapping every part and tick box on a phone, the arrow keys, scrolling during a drag, Undo while
+  typing a name, half an emoji in a name, and shortcuts behind the question before withdrawing.
+- Saving to a file, starting afresh, and getting the work back by Undo and from the file. Also the
+  Back button after another tab's change, blocked storage, and an old or unreadable browser's copy.
+- Files with a byte order mark or extreme dates, and five other browser languages.
+- Scrolling through Tables 1 and 2 with 30 detectors and long names. Printing in dark mode, and
+  printing 30 detectors with Table 1 in one block.
+
+### Bug 1: under Edit, a touch screen gets stuck on the drawing, with every control out of reach
+
+**Input.** Open the example on a phone that's held sideways, at 844×390. Tap Edit, and then Relay
+under "Add a part". Swipe up to get back to the side panel and name it.
+
+**Right answer.** She can get back to the side panel, and to Undo. SPEC.md has her add and link
+parts, and README.md has the side panel go under the drawing on a phone, where "a long sheet scrolls
+with the page".
+
+**What it did.** The page scrolled to the new relay, so the drawing filled the screen, and then it
+wouldn't scroll at all. I tried 28 swipes, up and down and from edge to edge, and pinching and two
+fingers. The name field, the Test tab, Undo and the Sheet menu were all off screen. A swipe that
+began on a part moved that part. She gets out by turning the phone, or by a reload, which loses Undo.
+
+The same steps get stuck on an upright tablet (820×1180) with 16 detectors, the size of the ticket's
+office, and swipes don't move an upright phone (390×844) with 30. Under Test, the same sheets scroll.
+
+### Bug 2: with a link selected, tapping a part swaps it with another
+
+**Input.** Open the example at 390×844, and tap Edit. Tap the link from Door relay to East fire door
+(11→18). Then tap the middle of East fire door, with a finger that slips one pixel sideways.
+
+**Right answer.** East fire door is selected, and nothing moves. That's what the same tap does when
+no link is selected.
+
+**What it did.** East fire door jumped two rows down, and Stair fan took its place. The swap was
+saved with no notice, and nothing was left selected. The links and results were kept, and Undo puts
+the parts back. If the finger doesn't slip at all, nothing moves, but the door still isn't selected.
+
+With a mouse at 1024×768, the same click and one-pixel slip swaps East fire door with West fire
+door, which looks just like it. It didn't happen at 768×1024, 1100×800 or 1440×900.
+
+### For the owner to decide
+
+1. **Delete removes the selected part, but the arrow keys move the focused one.** Under Edit, click
+   Corridor, and press Tab so that Reading room has the focus. Down would now move Reading room. But
+   Delete removes Corridor and its four results, and asks nothing. Undo brings them back.
+2. **A tab that couldn't save later erases another tab's failure, and nothing says so.** README.md
+   names this gap. With storage full, mark a result in one tab. Free the storage, and in a second
+   tab mark Stair fan as failed for Stair head. Mark another result in the first tab. In the second,
+   Stair fan goes back to UNTESTED, with no notice, and Undo is disabled.
+3. **A part that's added while the drawing is zoomed can be out of sight.** At 1440×900, zoom in
+   twice and add a door. It's selected, but the drawing doesn't pan to it.
