@@ -1,5 +1,6 @@
 import test_tabs { BrowserTab, css, open_blank_tab, open_tab }
-import ./reading_back { links_drawn, part, stamps }
+import ./pressing { small_laptop, upright_phone }
+import ./reading_back { kept, links_drawn, part, stamps }
 import ./sample
 import ./saved
 
@@ -125,4 +126,15 @@ test "letting go moves a part just when a target is on show" {
   }
 
   expect moves == 2
+}
+
+test "with a link selected, a press on a door that slips a pixel only selects the door" {
+  set_time_limit(2m)
+  (device, below_middle) = each((upright_phone, 0.0), (small_laptop, 0.0), (small_laptop, 28.0))
+  screen = device.open("Edit")
+  screen.press(Point { x: 900.0, y: 438.0 })
+  expect screen.selected() == "link-11-18"
+  screen.press(Point { x: 976.0, y: 438.0 + below_middle }, across: each(1.0, 0.0))
+  expect kept(screen.tab) == sample.library() and screen.tab.is_disabled("Undo")
+  expect screen.selected() == "part-18"
 }
