@@ -1,5 +1,6 @@
+import random
 import test_tabs { BrowserTab, css, open_blank_tab, open_tab }
-import ./pressing { small_laptop, upright_phone }
+import ./pressing { Screen, small_laptop, upright_phone }
 import ./reading_back { kept, links_drawn, part, stamps }
 import ./sample
 import ./saved
@@ -137,4 +138,63 @@ test "with a link selected, a press on a door that slips a pixel only selects th
   screen.press(Point { x: 976.0, y: 438.0 + below_middle }, across: each(1.0, 0.0))
   expect kept(screen.tab) == sample.library() and screen.tab.is_disabled("Undo")
   expect screen.selected() == "part-18"
+}
+
+// The note above the drawing has another height for each of these.
+fn select_anything(screen: Screen, roll: Int) {
+  match roll {
+    0 => screen.tab.press("escape")
+    1 => screen.tab.press_in("Lobby (2)", "enter")
+    2 => screen.tab.press_in("Link from 1 to 6", "enter")
+    else => screen.tab.press_in("Link from 11 to 19", "enter")
+  }
+
+  screen.tab.focus("Help")
+}
+
+// A part's symbol, balloon, name and ⊕, from its center. The name is at the very edge of its cell.
+const grips: List<(F64, F64)> = [(0.0, 0.0), (-51.0, -37.0), (0.0, 43.0), (42.0, 0.0)]
+
+test "any press that barely moves selects the part that it began on, and changes nothing" {
+  set_time_limit(3m)
+  (device, slip) = each((upright_phone, 12.0), (small_laptop, 6.0))
+  (screen, drawn) = (device.open("Edit"), sample.library())
+  var rng = random.new(4)
+  for number, pressed in drawn.parts {
+    select_anything(screen, rng.below(4))
+    (x, y) = grips[rng.below(if pressed.kind.sends() { 4 } else { 3 })]
+    (center, angle) = (layout.center(pressed.cell), F64(rng.below(360)).to_radians())
+    distance = slip * F64(rng.below(4)) / 3.0
+    screen.press(
+      Point { x: center.x + x, y: center.y + y },
+      across: distance * angle.cos(),
+      down: distance * angle.sin(),
+    )
+    expect screen.selected() == "part-{number}"
+    expect screen.tab.is_disabled("Undo")
+  }
+}
+
+test "any real drag ends where it's let go, whatever was selected before" {
+  set_time_limit(3m)
+  screen = each(upright_phone, small_laptop).open("Edit")
+  var rng = random.new(5), drawn = sample.library()
+  for step in 0..12 {
+    select_anything(screen, step % 4)
+    (held, other) = (copy drawn.parts[6 + rng.below(9)], copy drawn.parts[6 + rng.below(9)])
+    is_link = rng.below(2) == 0
+    from = if is_link { layout.outlet(held.cell) } else { layout.center(held.cell) }
+    screen.slide(screen.place_of(from), screen.place_of(layout.center(other.cell)))
+    if is_link {
+      _ = drawn.connect(Link { from: held.number, to: other.number })
+    } else {
+      drawn.move_part(held.number, other.cell)
+    }
+
+    expect kept(screen.tab) == drawn
+    expect screen.selected() == "part-{held.number}"
+
+    // A refused link leaves a notice, which could cover the next part.
+    test_tabs.wait(10s)
+  }
 }
