@@ -1,5 +1,6 @@
-// Dragging a part to another cell, or a new link out of one. The sheet doesn't change until the
-// pointer is let go, so a drag that's interrupted leaves nothing behind.
+// Dragging a part to another cell, or a new link out of one. Nothing changes until the pointer is
+// let go, so a drag that's interrupted leaves nothing behind. That includes the selection, since a
+// new one can resize the note and shift the drawing under the pointer.
 import page
 import ./editing
 import ./job
@@ -9,12 +10,18 @@ import ./paths { Link }
 import ./symbols { Symbol }
 
 pub type Purpose = move | link
-data Drag { purpose: Purpose, part: Int, pointer: Int, start: Point, at: Point }
 
-// A press that wanders less than this is still a click.
-const slack = 8.0
+// `at` is where it has been dragged to on the paper. It's none while the press is still a click.
+data Drag { purpose: Purpose, part: Int, press: PointerEvent, at: Point? = none }
 
-fn Drag.is_click(self) -> Bool { (@at.x - @start.x).abs() + (@at.y - @start.y).abs() < slack }
+// A press that wanders no more than this many pixels on the screen is still a click.
+const mouse_slack = 8.0
+const finger_slack = 15.0
+
+fn Drag.is_click(self, now: PointerEvent) -> Bool {
+  slack = if now.touch or now.pen { finger_slack } else { mouse_slack }
+  @at is none and (now.client_x - @press.client_x).hypot(now.client_y - @press.client_y) <= slack
+}
 
 var drag: Drag? = none
 
@@ -31,20 +38,26 @@ pub fn grab(purpose: Purpose, part: Int, event: PointerEvent) {
 
   // The frame would otherwise pan the drawing.
   event.stop_propagation()
-  at = point_under(event) else return
-  editing.select(:part(part))
-  @drag = Drag { purpose, part, pointer: event.id, start: at, at }
+  @drag = Drag { purpose, part, press: event }
+}
+
+// The browser would follow a tap with a click, on whatever had shifted under the finger by then.
+pub fn keep_finger(event: BasicEvent) {
+  if editing.is_on { event.prevent_default() }
 }
 
 pub fn follow(event: PointerEvent) {
   held = @drag else return
-  if held.pointer == event.id { @drag = Drag { ..held, at: point_under(event) else return } }
+  if held.press.id != event.id or held.is_click(event) { return }
+  @drag = Drag { ..held, at: point_under(event) }
 }
 
 pub fn release(event: PointerEvent) {
+  follow(event)
   held = copy (@drag else return)
-  if held.pointer != event.id { return }
+  if held.press.id != event.id { return }
   cancel()
+  editing.pick(:part(held.part))
   cell = target(held) else return
   match held.purpose {
     :move => job.move_part(held.part, cell)
@@ -62,12 +75,12 @@ fn point_under(event: PointerEvent) -> Point? {
 
 // The cell that letting go would move the part to, or link it to.
 fn target(held: Drag) -> Cell? {
-  if held.is_click() { return none }
+  at = try held.at
   part = try job.drawn.parts.get(held.part)
-  cell = try layout.cell_at(held.at, layout.row_count(job.drawn))
+  cell = try layout.cell_at(at, layout.row_count(job.drawn))
   is_suitable = match held.purpose {
     :move => part.kind.fits(cell)
-    :link => job.drawn.part_at(cell) is not none and layout.is_on_part(held.at, cell)
+    :link => job.drawn.part_at(cell) is not none and layout.is_on_part(at, cell)
   }
 
   if is_suitable and cell != part.cell { cell } else { none }
@@ -76,8 +89,7 @@ fn target(held: Drag) -> Cell? {
 pub view Ghost() {
   held = @drag else return
   part = job.drawn.parts.get(held.part) else return
-
-  if held.is_click() { return }
+  pointer = held.at else return
 
   <g class="dragged">
     if target(held) is some(cell) {
@@ -85,11 +97,11 @@ pub view Ghost() {
       <rect class="target" x={at.x - 70.0} y={at.y - 52.0} width="140" height="106" rx="4"/>
     }
     if held.purpose is :move {
-      <g transform="translate({held.at.x} {held.at.y})"><Symbol kind={part.kind}/></g>
+      <g transform="translate({pointer.x} {pointer.y})"><Symbol kind={part.kind}/></g>
     } else {
       from = layout.outlet(part.cell)
-      <line class="lead-wire" x1={from.x} y1={from.y} x2={held.at.x} y2={held.at.y}/>
-      <circle cx={held.at.x} cy={held.at.y} r="4"/>
+      <line class="lead-wire" x1={from.x} y1={from.y} x2={pointer.x} y2={pointer.y}/>
+      <circle cx={pointer.x} cy={pointer.y} r="4"/>
     }
   </g>
 }

@@ -1,4 +1,5 @@
 // Whether the drawing is being tested or edited, and what's selected on it.
+import browser
 import widgets/toasts
 import ./job
 import ./parts { Kind, Part }
@@ -35,6 +36,20 @@ pub fn switch_to(next: Mode) {
 }
 
 pub fn select(next: Selection) { @selection = next }
+
+// Selects what a pointer chose. It takes the focus too, so that the keys go on from there.
+pub fn pick(next: Selection) {
+  select(next)
+  selector = match next {
+    :part(number) => "#part-{number} .body"
+    :link(picked) => "#link-{picked.from}-{picked.to}"
+    :nothing => return
+  }
+
+  if document.query_selector(selector) is some(drawn) {
+    drawn.focus(focus_visible: false, prevent_scroll: true)
+  }
+}
 
 pub fn add(kind: Kind) {
   cell = placing.free_cell(job.drawn, kind)

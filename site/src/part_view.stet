@@ -41,6 +41,7 @@ pub view PartView(part: Part) {
       tabindex="0"
       aria-label={job.drawn.label(part.number)}
       on.pointerdown={dragging.grab(:move, part.number, event)}
+      on.touchstart={dragging.keep_finger(event)}
       on.pointermove={}
       on.click={activate()}
       on.keydown={nudge(part, event)}
@@ -94,6 +95,7 @@ view LinkHandle(number: Int) {
     transform="translate({layout.terminal + 2.0} 0)"
     aria-hidden="true"
     on.pointerdown={dragging.grab(:link, number, event)}
+    on.touchstart={dragging.keep_finger(event)}
     on.pointermove={}
   >
     <circle class="reach" cx="8" r="22"/>
