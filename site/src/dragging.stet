@@ -41,7 +41,8 @@ pub fn grab(purpose: Purpose, part: Int, event: PointerEvent) {
   @drag = Drag { purpose, part, press: event }
 }
 
-// The browser would follow a tap with a click, on whatever had shifted under the finger by then.
+// Under Edit, a finger on a part or a ⊕ is the page's, and any other is left to the browser. That
+// would scroll, or follow a tap with a click on whatever had shifted under the finger by then.
 pub fn keep_finger(event: BasicEvent) {
   if editing.is_on { event.prevent_default() }
 }

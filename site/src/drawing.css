@@ -2,7 +2,7 @@
 .figure :global(.zoomable-buttons) { inset: -2.6rem 0.6rem auto auto; z-index: 2 }
 
 svg { display: block; width: 100%; fill: var(--ink); font-family: var(--font-narrow); user-select: none }
-svg.editing { touch-action: none; --part-cursor: grab }
+svg.editing { --part-cursor: grab }
 #paper { fill: var(--paper) }
 
 /* Six rows fit in the window. A longer sheet keeps that scale, and the page scrolls. */

@@ -54,20 +54,23 @@ test "on a sideways phone, she adds a relay, swipes to name it and back, and the
   expect drawn.connect(Link { from: 6, to: 10 }) is none and kept(tab) == drawn
 }
 
-// How far a swipe up from this point moves the paper, by scrolling or panning. It's then put back.
-fn travel(screen: Screen, start: Point) -> F64 {
-  from = screen.place_of(start)
-  to = Point { ..from, y: from.y - 60.0 }
+// Whether a swipe up from this point scrolls the page, and how far it pans the paper in its frame.
+// How far the browser scrolls varies from one swipe to the next. Both are then put back.
+fn effect_of_swipe(screen: Screen, start: Point) -> (Bool, F64) {
+  (from, top) = (screen.place_of(start), screen.tab.bounding_box(css("html")).y)
+  to = Point { ..from, y: from.y - 64.0 }
   screen.slide(from, to)
-  moved = from.y - screen.place_of(start).y
-  screen.slide(to, from)
-  moved.round()
+  scrolled = top - screen.tab.bounding_box(css("html")).y
+  panned = (from.y - screen.place_of(start).y - scrolled).round()
+  if panned > 0.0 { screen.slide(to, from) }
+  if scrolled > 0.0 { screen.tab.scroll_by(css("html"), 0.0, -scrolled) }
+  (scrolled > 30.0, panned)
 }
 
 // A link, a stamp and a heading, and then anywhere in the channels between the parts.
 fn off_the_parts() -> List<Point> {
   var rng = random.new(3)
-  [Point { x: 650.0, y: 108.0 }, Point { x: 1092.0, y: 310.0 }, Point { x: 540.0, y: 32.0 }]
+  [Point { x: 650.0, y: 768.0 }, Point { x: 1092.0, y: 310.0 }, Point { x: 540.0, y: 32.0 }]
     + List.filled_by(4, _ => Point {
       x: 185.0 + F64(rng.below(4)) * layout.column_width + F64(rng.below(55)),
       y: 100.0 + F64(rng.below(1200)),
@@ -87,22 +90,22 @@ test "a swipe from anywhere off the parts does the same under Edit as under Test
   var swipes = 0
   for start in off_the_parts() {
     at = screen.place_of(start)
-    if not (0.0 < at.x < 820.0 and 110.0 < at.y < 1180.0) { continue }
-    under_test = travel(screen, start)
-    screen.tab.press("e")
-    expect under_test > 30.0 and travel(screen, start) == under_test
-    expect screen.selected() is none and kept(screen.tab) == drawn
-    screen.tab.press("e")
+    if not (0.0 < at.x < 820.0 and 64.0 < at.y < 1180.0) { continue }
+    for _ in ["Test", "Edit"] {
+      expect effect_of_swipe(screen, start) == if is_zoomed { (false, 64.0) } else { (true, 0.0) }
+      expect screen.selected() is none and kept(screen.tab) == drawn
+      screen.tab.press("e")
+    }
+
     swipes += 1
   }
 
   expect swipes >= if is_zoomed { 2 } else { 7 }
 }
 
-test "a zoomed drawing that fills the screen is left by a pinch or a double tap, and a swipe" {
+test "a zoomed drawing that fills the screen is left by a pinch and a swipe" {
   set_time_limit(2m)
-  (mode, is_pinch) = each(("Test", true), ("Edit", true), ("Edit", false))
-  screen = sideways_phone.open(mode, buildings.long_round())
+  screen = sideways_phone.open(each("Test", "Edit"), buildings.long_round())
   tab = screen.tab
   for _ in 0..2 { tab.tap("Zoom in") }
   tab.scroll_by(css("html"), 0.0, 500.0)
@@ -110,18 +113,10 @@ test "a zoomed drawing that fills the screen is left by a pinch or a double tap,
   expect not is_in_window(screen, "Zoom out", 390.0)
 
   (whole, y) = (css("html"), 200.0 - tab.bounding_box(css("html")).y)
-  if is_pinch {
-    tab.finger_down(whole, 100.0, y)
-    tab.finger_down(whole, 700.0, y, finger: 2)
-    tab.finger_move(whole, 200.0, y, finger: 2)
-    for finger in [1, 2] { tab.finger_up(finger: finger) }
-  } else {
-    for _ in 0..2 {
-      tab.finger_down(whole, 400.0, y)
-      tab.finger_up()
-    }
-  }
-
+  tab.finger_down(whole, 100.0, y)
+  tab.finger_down(whole, 700.0, y, finger: 2)
+  tab.finger_move(whole, 200.0, y, finger: 2)
+  for finger in [1, 2] { tab.finger_up(finger: finger) }
   test_tabs.wait(1s)
   expect swipe_to(screen, "Undo", 390.0) and tab.is_disabled("Undo")
 }
