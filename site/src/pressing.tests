@@ -12,6 +12,7 @@ pub data Device { pointer: Pointer, width: Int, height: Int }
 pub const upright_phone = Device { pointer: :finger, width: 390, height: 844 }
 pub const sideways_phone = Device { pointer: :finger, width: 844, height: 390 }
 pub const tablet = Device { pointer: :finger, width: 820, height: 1180 }
+pub const desktop = Device { pointer: :mouse, width: 1440, height: 900 }
 pub const small_laptop = Device { pointer: :mouse, width: 1024, height: 768 }
 
 pub data Screen { tab: BrowserTab, pointer: Pointer }
