@@ -1,9 +1,11 @@
+import random
 import test_tabs { css }
 import ./buildings
 import ./layout { Point }
 import ./paths { Link }
-import ./pressing { Screen, desktop }
-import ./reading_back { checklist, repairs_listed, statuses }
+import ./pressing { Screen, desktop, upright_phone }
+import ./reading_back { checklist, kept, repairs_listed, statuses }
+import ./sheet { Sheet }
 import ./wires { Wire }
 
 with test_tabs
@@ -52,4 +54,70 @@ test "each of thirty links to a zone is selected by a click on its upright stret
     screen.press(at)
     expect screen.selected() == "link-{detector}-31"
   }
+}
+
+// How far a point is from a wire: from a corner, or square on to a stretch that it's beside.
+fn gap(wire: Wire, at: Point) -> F64 {
+  var least = F64.infinity()
+  for i, a in wire.points {
+    least = min(least, (at.x - a.x).hypot(at.y - a.y))
+    b = wire.points.get(i + 1) else continue
+    (across, down) = (b.x - a.x, b.y - a.y)
+    is_past_a = (at.x - a.x) * across + (at.y - a.y) * down > 0.0
+    is_short_of_b = (at.x - b.x) * across + (at.y - b.y) * down < 0.0
+    if is_past_a and is_short_of_b {
+      least = min(least, ((at.x - a.x) * down - (at.y - a.y) * across).abs() / across.hypot(down))
+    }
+  }
+
+  least
+}
+
+// A point on or beside any stretch of any wire, which is clear of what's drawn for the parts.
+fn near_a_wire(drawn: Sheet, laid: [Wire], seed: Int) -> Point {
+  var rng = random.new(seed)
+  loop {
+    points = laid[rng.below(laid.size)].points
+    (i, share) = (rng.below(points.size - 1), rng.float())
+    at = Point {
+      x: points[i].x + (points[i + 1].x - points[i].x) * share + rng.float() * 12.0 - 6.0,
+      y: points[i].y + (points[i + 1].y - points[i].y) * share + rng.float() * 12.0 - 6.0,
+    }
+
+    centers = drawn.parts.map((_, part) => layout.center(part.cell))
+    if centers.all(it => (at.x - it.x).abs() > 64.0 or (at.y - it.y).abs() > 55.0) { return at }
+  }
+}
+
+test "any click or tap on or beside a link selects the nearest, and gives it the focus" {
+  set_time_limit(4m)
+  (device, drawn) = each((upright_phone, buildings.long_round()), (desktop, buildings.inspected(3)))
+  (screen, laid) = (device.open(each("Test", "Edit"), drawn), wires.lay_out(drawn))
+  for seed in 0..20 {
+    at = near_a_wire(drawn, laid, seed)
+    if device == desktop { bring_into_view(screen, at) }
+    screen.press(at, across: F64(seed % 3))
+    selected = screen.selected()
+    chosen = laid.first_where(it => selected == "link-{it.link.from}-{it.link.to}")
+    expect chosen is some(wire) and laid.all(other => gap(wire, at) <= gap(other, at) + 0.01)
+    expect screen.tab.is_focused(css(".wire.selected"))
+  }
+
+  expect kept(screen.tab) == drawn
+}
+
+test "under Edit, a link can be selected right up to the ⊕ that it starts from" {
+  screen = each(upright_phone, desktop).open("Edit")
+  screen.press(Point { x: 164.0, y: 328.0 })
+  expect screen.selected() == "link-3-7"
+  screen.press(Point { x: 154.0, y: 328.0 })
+  expect screen.selected() == "part-3"
+}
+
+test "a click or tap on bare paper lets go of the link" {
+  screen = each(upright_phone, desktop).open(each("Test", "Edit"))
+  screen.press(Point { x: 213.0, y: 328.0 })
+  expect screen.selected() == "link-3-7"
+  screen.press(Point { x: 213.0, y: 660.0 })
+  expect screen.selected() is none
 }
