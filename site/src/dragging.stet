@@ -1,12 +1,12 @@
 // Dragging a part to another cell, or a new link out of one. Nothing changes until the pointer is
 // let go, so a drag that's interrupted leaves nothing behind. That includes the selection, since a
 // new one can resize the note and shift the drawing under the pointer.
-import page
 import ./editing
 import ./job
 import ./layout { Point }
 import ./parts { Cell }
 import ./paths { Link }
+import ./pointing { point_under }
 import ./symbols { Symbol }
 
 pub type Purpose = move | link
@@ -17,6 +17,9 @@ data Drag { purpose: Purpose, part: Int, press: PointerEvent, at: Point? = none 
 // A press that wanders no more than this many pixels on the screen is still a click.
 const mouse_slack = 8.0
 const finger_slack = 15.0
+
+// This far along from a terminal is just clear of its ⊕.
+const past_ring = 14.0
 
 fn Drag.is_click(self, now: PointerEvent) -> Bool {
   slack = if now.touch or now.pen { finger_slack } else { mouse_slack }
@@ -58,7 +61,7 @@ pub fn release(event: PointerEvent) {
   held = copy (@drag else return)
   if held.press.id != event.id { return }
   cancel()
-  editing.pick(:part(held.part))
+  editing.pick(if link_past_ring(held) is some(link) { :link(link) } else { :part(held.part) })
   cell = target(held) else return
   match held.purpose {
     :move => job.move_part(held.part, cell)
@@ -68,10 +71,12 @@ pub fn release(event: PointerEvent) {
 
 pub fn cancel() { @drag = none }
 
-fn point_under(event: PointerEvent) -> Point? {
-  frame = try page.rect("#paper")
-  scale = layout.width / frame.width
-  Point { x: (event.client_x - frame.x) * scale, y: (event.client_y - frame.y) * scale }
+// A ⊕ can be dragged from well outside its ring, but a click out there is for the link that shows.
+fn link_past_ring(held: Drag) -> Link? {
+  if held.purpose is :move or held.at is not none { return none }
+  outlet = layout.outlet((try job.drawn.parts.get(held.part)).cell)
+  if (try point_under(held.press)).x <= outlet.x + past_ring { return none }
+  pointing.links_near(held.press).first()
 }
 
 // The cell that letting go would move the part to, or link it to.

@@ -4,6 +4,7 @@
 svg { display: block; width: 100%; fill: var(--ink); font-family: var(--font-narrow); user-select: none }
 svg.editing { --part-cursor: grab }
 #paper { fill: var(--paper) }
+.over-link { cursor: pointer }
 
 /* Six rows fit in the window. A longer sheet keeps that scale, and the page scrolls. */
 @media screen and (width > 60rem) {

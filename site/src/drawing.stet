@@ -6,12 +6,11 @@ import ./layout
 import ./note { Note }
 import ./paper { Paper }
 import ./part_view { PartView }
+import ./pointing
 import ./wire_view { Key, Trace, WireView }
-import ./wires
 
 pub view Drawing() {
   live height = layout.height(layout.row_count(job.drawn))
-  live laid = wires.lay_out(job.drawn)
 
   <div class="figure">
     <div class="mount">
@@ -27,18 +26,24 @@ pub view Drawing() {
           role="group"
           aria-label="Parts and links"
         >
-          <rect
-            id="paper"
-            width={layout.width}
-            height={@height}
+          <g
+            class.over-link={pointing.hovered is not none}
             role="presentation"
-            on.click={editing.select(:nothing)}
-          />
-          <Paper building={job.drawn.building} height={@height}/>
-          <Key x={34.0} y={@height - layout.margin - layout.footer_height / 2.0}/>
-          <Trace laid={@laid}/>
-          <g>
-            for wire in @laid key (wire.link.from, wire.link.to) { <WireView wire={wire}/> }
+            on.pointerdown={pointing.press(event)}
+            on.pointermove={pointing.hover(event)}
+            on.pointerleave={pointing.leave()}
+            on.click={pointing.click()}
+          >
+            // Without a handler of its own, the browser would give a touch to the nearest part.
+            <rect id="paper" width={layout.width} height={@height} role="presentation" on.click={}/>
+            <Paper building={job.drawn.building} height={@height}/>
+            <Key x={34.0} y={@height - layout.margin - layout.footer_height / 2.0}/>
+            <Trace laid={pointing.laid_out}/>
+            <g>
+              for wire in pointing.laid_out key (wire.link.from, wire.link.to) {
+                <WireView wire={wire}/>
+              }
+            </g>
           </g>
           for part in job.drawn.parts.values() { <PartView part={part}/> }
           <Ghost/>

@@ -6,7 +6,6 @@ import ./parts { Cell }
 import ./paths { Link }
 import ./pressing { Screen, sideways_phone, tablet }
 import ./reading_back { kept }
-import ./sample
 
 with test_tabs
 

@@ -4,7 +4,7 @@ import ./buildings
 import ./layout { Point }
 import ./paths { Link }
 import ./pressing { Screen, desktop, upright_phone }
-import ./reading_back { checklist, kept, repairs_listed, statuses }
+import ./reading_back { checklist, kept, part, repairs_listed, statuses }
 import ./sheet { Sheet }
 import ./wires { Wire }
 
@@ -17,14 +17,18 @@ fn middle_of_upright(laid: [Wire], from: Int, to: Int) -> Point {
   Point { x: top.x, y: (top.y + bottom.y) / 2.0 }
 }
 
-// Brings a point of the paper into a desktop's window, by a drag or else by the wheel.
+// Brings a point of the paper into a desktop's window, by the wheel, or by drags if it's zoomed.
 fn bring_into_view(screen: Screen, at: Point) {
-  now = screen.place_of(at)
-  if 50.0 < now.x < 1000.0 and 200.0 < now.y < 850.0 { return }
-  if screen.tab.is_disabled("Zoom out") {
-    screen.tab.scroll_by(css("html"), 0.0, now.y - 300.0)
-  } else {
-    screen.slide(Point { x: 700.0, y: 800.0 }, Point { x: 1200.0 - now.x, y: 1100.0 - now.y })
+  for _ in 0..20 {
+    now = screen.place_of(at)
+    if 50.0 < now.x < 1000.0 and 200.0 < now.y < 850.0 { return }
+    if screen.tab.is_disabled("Zoom out") {
+      screen.tab.scroll_by(css("html"), 0.0, now.y - 300.0)
+      continue
+    }
+
+    (across, down) = ((400.0 - now.x).clamp(-600.0, 600.0), (400.0 - now.y).clamp(-390.0, 390.0))
+    screen.slide(Point { x: 700.0, y: 500.0 }, Point { x: 700.0 + across, y: 500.0 + down })
   }
 }
 
@@ -120,4 +124,29 @@ test "a click or tap on bare paper lets go of the link" {
   expect screen.selected() == "link-3-7"
   screen.press(Point { x: 213.0, y: 660.0 })
   expect screen.selected() is none
+}
+
+test "the mouse lights up the link that a click would select, until it leaves" {
+  drawn = buildings.long_round()
+  tab = desktop.open("Test", drawn).tab
+  at = middle_of_upright(wires.lay_out(drawn), 2, 17)
+  tab.point_at(css("#sheet"), at.x, at.y)
+  expect tab.attribute(css(".wire.hovered"), "data-link") == "2-17"
+  tab.hover(part(17))
+  expect tab.count(css(".wire.hovered")) == 0
+}
+
+test "a click that no press led to, as from a screen reader, selects its own link" {
+  screen = desktop.open("Test")
+  screen.tab.fire_event("Link from 8 to 11", "click")
+  expect screen.selected() == "link-8-11"
+}
+
+test "a finger that's close to a part, but on a link, isn't taken for a press on the part" {
+  set_time_limit(2m)
+  screen = upright_phone.open(each("Test", "Edit"))
+  for (x, y, link) in [(270.0, 331.0, "3-7"), (488.0, 331.0, "7-10"), (926.0, 334.0, "10-17")] {
+    screen.press(Point { x, y })
+    expect screen.selected() == "link-{link}"
+  }
 }

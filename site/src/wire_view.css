@@ -17,9 +17,9 @@ path { fill: none; stroke-linejoin: round }
 
 @keyframes trace { from { stroke-dashoffset: 1 } }
 
-.wire { cursor: pointer; outline: none }
+.wire { outline: none }
 .reach { stroke: transparent; stroke-width: 13; stroke-opacity: 0.35 }
-.wire:hover .reach { stroke: var(--soft-ink) }
+.wire.hovered .reach { stroke: var(--soft-ink) }
 .wire:focus-visible .reach { stroke: var(--ink); stroke-width: 23 }
 .wire.selected .reach { stroke: var(--blue); stroke-width: 23; stroke-opacity: 0.6 }
 .stroke, .trace { pointer-events: none }

@@ -3,6 +3,7 @@ import ./diagnosis { Standing }
 import ./editing
 import ./job
 import ./paths { Link }
+import ./pointing
 import ./tracing
 import ./wires { Wire }
 
@@ -15,11 +16,15 @@ pub view WireView(wire: Wire) {
     id="link-{wire.link.from}-{wire.link.to}"
     class="wire"
     class.selected={editing.link == wire.link}
+    class.hovered={pointing.hovered == wire.link}
     data-link="{wire.link.from}-{wire.link.to}"
     role="button"
     tabindex={if @tab_stop == wire.link { 0 } else { -1 }}
     aria-label="Link from {wire.link.from} to {wire.link.to}"
-    on.click={editing.select(:link(wire.link))}
+    on.click={
+      event.stop_propagation()
+      pointing.click(target: wire.link)
+    }
     on.keydown={step_from(wire.link, event)}
     on.keydown.enter={editing.select(:link(wire.link))}
     on.keydown.space.prevent={editing.select(:link(wire.link))}

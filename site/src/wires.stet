@@ -120,6 +120,32 @@ fn lane_position(channel: Int, lane: Int, last_lane: Int) -> F64 {
 
 fn spacing(room: F64, gaps: Int) -> F64 { min(pitch, room / F64(max(gaps, 1))) }
 
+// The links whose lines come within `reach` of a point, with the nearest first.
+pub fn near(laid: [Wire], at: Point, reach: F64) -> List<Link> {
+  var gaps = laid.map(wire => (wire.distance_to(at), wire.link)).filter(((gap, _)) => gap <= reach)
+  gaps.sort_with((a, b) => a.0 < b.0)
+  gaps.map(((_, link)) => link)
+}
+
+fn Wire.distance_to(self, at: Point) -> F64 {
+  var least = F64.infinity()
+  for i in 1..@points.size {
+    least = min(least, distance_to_stretch(at, @points[i - 1], @points[i]))
+  }
+
+  least
+}
+
+fn distance_to_stretch(at: Point, from: Point, to: Point) -> F64 {
+  (across, down) = (to.x - from.x, to.y - from.y)
+  (x, y) = (at.x - from.x, at.y - from.y)
+  if from == to { return x.hypot(y) }
+
+  // This is how much of the way along the stretch its nearest point is.
+  share = ((x * across + y * down) / (across * across + down * down)).clamp(0.0, 1.0)
+  (x - share * across).hypot(y - share * down)
+}
+
 // The wire as the `d` of an SVG path.
 pub fn Wire.path(self) -> Text {
   "M" + @points.map(point => "{point.x.to_fixed(1)} {point.y.to_fixed(1)}").join(" L")
