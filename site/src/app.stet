@@ -6,13 +6,18 @@ import ./schedules { Matrix, PartsList, RepairsList }
 import ./sheet_menu { SheetMenu }
 import ./checklist { Checklist, DetectorPicker }
 import ./commands { Help }
+import ./discarding
 import ./drawing { Drawing }
 import ./editing { Mode }
 import ./editor { Editor }
 import ./findings { Findings, NextTest }
 import ./job
 import ./recording { Recorder }
+import ./sheet { Sheet }
 import ./withdrawing { WithdrawQuestion }
+
+// No key or button, now or later, can remove a part except by the rule on consent.
+claim never uses Sheet.remove_part except [discarding.remove_part]
 
 view Page() {
   <div class="manual" on.keydown={commands.press(event)}>

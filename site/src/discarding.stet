@@ -1,4 +1,4 @@
-// The commands that discard a sheet or its results and repairs, and when she has to agree first.
+// The commands that discard a sheet, a part, results or repairs, and when she has to agree first.
 import ./sample
 import ./sheet { Sheet }
 
@@ -54,5 +54,25 @@ pub fn carry_out(edit drawn: Sheet, command: Command, agreed: read Sheet?) -> En
   }
 
   drawn = next
+  :done
+}
+
+// Even in the untouched example, a part that has results of its own needs her consent.
+pub fn remove_part(edit drawn: Sheet, number: Int, agreed: read Sheet?) -> Ending {
+  spec has_results = any check, _ in (old drawn).log.observations {
+    check.detector == number or check.equipment == number
+  }
+
+  claim (result is :outdated) == (agreed is not none and agreed != old drawn)
+  claim (result is :needs_consent) == (agreed is none and has_results)
+  claim if result is :done { not drawn.parts.has(number) } else { identical(drawn, old drawn) }
+
+  // The harm would be to lose a result that she hadn't agreed to lose.
+  claim every check, seen in (old drawn).log.observations {
+    drawn.log.observations.get(check) == seen
+      or (agreed == old drawn and (check.detector == number or check.equipment == number))
+  }
+
+  drawn.remove_part(number)
   :done
 }

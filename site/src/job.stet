@@ -146,7 +146,10 @@ pub fn add_part(kind: Kind, cell: Cell) -> Bool {
 }
 
 pub fn move_part(number: Int, cell: Cell) { change(it => it.move_part(number, cell)) }
-pub fn remove_part(number: Int) { change(it => it.remove_part(number)) }
+
+pub fn remove_part(number: Int) {
+  change(it => _ = discarding.remove_part(edit it, number, none))
+}
 
 pub fn rename(number: Int, name: Str) {
   change(it => it.rename(number, name), field: :part(number))
