@@ -13,6 +13,7 @@ import ./editor { Editor }
 import ./findings { Findings, NextTest }
 import ./job
 import ./recording { Recorder }
+import ./removing { RemoveQuestion }
 import ./sheet { Sheet }
 import ./withdrawing { WithdrawQuestion }
 
@@ -60,6 +61,7 @@ view Page() {
       if not job.log.repairs.is_empty() { <RepairsList/> }
     </main>
     <Recorder/>
+    <RemoveQuestion/>
     <WithdrawQuestion/>
     <toasts.ToastList/>
     <tooltips.Tooltips/>

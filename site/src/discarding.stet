@@ -73,6 +73,22 @@ pub fn remove_part(edit drawn: Sheet, number: Int, agreed: read Sheet?) -> Endin
       or (agreed == old drawn and (check.detector == number or check.equipment == number))
   }
 
+  if agreed is some(told) {
+    if told != drawn { return :outdated }
+  } else if results_of(drawn, number).results > 0 {
+    return :needs_consent
+  }
+
   drawn.remove_part(number)
   :done
+}
+
+pub data Tally { results: Int, failures: Int }
+
+// A part's own results, however they read now.
+pub fn results_of(drawn: Sheet, number: Int) -> Tally {
+  own = drawn.log.observations.filter(
+    (check, _) => check.detector == number or check.equipment == number
+  )
+  Tally { results: own.size, failures: own.count((_, seen) => seen.outcome is :failed) }
 }

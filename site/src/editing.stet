@@ -5,6 +5,7 @@ import ./job
 import ./parts { Kind, Part }
 import ./paths { Link }
 import ./placing
+import ./removing
 import ./repairs { Subject }
 import ./wording
 
@@ -71,7 +72,7 @@ pub fn connect(wanted: Link) {
 
 pub fn remove_selected() {
   match @selection {
-    :part(number) => job.remove_part(number)
+    :part(number) => removing.attempt(number)
     :link(selected) => job.disconnect(selected)
     :nothing => {}
   }

@@ -80,6 +80,7 @@ test "a loop is refused, and leaves the drawing and Undo alone" {
 test "removing the tested detector takes its results, and Undo brings them back" {
   tab = editing_part(3)
   tab.click("Remove part")
+  tab.click("Go ahead")
   tab.click("Test")
   expect stamps(tab) == "untested untested untested untested untested untested"
   tab.click("Undo")

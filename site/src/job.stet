@@ -147,8 +147,11 @@ pub fn add_part(kind: Kind, cell: Cell) -> Bool {
 
 pub fn move_part(number: Int, cell: Cell) { change(it => it.move_part(number, cell)) }
 
-pub fn remove_part(number: Int) {
-  change(it => _ = discarding.remove_part(edit it, number, none))
+// Returns none as `discard` does.
+pub fn remove_part(number: Int, agreed: read Sheet?) -> Ending? {
+  var ending: Ending? = none
+  change(it => ending = discarding.remove_part(edit it, number, agreed))
+  ending
 }
 
 pub fn rename(number: Int, name: Str) {

@@ -1,6 +1,9 @@
 import test_tabs { BrowserTab, css, open_tab }
-import ./reading_back { kept, part, question, stamps }
+import ./buildings
+import ./logbook { Check }
+import ./reading_back { kept, opened, part, question, stamps }
 import ./sample
+import ./saved
 
 with test_tabs
 
@@ -27,4 +30,82 @@ test "Backspace asks before it takes a detector's failures, and going ahead is o
   expect kept(tab) == before and stamps(tab) == "worked worked untested failed failed untested"
   tab.click("Undo")
   expect kept(tab) == sample.library() and tab.is_disabled("Undo")
+}
+
+fn remove(tab: BrowserTab, number: Int) {
+  for step in [part(number), "Remove part"] { tab.click(step) }
+}
+
+test "a stale failure counts, and a mark in another tab calls off the removal" {
+  set_time_limit(2m)
+  tab = open_tab("/")
+  tab.click("Edit")
+  for number in [1, 17, 10] {
+    remove(tab, number)
+    expect question(tab) is none and not kept(tab).parts.has(number)
+  }
+
+  expect stamps(tab) == "worked worked stale stale untested"
+  remove(tab, 18)
+  expect question(tab) == "East fire door (18) will go, with its 1 result, including 1 failure."
+  second = open_tab("/")
+  for step in ["Test Stair head (5)", "East fire door (18) worked"] { second.click(step) }
+  theirs = kept(second)
+  tab.click("Go ahead")
+  expect question(tab) is none and kept(tab) == theirs
+  expect theirs.log.observations.count((check, _) => check.equipment == 18) == 2
+  expect tab.has_text(css(".toasts"), "Another tab has changed the sheet")
+}
+
+test "the untouched example asks too, and cancelling leaves nothing to undo" {
+  tab = open_tab("/")
+  tab.click("Edit")
+  remove(tab, 15)
+  expect question(tab) == "Lobby bell (15) will go, with its 1 result, including 0 failures."
+  tab.click("Cancel")
+  expect question(tab) is none and kept(tab) == sample.library() and tab.is_disabled("Undo")
+}
+
+test "a result that this tab hasn't heard of is asked about, or else calls off the removal" {
+  tab = open_tab("/")
+  tab.click("Edit")
+  tab.click(part(17))
+  var theirs = sample.library()
+  theirs.mark(Check { detector: 3, equipment: 17 }, :failed)
+  tab.store(:unsent, "sheet", saved.write(theirs), is_heard: false)
+  tab.click("Remove part")
+  expect question(tab) == "Smoke fan (17) will go, with its 1 result, including 1 failure."
+  theirs.mark(Check { detector: 4, equipment: 17 }, :failed)
+  tab.store(:unsent, "sheet", saved.write(theirs), is_heard: false)
+  tab.click("Go ahead")
+  expect kept(tab) == theirs and tab.has_text(css(".toasts"), "Another tab has changed the sheet")
+}
+
+test "for every part, the question counts just what going ahead takes, STALE and RETEST included" {
+  set_time_limit(3m)
+  var drawn = buildings.repaired(3)
+  drawn.disconnect(drawn.wiring.links[0])
+  readings = drawn.log.observations.keys().map(check => drawn.reading(check))
+  expect readings.has(:stale) and readings.has(:retest)
+  tab = opened(drawn)
+  tab.click("Edit")
+  for number, _ in drawn.parts {
+    remove(tab, number)
+    asked = question(tab)
+    if asked is not none { tab.click("Go ahead") }
+    left = kept(tab)
+    lost = drawn.log.observations.keys().filter(check => not left.log.observations.has(check))
+    failures = lost.count(check => drawn.log.observations[check].outcome is :failed)
+    counts = "{lost.size.with_noun("result", "results")}, "
+      + "including {failures.with_noun("failure", "failures")}"
+    expect not left.parts.has(number)
+    expect asked
+      == if lost.is_empty() {
+        none
+      } else {
+        some("{drawn.label(number)} will go, with its {counts}.")
+      }
+
+    tab.click("Undo")
+  }
 }

@@ -87,7 +87,7 @@ test "the new marks outlast changes to the other detector, and its removal" {
   }
 
   expect same_as_listed(tab) == "4 Reading room · 1 mark"
-  for step in ["Edit", part(3), "Remove part"] { tab.click(step) }
+  for step in ["Edit", part(3), "Remove part", "Go ahead"] { tab.click(step) }
   tab.reload()
   expect not tab.is_visible("Test Corridor (3)")
   tab.click("Test Reading room (4)")

@@ -129,6 +129,12 @@ pub fn withdrawal(repair: Repair) -> Text {
     + "Results will read as if it had never been recorded, and later marks will stay."
 }
 
+pub fn removal(drawn: Sheet, number: Int) -> Text {
+  lost = discarding.results_of(drawn, number)
+  "{drawn.label(number)} will go, with its {lost.results.with_noun("result", "results")}, "
+    + "including {lost.failures.with_noun("failure", "failures")}."
+}
+
 pub table question(command: Command) -> Str {
   :clear_results => "Clear all results?"
   :start_blank   => "Start a blank sheet?"

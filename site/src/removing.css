@@ -1,0 +1,1 @@
+#loss { overflow-wrap: anywhere }
