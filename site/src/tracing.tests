@@ -1,3 +1,4 @@
+import random
 import test_tabs { BrowserTab, css, open_tab }
 import ./logbook { Check }
 import ./reading_back { kept, part, question }
@@ -35,4 +36,43 @@ test "choosing a detector leaves the example untouched" {
   expect chosen_in(tab) == "1 Kitchen"
   for step in ["Sheet", "Start a blank sheet"] { tab.click(step) }
   expect question(tab) is none and kept(tab).parts.is_empty()
+}
+
+test "however two tabs choose, remove and restore detectors, a reload changes neither's choice" {
+  set_time_limit(4m)
+  tabs = [open_tab("/"), open_tab("/")]
+  var rng = random.new(6)
+  for step in 0..18 {
+    (tab, other) = if rng.below(2) == 0 { (tabs[0], tabs[1]) } else { (tabs[1], tabs[0]) }
+    (drawn, theirs) = (kept(tab), chosen_in(other))
+    heads = drawn.with_role(:cause)
+    number = heads[rng.below(heads.size)].number
+    match step % 6 {
+      0 => tab.click("Test {drawn.label(number)}")
+      1 => tab.click(part(number))
+      2 => tab.click(css("#next button"))
+      3 => tab.press_in(drawn.label(number), "enter")
+      4 => {
+        for control in ["Edit", part(number), "Remove part"] { tab.click(control) }
+        if question(tab) is not none { tab.click("Go ahead") }
+        tab.click("Test")
+      }
+      else => {
+        for control in ["Sheet", "Start from the example", "Go ahead"] { tab.click(control) }
+      }
+    }
+
+    if step % 6 < 4 { expect kept(tab) == drawn and chosen_in(other) == theirs }
+    expect test_tabs.becomes_true(5s, () => other.count(css(".part")) == tab.count(css(".part")))
+    before = tabs.map(chosen_in)
+    for reloaded in tabs { reloaded.reload() }
+    expect tabs.map(chosen_in) == before
+  }
+}
+
+test "a detector can still be chosen while the browser's storage is full" {
+  tab = open_tab("/")
+  tab.set_storage_full(true)
+  tab.click("Test Lobby (2)")
+  expect chosen_in(tab) == "2 Lobby"
 }
