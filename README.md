@@ -22,7 +22,7 @@ come down to one.
 - **Repair.** Select any link or part and choose **Record a repair**, or press R. The wrench beside
   a lead does the same. Table 3 shows how each repair stands, and can withdraw it.
 - **Edit.** Add parts, drag from a ⊕ to link them, and drag them to move them. The side panel and
-  the arrow keys do the same without a pointer.
+  the arrow keys do the same without a pointer. Removing a part that has results asks first.
 - **Sheet** saves or opens a file, prints, clears the results or starts afresh, and asks before it
   discards your work. Every change is kept in the browser. The last 200 can be undone, until a reload
   or a change in another tab.
@@ -62,6 +62,7 @@ These rules are proved, for any wiring, results and repairs.
 | While any wired check is still to do, there's a next test, and it asks only for such checks. To narrow the suspects, it never asks for a check that one failure alone shows is bound to fail. If breaks in unproved links account for the failures, a check that would really work is never judged bound to fail. | advice.stet, clashes.stet |
 | A new part is offered a free cell just when there's one that it may stand in, and a number for it. | placing.stet |
 | Clearing the results, starting afresh and opening a file need her consent, unless the sheet is the untouched example or has no parts and no repairs, or nothing would change. Consent holds only for the very sheet that she was asked about. Without it, those commands lose none of her own parts, results or repairs. | discarding.stet |
+| Removing a part needs her consent just when it has results of its own, even in the untouched example. Consent holds only for the very sheet that she was asked about, and without it no result is lost. No key or button removes a part except by this rule. | discarding.stet, app.stet |
 | Any sheet that's written out reads back with the same parts, links, results and repairs. A file that opens, even one written by hand, has no loop, no two parts in a cell, and no link or result for a missing part. It keeps every result and repair that's in it, and is refused if it has two results for one check, even if they agree. | saved.stet, sheet.stet |
 
 paths.stet defines the words that those claims use, apart from the code that searches the wiring.
@@ -92,8 +93,11 @@ Two of the rules promise less than they may seem to:
 | Undo and Redo, for each kind of change, and Undo's 200 steps | job.tests |
 | Keeping each change in the browser, with a second tab, or storage that's full, cleared or unreadable, and opening files | job.tests, sheet_menu.tests, and a `tested claim` in job.stet |
 | That the Sheet menu goes by the rule on consent, which sheet each command leaves, what its question says, and that cancelling or saving changes nothing | sheet_menu.tests, wording.tests |
+| That the question before removing a part is shown, counts what would go, and passes on her answer | removing.tests |
+| Which link or part a click or tap selects, that it moves nothing, where a drag ends, and what a swipe does | pointing.tests, dragging.tests and drawing.tests press on drawn points, in Chromium. Touch is emulated. |
+| That each tab keeps its detector through a reload | tracing.tests |
 | That the tables and the stamps fit the paper, and that names aren't cut off | schedules.tests, stamp.tests and paper.tests measure them. |
-| The other handlers, the keys, dragging, the wording and the layout of the wires | The .tests file beside each |
+| The other handlers, the keys, the wording and the layout of the wires | The .tests file beside each |
 
 **Checked at run time:** a file, or the browser's copy, is drawn again an edit at a time, and is
 refused as a whole if any edit is, or if a repair's record disagrees with the results before it.
@@ -140,11 +144,32 @@ refused as a whole if any edit is, or if a repair's record disagrees with the re
 - **If another tab changes the drawing** while the form is open, nothing is recorded until she tries
   again. If it changes the sheet at all while she's asked about withdrawing, nothing is withdrawn.
 
+## Clicks, taps and swipes
+
+- **A click or tap on or beside a link selects the one whose line is nearest,** at any zoom, under
+  Test and Edit. Where lines cross or merge, it may be any of the nearest. "Beside" is about as
+  far as its highlight reaches, and never under 8 pixels. A part that's drawn over a link comes first.
+- **Under Edit, a press on a part that barely moves selects it,** and moves and links nothing. That's
+  up to 8 pixels on the screen for a mouse, and 15 for a finger or a pen. Any further is a drag,
+  which ends where it's let go. Either way, the part is selected only then.
+- **A swipe that begins off the parts and the ⊕s does the same under Edit as under Test.** It
+  scrolls the page, or pans the drawing if that's zoomed. So if a zoomed drawing fills the screen,
+  pinch it back out, and then swipe to the side panel or Undo.
+
 ## Other rules and limits
 
 - **Results go stale one at a time.** Rewiring a door doesn't spoil what the bells did in the same
   test. Drawing a removed link again restores a result, as Undo does, but a new part never stands in
-  for a removed one. Removing a detector or equipment removes its own results.
+  for a removed one.
+- **Removing a detector or equipment removes its own results,** so if it has any, the page asks
+  first. The question names the part, and counts its results and the failures among them, STALE and
+  RETEST included. Cancel has the focus, and Escape cancels too. Going ahead is one step for Undo.
+  If another tab has changed the sheet since she was asked, nothing is removed, and the page says
+  so. Links and other parts go without a question. Delete removes what's selected, even if another
+  part has the focus.
+- **Each tab keeps its chosen detector through a reload,** unless the browser refuses it storage. If
+  that detector has gone, the lowest-numbered takes its place. The choice is no part of the sheet,
+  and no step for Undo.
 - **A new result replaces the old one** for that detector and equipment. Only bells, doors and fans
   are marked, and not zones or relays.
 - **Highlighted equipment shows its result for the chosen detector.** Other equipment is stamped over
@@ -159,7 +184,9 @@ refused as a whole if any edit is, or if a repair's record disagrees with the re
   there are. The detectors and the checklist scroll above them. In a window under 768 pixels high,
   the side panel scrolls as a whole, and only Try next stays.
 - **On paper nothing is highlighted,** and all equipment is stamped over all its detectors. The whole
-  drawing is printed, even if it's zoomed on screen.
+  drawing is printed, even if it's zoomed on screen. It's shrunk to one page, so a tall drawing
+  prints small.
+- **A part that's added while the drawing is zoomed can be out of sight.**
 - **The next test,** once there are no retests, supposes that one hatched link is broken, and picks
   the detector whose missing results would leave the fewest candidates, on average. It counts all
   hatched links alike, since there may be several faults. It passes over a check whose success would
