@@ -62,7 +62,7 @@ These rules are proved, for any wiring, results and repairs.
 | While any wired check is still to do, there's a next test, and it asks only for such checks. To narrow the suspects, it never asks for a check that one failure alone shows is bound to fail. If breaks in unproved links account for the failures, a check that would really work is never judged bound to fail. | advice.stet, clashes.stet |
 | A new part is offered a free cell just when there's one that it may stand in, and a number for it. | placing.stet |
 | Clearing the results, starting afresh and opening a file need her consent, unless the sheet is the untouched example or has no parts and no repairs, or nothing would change. Consent holds only for the very sheet that she was asked about. Without it, those commands lose none of her own parts, results or repairs. | discarding.stet |
-| Removing a part needs her consent just when it has results of its own, even in the untouched example. Consent holds only for the very sheet that she was asked about, and without it no result is lost. No key or button removes a part except by this rule. | discarding.stet, app.stet |
+| Removing a part needs her consent just when it has results of its own, even in the untouched example. Consent holds only for the very sheet that she was asked about, and without it no result is lost. Apart from Undo, Redo and the commands above, the page has no other way to remove a part. | discarding.stet, app.stet |
 | Any sheet that's written out reads back with the same parts, links, results and repairs. A file that opens, even one written by hand, has no loop, no two parts in a cell, and no link or result for a missing part. It keeps every result and repair that's in it, and is refused if it has two results for one check, even if they agree. | saved.stet, sheet.stet |
 
 paths.stet defines the words that those claims use, apart from the code that searches the wiring.

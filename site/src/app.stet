@@ -17,7 +17,7 @@ import ./removing { RemoveQuestion }
 import ./sheet { Sheet }
 import ./withdrawing { WithdrawQuestion }
 
-// No key or button, now or later, can remove a part except by the rule on consent.
+// Any key or button that removes a part, now or later, has to go by the rule on consent.
 claim never uses Sheet.remove_part except [discarding.remove_part]
 
 view Page() {
