@@ -112,7 +112,8 @@ refused as a whole if any edit is, or if a repair's record disagrees with the re
 - **The menu** lists each other detector that would fill in a mark, lowest number first, as in
   "3 Corridor · 4 marks". If there's none, its button is disabled. It isn't printed.
 - **A pick asks no question,** and is one step for Undo. The chosen detector stays chosen, and a
-  notice counts what was marked as worked and as failed.
+  notice counts what was marked as worked and as failed. In a long round, that notice can cover part
+  of Try next for a few seconds.
 - **The new marks are the chosen detector's own,** as if she had just made them by hand: on its own
   routes, and after every repair so far. Changing or removing the other detector leaves them alone.
 - **It makes just the marks that the menu counted.** If another tab has changed what they'd be, and
