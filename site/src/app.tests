@@ -1,7 +1,8 @@
 import test_tabs { BrowserTab, css, open_tab }
 import ./buildings
 import ./logbook { Check }
-import ./reading_back { checklist, links_drawn, opened, part }
+import ./reading_back { checklist, links_drawn }
+import ./steps { opened, part }
 
 with test_tabs
 

@@ -1,8 +1,7 @@
 import test_tabs { css, open_tab }
 import ./buildings
-import ./reading_back {
-  checklist, links_drawn, links_traced, opened, part, progress, repair_part, stamps,
-}
+import ./reading_back { checklist, links_drawn, links_traced, progress, stamps }
+import ./steps { opened, part, repair_part }
 
 with test_tabs
 

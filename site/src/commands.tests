@@ -1,5 +1,6 @@
 import test_tabs { css, open_tab }
-import ./reading_back { part, stamps }
+import ./reading_back { stamps }
+import ./steps { part }
 
 with test_tabs
 

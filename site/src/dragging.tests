@@ -1,9 +1,9 @@
 import random
 import test_tabs { BrowserTab, css, open_blank_tab, open_tab }
 import ./pressing { Screen, small_laptop, upright_phone }
-import ./reading_back { kept, links_drawn, part, stamps }
+import ./reading_back { kept, links_drawn, stamps }
 import ./sample
-import ./saved
+import ./steps { part, store_sheet }
 
 with test_tabs
 
@@ -92,7 +92,7 @@ fn tab_with_wide_name() -> BrowserTab {
   var drawn = sample.library()
   drawn.rename(12, "W".repeat(20))
   tab = editing_tab()
-  tab.store(:unsent, "sheet", saved.write(drawn))
+  store_sheet(tab, drawn)
   tab
 }
 

@@ -1,5 +1,6 @@
 import test_tabs { BrowserTab, css, open_tab }
-import ./reading_back { checklist, links_drawn, next_test, part, stamps }
+import ./reading_back { checklist, links_drawn, next_test, stamps }
+import ./steps { part, pick_from, remove_part }
 
 with test_tabs
 
@@ -10,16 +11,11 @@ fn editing_part(number: Int) -> BrowserTab {
   tab
 }
 
-fn link(tab: BrowserTab, menu: Str, other: Str) {
-  tab.click(menu)
-  tab.click(css("[role=menuitem]", text: other))
-}
-
 test "a new door is untested, though the relay that feeds it has been proved" {
   tab = editing_part(9)
   tab.click("Add a door")
   tab.type("Name", "Yard gate")
-  link(tab, "Link from…", "9 Bell relay")
+  pick_from(tab, "Link from…", "9 Bell relay")
   expect stamps(tab) == "worked worked untested failed failed untested untested"
   tab.click("Test")
   expect checklist(tab).last() == "21 Yard gate: untested"
@@ -27,7 +23,7 @@ test "a new door is untested, though the relay that feeds it has been proved" {
 
 test "rewiring the doors makes just their results stale, until it's undone" {
   tab = editing_part(7)
-  link(tab, "Link to…", "11 Door relay")
+  pick_from(tab, "Link to…", "11 Door relay")
   expect stamps(tab) == "worked worked untested stale stale untested"
   expect links_drawn(tab, "hatching").is_empty()
   expect tab.has_text(css(".caution"), "Rewiring has made 2 results stale.")
@@ -38,7 +34,7 @@ test "rewiring the doors makes just their results stale, until it's undone" {
 
 test "feeding the doors from another zone makes nothing stale" {
   tab = editing_part(6)
-  link(tab, "Link to…", "11 Door relay")
+  pick_from(tab, "Link to…", "11 Door relay")
   expect links_drawn(tab, "unproved").has("6-11")
   expect stamps(tab) == "worked worked untested failed failed untested"
 }
@@ -46,7 +42,7 @@ test "feeding the doors from another zone makes nothing stale" {
 test "a stale result can be tested again, unless it's no longer wired" {
   tab = editing_part(11)
   tab.click("Unlink West fire door (19)")
-  link(tab, "Link from…", "7 First floor")
+  pick_from(tab, "Link from…", "7 First floor")
   tab.click("Test")
   tab.click("East fire door (18) failed")
   expect checklist(tab)[3..] == ["18 East fire door: failed", "19 West fire door: stale"]
@@ -57,12 +53,8 @@ test "a stale result can be tested again, unless it's no longer wired" {
 test "a stale result is suggested for another test, but only if it's still wired" {
   tab = editing_part(11)
   tab.click("Unlink West fire door (19)")
-  link(tab, "Link from…", "7 First floor")
-  for detector in [1, 2, 4, 5] {
-    tab.click(part(detector))
-    tab.click("Remove part")
-  }
-
+  pick_from(tab, "Link from…", "7 First floor")
+  for detector in [1, 2, 4, 5] { remove_part(tab, detector) }
   tab.click("Test")
   expect next_test(tab).ends_with("Corridor (3), and watch Smoke fan (17) and East fire door (18).")
 }
@@ -70,7 +62,7 @@ test "a stale result is suggested for another test, but only if it's still wired
 test "a loop is refused, and leaves the drawing and Undo alone" {
   tab = editing_part(11)
   before = links_drawn(tab, "line")
-  link(tab, "Link to…", "7 First floor")
+  pick_from(tab, "Link to…", "7 First floor")
   expect tab.is_visible(
     "That link would form a loop, since First floor (7) already feeds Door relay (11)."
   )

@@ -2,9 +2,9 @@ import test_tabs { BrowserTab, css, open_tab }
 import ./logbook { Check }
 import ./parts { Cell }
 import ./paths { Link }
-import ./reading_back { checklist, links_drawn, next_test, repair_part, stamps, verdict }
+import ./reading_back { checklist, links_drawn, next_test, stamps, verdict }
 import ./sample
-import ./saved
+import ./steps { repair_part, store_sheet }
 
 with test_tabs
 
@@ -104,7 +104,7 @@ fn stair_fan_failed() -> BrowserTab {
   drawn.mark(Check { detector: 5, equipment: 15 }, :worked)
   drawn.mark(Check { detector: 5, equipment: 20 }, :failed)
   tab = open_tab("/")
-  tab.store(:unsent, "sheet", saved.write(drawn))
+  store_sheet(tab, drawn)
   tab
 }
 

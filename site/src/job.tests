@@ -2,7 +2,8 @@ import json
 import test_tabs { BrowserTab, css, open_tab }
 import ./buildings
 import ./parts { Part }
-import ./reading_back { checklist, kept, part, stamps }
+import ./reading_back { checklist, kept, stamps }
+import ./steps { part, pick_from, run_command, store_sheet, store_text }
 
 with test_tabs
 
@@ -33,24 +34,16 @@ test "each kind of change is kept, and is just one step to undo and to redo" {
       }
       3 => tab.click("Add a relay")
       4 => tab.type("Name", "Spare")
-      5 => {
-        tab.click("Link to…")
-        tab.click(css("[role=menuitem]", text: "11 Door relay"))
-      }
+      5 => pick_from(tab, "Link to…", "11 Door relay")
       6 => tab.press_in("Spare (21)", "right")
       7 => tab.click("Unlink Door relay (11)")
-      8 => {
-        tab.click(part(10))
-        tab.click("Remove part")
-      }
+      8 => steps.remove_part(tab, 10)
       9 => {
-        tab.click("Sheet")
-        tab.click("Clear all results")
+        run_command(tab, "Clear all results")
         tab.click("Go ahead")
       }
       else => {
-        tab.click("Sheet")
-        tab.click("Start a blank sheet")
+        run_command(tab, "Start a blank sheet")
         tab.click("Go ahead")
       }
     }
@@ -116,7 +109,7 @@ test "a result that another tab saved a moment ago isn't overwritten" {
   tab.click("Undo")
   var theirs = kept(tab)
   theirs.mark(Check { detector: 3, equipment: 17 }, :worked)
-  tab.store(:unsent, "sheet", saved.write(theirs), is_heard: false)
+  store_sheet(tab, theirs, is_heard: false)
   tab.click(each("Landing bell (16) failed", "Undo", "Redo"))
   expect kept(tab).reading(Check { detector: 3, equipment: 17 }) == :worked
 }
@@ -138,7 +131,7 @@ test "when the browser's storage is full, the results stay on the page until the
 test "the open sheet outlasts the clearing of the browser's data" {
   tab = open_tab("/")
   tab.click("Smoke fan (17) worked")
-  tab.store(:unsent, "sheet", none)
+  store_text(tab, none)
   expect stamps(tab) == "worked worked worked failed failed untested"
   tab.reload()
   expect stamps(tab) == "worked worked worked failed failed untested"
@@ -162,7 +155,7 @@ test "whatever spoils the browser's copy, the next step starts from the sheet on
     tab.click(step)
   }
 
-  tab.store(:unsent, "sheet", spoiled, is_heard: each(false, true))
+  store_text(tab, spoiled, is_heard: each(false, true))
   tab.click(button)
   tab.reload()
   expect checklist(tab)[2..4] == ["17 Smoke fan: {fan}", "18 East fire door: worked"]
@@ -177,7 +170,7 @@ test "leaving asks first just while the browser hasn't got her sheet" {
     tab.click("Lobby bell (15) failed")
     tab.set_storage_full(false)
   } else {
-    tab.store(:unsent, "sheet", "nonsense")
+    store_text(tab, "nonsense")
   }
 
   is_saved_again = each(false, true)
@@ -197,7 +190,7 @@ test "a tab that's behind doesn't remove a part from another building" {
   tab.click("Edit")
   tab.click(part(10))
   theirs = buildings.inspected(2)
-  tab.store(:unsent, "sheet", saved.write(theirs), is_heard: false)
+  store_sheet(tab, theirs, is_heard: false)
   tab.click("Remove part")
   expect kept(tab).parts.keys() == theirs.parts.keys()
 }
@@ -216,23 +209,17 @@ test "no kind of change is made to a drawing that she hasn't seen" {
 
     tab.click(if step < 2 { "Test" } else { "Edit" })
     if step >= 2 { tab.press_in("Floor relay (10)", "enter") }
-    tab.store(:unsent, "sheet", saved.write(theirs), is_heard: false)
+    store_sheet(tab, theirs, is_heard: false)
     match step {
       0 => tab.click("Smoke fan (17) failed")
       1 => tab.click("Lobby bell (15) wasn't observed")
       2 => tab.click("Add a fan")
       3 => tab.press_in("Name", "x")
-      4 => {
-        tab.click("Link to…")
-        tab.click(css("[role=menuitem]", text: "9 Bell relay"))
-      }
+      4 => pick_from(tab, "Link to…", "9 Bell relay")
       5 => tab.click("Unlink Door relay (11)")
       6 => tab.press_in("Floor relay (10)", "up")
       7 => tab.click("Remove part")
-      else => {
-        tab.click("Sheet")
-        tab.click("Start a blank sheet")
-      }
+      else => run_command(tab, "Start a blank sheet")
     }
 
     expect kept(tab) == theirs

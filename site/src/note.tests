@@ -1,7 +1,7 @@
 import test_tabs { BrowserTab, css, open_tab }
 import ./buildings
 import ./reading_back { stamps }
-import ./saved
+import ./steps { store_sheet }
 
 with test_tabs
 
@@ -68,7 +68,7 @@ test "the keys go round every link that a pointer can select, in any building" {
   drawn = buildings.inspected(each(2, 3))
   (mode, key) = each(("Test", "down"), ("Edit", "left"))
   tab = open_tab("/")
-  tab.store(:unsent, "sheet", saved.write(drawn))
+  store_sheet(tab, drawn)
   tab.click(mode)
   expect tab_to_link(tab)
   var reached = Set<Text?>()

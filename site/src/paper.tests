@@ -1,6 +1,6 @@
 import test_tabs { BrowserTab, css, open_tab }
 import ./sample
-import ./saved
+import ./steps { store_sheet }
 
 with test_tabs
 
@@ -54,7 +54,7 @@ test "any name stays in the title block, and is whole unless it's very wide" {
       }
 
       drawn.building = name.trim()
-      tab.store(:unsent, "sheet", saved.write(drawn))
+      store_sheet(tab, drawn)
       expect is_in_title_block(tab, ".building")
       if length <= most { expect shows_whole(tab, drawn.building) }
     }

@@ -4,8 +4,9 @@ import ./buildings
 import ./layout { Point }
 import ./paths { Link }
 import ./pressing { Screen, desktop, upright_phone }
-import ./reading_back { checklist, kept, part, repairs_listed, statuses }
+import ./reading_back { checklist, kept, repairs_listed, statuses }
 import ./sheet { Sheet }
+import ./steps { part }
 import ./wires { Wire }
 
 with test_tabs

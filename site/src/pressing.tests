@@ -2,8 +2,8 @@
 import test_tabs { BrowserTab, css, open_blank_tab }
 import ./layout { Point }
 import ./sample
-import ./saved
 import ./sheet { Sheet }
+import ./steps { store_sheet }
 
 pub type Pointer = mouse | finger
 
@@ -22,7 +22,7 @@ pub fn Device.open(self, mode: Str, drawn: Sheet = sample.library()) -> Screen {
   if @pointer is :finger { tab.add_touch_screen() }
   tab.resize(@width, @height)
   tab.visit("/")
-  tab.store(:unsent, "sheet", saved.write(drawn))
+  store_sheet(tab, drawn)
   if @pointer is :finger { tab.tap(mode) } else { tab.click(mode) }
   tab.focus("Help")  // This scrolls back to the top.
   Screen { tab, pointer: @pointer }

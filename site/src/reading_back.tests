@@ -1,35 +1,13 @@
-// Opens a sheet and reads it back, for the page tests.
-import test_tabs { BrowserTab, css, open_tab }
+// Reads back what the page shows and keeps, for the page tests. steps.tests has what she does.
+import test_tabs { BrowserTab, css }
 import ./sample
 import ./saved
 import ./sheet { Sheet }
-
-pub fn opened(drawn: Sheet) -> BrowserTab {
-  tab = open_tab("/")
-  tab.store(:unsent, "sheet", saved.write(drawn))
-  tab.reload()
-  tab
-}
 
 // The sheet that a reload would open.
 pub fn kept(tab: BrowserTab) -> Sheet {
   text = tab.stored(:unsent, "sheet") else return sample.library()
   saved.read(text) else panic("the page stored a sheet that it can't read")
-}
-
-pub fn part(number: Int) -> Text { css("[data-part='{number}'] .symbol") }
-
-pub fn repair_part(tab: BrowserTab, number: Int) {
-  tab.click(part(number))
-  tab.click(css(":is(.note, #details) .repair"))
-  tab.click("Record")
-}
-
-pub fn repair_link(tab: BrowserTab, from: Int, to: Int, note: Str = "") {
-  tab.press_in("Link from {from} to {to}", "enter")
-  tab.click(css(".note .repair"))
-  tab.type("Note (optional)", note)
-  tab.click("Record")
 }
 
 // The links that are drawn with this class, written as "7-10" and sorted as text.

@@ -1,8 +1,8 @@
 import test_tabs { css, open_tab }
 import ./paths { Link }
-import ./reading_back { checklist, kept, links_drawn, part, repair_link, repair_part, stamps }
+import ./reading_back { checklist, kept, links_drawn, stamps }
 import ./sample
-import ./saved
+import ./steps { part, repair_link, repair_part, store_sheet }
 
 with test_tabs
 
@@ -84,7 +84,7 @@ test "if another tab changes the drawing while the form is open, she has to look
   var theirs = sample.library()
   is_removed = each(false, true)
   if is_removed { theirs.remove_part(11) } else { theirs.rename(11, "Lift relay") }
-  tab.store(:unsent, "sheet", saved.write(theirs), is_heard: each(false, true))
+  store_sheet(tab, theirs, is_heard: each(false, true))
   tab.click("Record")
   expect kept(tab) == theirs and tab.has_text(css(".toasts"), "Another tab has changed")
   expect tab.texts(css("#repaired")).join("") == if is_removed { "" } else { "Lift relay (11)" }

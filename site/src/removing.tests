@@ -1,9 +1,9 @@
 import test_tabs { BrowserTab, css, open_tab }
 import ./buildings
 import ./logbook { Check }
-import ./reading_back { kept, opened, part, question, stamps }
+import ./reading_back { kept, question, stamps }
 import ./sample
-import ./saved
+import ./steps { opened, part, remove_part, store_sheet }
 
 with test_tabs
 
@@ -32,21 +32,17 @@ test "Backspace asks before it takes a detector's failures, and going ahead is o
   expect kept(tab) == sample.library() and tab.is_disabled("Undo")
 }
 
-fn remove(tab: BrowserTab, number: Int) {
-  for step in [part(number), "Remove part"] { tab.click(step) }
-}
-
 test "a stale failure counts, and a mark in another tab calls off the removal" {
   set_time_limit(2m)
   tab = open_tab("/")
   tab.click("Edit")
   for number in [1, 17, 10] {
-    remove(tab, number)
+    remove_part(tab, number)
     expect question(tab) is none and not kept(tab).parts.has(number)
   }
 
   expect stamps(tab) == "worked worked stale stale untested"
-  remove(tab, 18)
+  remove_part(tab, 18)
   expect question(tab) == "East fire door (18) will go, with its 1 result, including 1 failure."
   second = open_tab("/")
   for step in ["Test Stair head (5)", "East fire door (18) worked"] { second.click(step) }
@@ -60,7 +56,7 @@ test "a stale failure counts, and a mark in another tab calls off the removal" {
 test "the untouched example asks too, and cancelling leaves nothing to undo" {
   tab = open_tab("/")
   tab.click("Edit")
-  remove(tab, 15)
+  remove_part(tab, 15)
   expect question(tab) == "Lobby bell (15) will go, with its 1 result, including 0 failures."
   tab.click("Cancel")
   expect question(tab) is none and kept(tab) == sample.library() and tab.is_disabled("Undo")
@@ -72,11 +68,11 @@ test "a result that this tab hasn't heard of is asked about, or else calls off t
   tab.click(part(17))
   var theirs = sample.library()
   theirs.mark(Check { detector: 3, equipment: 17 }, :failed)
-  tab.store(:unsent, "sheet", saved.write(theirs), is_heard: false)
+  store_sheet(tab, theirs, is_heard: false)
   tab.click("Remove part")
   expect question(tab) == "Smoke fan (17) will go, with its 1 result, including 1 failure."
   theirs.mark(Check { detector: 4, equipment: 17 }, :failed)
-  tab.store(:unsent, "sheet", saved.write(theirs), is_heard: false)
+  store_sheet(tab, theirs, is_heard: false)
   tab.click("Go ahead")
   expect kept(tab) == theirs and tab.has_text(css(".toasts"), "Another tab has changed the sheet")
 }
@@ -90,7 +86,7 @@ test "for every part, the question counts just what going ahead takes, STALE and
   tab = opened(drawn)
   tab.click("Edit")
   for number, _ in drawn.parts {
-    remove(tab, number)
+    remove_part(tab, number)
     asked = question(tab)
     if asked is not none { tab.click("Go ahead") }
     left = kept(tab)

@@ -2,9 +2,9 @@
 import test_tabs { css, open_blank_tab, open_tab }
 import time
 import ./reading_back {
-  checklist, links_drawn, next_test, part, question, repair_link, repair_part, repairs_listed,
-  stamps, statuses,
+  checklist, links_drawn, next_test, question, repairs_listed, stamps, statuses,
 }
+import ./steps { drop_file, part, remove_part, repair_link, repair_part, run_command }
 
 with test_tabs
 
@@ -69,18 +69,15 @@ test "a repair keeps what it recorded through edits, a reload and a file" {
   expect checklist(tab)[3] == "18 East fire door: untested" and statuses(tab) == ["AWAITING RETEST"]
   for step in ["Edit", part(11)] { tab.click(step) }
   tab.type("Name", "Release relay")
-  for step in [part(18), "Remove part"] { tab.click(step) }
+  remove_part(tab, 18)
   expect statuses(tab) == ["NOT PROVED"]
 
   tab.reload()
-  for step in ["Sheet", "Save to a file", "Sheet", "Start a blank sheet", "Go ahead"] {
-    tab.click(step)
-  }
-
+  run_command(tab, "Save to a file")
+  run_command(tab, "Start a blank sheet")
+  tab.click("Go ahead")
   expect not tab.is_visible(css("#repairs"))
-  tab.add_file("sheet.json", "application/json", tab.downloads()[0].body)
-  for step in ["Sheet", "Open a file…"] { tab.click(step) }
-  tab.drop_files(css(".drop-zone"), ["sheet.json"])
+  drop_file(tab, tab.downloads()[0].text())
   expect statuses(tab) == ["NOT PROVED"] and repairs_listed(tab) == recorded
   expect recorded[0][1..] == ["Floor relay (10) → Door relay (11)", "", both_doors]
 }
@@ -95,7 +92,7 @@ test "a repair that touches nothing needs a success, and is cleared with the res
   expect statuses(tab) == ["VERIFIED"]
   for step in ["Lobby bell (15) wasn't observed", "Test Corridor (3)"] { tab.click(step) }
   for row in [1, 2, 4, 5] { tab.click(css("#checklist li:nth-child({row}) .ghost")) }
-  for step in ["Sheet", "Clear all results"] { tab.click(step) }
+  run_command(tab, "Clear all results")
   expect question(tab) == "Alder Street Library will lose its 0 results and 1 repair."
   tab.click("Go ahead")
   expect not tab.is_visible(css("#repairs"))

@@ -2,17 +2,12 @@ import test_tabs { BrowserTab, css, open_tab }
 import ./logbook { Check }
 import ./parts { Cell }
 import ./paths { Link }
-import ./reading_back { checklist, kept, links_drawn, opened, part, progress, same_as_listed }
+import ./reading_back { checklist, kept, links_drawn, progress, same_as_listed }
 import ./sample
-import ./saved
 import ./sheet { Sheet }
+import ./steps { menu_item, opened, part, pick_from, remove_part, store_sheet }
 
 with test_tabs
-
-fn pick(tab: BrowserTab, item: Str) {
-  tab.click("Same as…")
-  tab.click(css("[role=menuitem]", text: item))
-}
 
 fn readings(tab: BrowserTab) -> Text {
   tab.texts(css("#checklist .reading")).join(" ").lower_ascii()
@@ -23,7 +18,7 @@ test "the reading room takes the corridor's four marks, in one step for Undo" {
   tab = open_tab("/")
   tab.click("Test Reading room (4)")
   expect same_as_listed(tab) == "3 Corridor · 4 marks"
-  pick(tab, "3 Corridor · 4 marks")
+  pick_from(tab, "Same as…", "3 Corridor · 4 marks")
   expect readings(tab) == "worked worked untested failed failed"
   expect tab.has_text(css(".toasts"), "Marked 2 as worked and 2 as failed.")
   expect tab.name_of(css(".detectors [aria-pressed=true]")) == "Test Reading room (4)"
@@ -43,7 +38,7 @@ test "a detector in another zone takes marks only for what's wired to it" {
   tab = open_tab("/")
   tab.click("Test Kitchen (1)")
   expect same_as_listed(tab) == "3 Corridor · 2 marks"
-  pick(tab, "3 Corridor · 2 marks")
+  pick_from(tab, "Same as…", "3 Corridor · 2 marks")
   expect checklist(tab) == ["15 Lobby bell: worked", "16 Landing bell: worked"]
   expect tab.has_text(css(".toasts"), "Marked 2 as worked and 0 as failed.")
   expect progress(tab)[0] == "Done"
@@ -61,7 +56,7 @@ test "what she has already marked stays, and so do the other detector's results"
   }
 
   expect same_as_listed(tab) == "3 Corridor · 2 marks"
-  pick(tab, "3 Corridor · 2 marks")
+  pick_from(tab, "Same as…", "3 Corridor · 2 marks")
   expect checklist(tab) == [
     "15 Lobby bell: worked",
     "16 Landing bell: failed",
@@ -77,7 +72,7 @@ test "the new marks outlast changes to the other detector, and its removal" {
   set_time_limit(2m)
   tab = open_tab("/")
   tab.click("Test Reading room (4)")
-  pick(tab, "3 Corridor · 4 marks")
+  pick_from(tab, "Same as…", "3 Corridor · 4 marks")
   for step in [
     "Test Corridor (3)",
     "Lobby bell (15) wasn't observed",
@@ -87,7 +82,9 @@ test "the new marks outlast changes to the other detector, and its removal" {
   }
 
   expect same_as_listed(tab) == "4 Reading room · 1 mark"
-  for step in ["Edit", part(3), "Remove part", "Go ahead"] { tab.click(step) }
+  tab.click("Edit")
+  remove_part(tab, 3)
+  tab.click("Go ahead")
   tab.reload()
   expect not tab.is_visible("Test Corridor (3)")
   tab.click("Test Reading room (4)")
@@ -100,16 +97,9 @@ test "the button is disabled until another detector would fill in a mark" {
   expect tab.is_disabled("Same as…")
   for step in ["Edit", "Add a detector", "Test", "Test Detector (21)"] { tab.click(step) }
   expect tab.is_disabled("Same as…")
-  for step in [
-    "Edit",
-    part(21),
-    "Link to…",
-    css("[role=menuitem]", text: "7 First floor"),
-    "Test",
-  ] {
-    tab.click(step)
-  }
-
+  for step in ["Edit", part(21)] { tab.click(step) }
+  pick_from(tab, "Link to…", "7 First floor")
+  tab.click("Test")
   expect same_as_listed(tab) == "3 Corridor · 4 marks"
 }
 
@@ -122,8 +112,8 @@ test "nothing is marked if another tab has just changed what the marks would be"
   // These make one mark fewer, one more, and one different.
   (detector, equipment) = each((4, 15), (3, 17), (3, 15))
   theirs.mark(Check { detector, equipment }, :failed)
-  tab.store(:unsent, "sheet", saved.write(theirs), is_heard: false)
-  pick(tab, "3 Corridor · 4 marks")
+  store_sheet(tab, theirs, is_heard: false)
+  pick_from(tab, "Same as…", "3 Corridor · 4 marks")
   expect kept(tab) == theirs
   expect tab.has_text(css(".toasts"), "Another tab has changed the sheet")
   expect not tab.has_text(css(".toasts"), "Marked")
@@ -134,8 +124,8 @@ test "nor if another tab has just changed the drawing" {
   tab.click("Test Reading room (4)")
   var theirs = sample.library()
   theirs.rename(3, "Boiler room")
-  tab.store(:unsent, "sheet", saved.write(theirs), is_heard: false)
-  pick(tab, "3 Corridor · 4 marks")
+  store_sheet(tab, theirs, is_heard: false)
+  pick_from(tab, "Same as…", "3 Corridor · 4 marks")
   expect kept(tab) == theirs
   expect tab.has_text(css(".toasts"), "Another tab has changed the drawing")
   expect not tab.has_text(css(".toasts"), "Marked")
@@ -146,8 +136,8 @@ test "two tabs that have the menu open for different detectors keep each other's
   (first, second) = (open_tab("/"), open_tab("/"))
   for step in ["Test Reading room (4)", "Same as…"] { first.click(step) }
   for step in ["Test Kitchen (1)", "Same as…"] { second.click(step) }
-  first.click(css("[role=menuitem]", text: "3 Corridor · 4 marks"))
-  second.click(css("[role=menuitem]", text: "3 Corridor · 2 marks"))
+  first.click(menu_item("3 Corridor · 4 marks"))
+  second.click(menu_item("3 Corridor · 2 marks"))
   expect kept(first).log.observations.size == 10
 }
 
@@ -157,7 +147,7 @@ test "the menu closes if another tab removes the chosen detector, so no other ta
   expect tab.is_visible(css("[role=menu]"))
   var theirs = sample.library()
   theirs.remove_part(4)
-  tab.store(:unsent, "sheet", saved.write(theirs))
+  store_sheet(tab, theirs)
   expect not tab.is_visible(css("[role=menu]"))
 }
 
@@ -219,7 +209,7 @@ test "an open menu closes if another tab leaves it nothing to offer" {
   for step in ["Test Reading room (4)", "Same as…"] { tab.click(step) }
   var theirs = sample.library()
   theirs.clear_results()
-  tab.store(:unsent, "sheet", saved.write(theirs))
+  store_sheet(tab, theirs)
   expect tab.is_disabled("Same as…") and not tab.is_visible(css("[role=menu]"))
   expect tab.is_focused(css("#checklist"))
 }
@@ -227,7 +217,7 @@ test "an open menu closes if another tab leaves it nothing to offer" {
 test "the button, the open menu and the notice aren't printed" {
   tab = open_tab("/")
   tab.click("Test Kitchen (1)")
-  pick(tab, "3 Corridor · 2 marks")
+  pick_from(tab, "Same as…", "3 Corridor · 2 marks")
   for step in ["Test Lobby (2)", "Same as…"] { tab.click(step) }
   shown: List<Text> = ["Same as…", css("[role=menu]"), "Marked 2 as worked and 0 as failed."]
   for target in shown { expect tab.is_visible(target) }

@@ -2,8 +2,8 @@ import test_tabs { BrowserTab, css, open_tab }
 import ./model { day }
 import ./parts { Cell }
 import ./paths { Link }
-import ./reading_back { opened }
 import ./sheet { Sheet }
+import ./steps { opened }
 
 with test_tabs
 

@@ -4,20 +4,10 @@ import ./buildings
 import ./logbook { Check }
 import ./model { day }
 import ./parts { Cell }
-import ./reading_back { checklist, kept, links_drawn, next_test, part, question, stamps }
+import ./reading_back { checklist, kept, links_drawn, next_test, question, stamps }
+import ./steps { drop_file, opened, part, run_command, store_sheet, store_text }
 
 with test_tabs
-
-fn run(tab: BrowserTab, command: Str) {
-  tab.click("Sheet")
-  tab.click(command)
-}
-
-fn open(tab: BrowserTab, text: Str) {
-  tab.add_file("sheet.json", "application/json", text.bytes)
-  run(tab, "Open a file…")
-  tab.drop_files(css(".drop-zone"), ["sheet.json"])
-}
 
 test "a result outlasts a reload, and one that was undone doesn't" {
   tab = open_tab("/")
@@ -48,7 +38,7 @@ test "two tabs keep each other's results, and neither can undo the other's" {
 
 test "with the results cleared, all is untested and the widest test comes first" {
   tab = open_tab("/")
-  run(tab, "Clear all results")
+  run_command(tab, "Clear all results")
   expect stamps(tab) == "untested untested untested untested untested untested"
   expect links_drawn(tab, "unproved").size == 21
 
@@ -58,7 +48,7 @@ test "with the results cleared, all is untested and the widest test comes first"
 
 test "a blank sheet says what to do, and can be undone" {
   tab = open_tab("/")
-  run(tab, "Start a blank sheet")
+  run_command(tab, "Start a blank sheet")
   expect tab.count(css(".part")) == 0 and tab.has_text(css(".note"), "The sheet is blank.")
   tab.click("Add a detector")
   tab.click("Test")
@@ -71,12 +61,12 @@ test "a blank sheet says what to do, and can be undone" {
 test "a file opens as it was saved, and a bad one changes nothing" {
   tab = open_tab("/")
   tab.click("Smoke fan (17) failed")
-  run(tab, "Save to a file")
+  run_command(tab, "Save to a file")
   tab.add_file("good.json", "application/json", tab.downloads()[0].body)
   tab.add_file("bad.json", "application/json", "[1, 2]".bytes)
-  run(tab, "Start from the example")
+  run_command(tab, "Start from the example")
   tab.click("Go ahead")
-  run(tab, "Open a file…")
+  run_command(tab, "Open a file…")
   tab.drop_files(css(".drop-zone"), ["bad.json"])
   expect tab.is_visible("That file isn't a sheet that this page can read.")
   expect stamps(tab) == "worked worked untested failed failed untested"
@@ -88,16 +78,16 @@ test "a made-up building outlasts a reload, and a trip through a file" {
   drawn = buildings.inspected(each(1, 2))
   tab = open_tab("/")
   tab.add_file("made-up.json", "application/json", saved.write(drawn).bytes)
-  run(tab, "Open a file…")
+  run_command(tab, "Open a file…")
   tab.type(css("input[type=file]"), "made-up.json")
   tab.reload()
-  run(tab, "Save to a file")
+  run_command(tab, "Save to a file")
   expect saved.read(tab.downloads()[0].text()) == drawn
 }
 
 test "a stored sheet that can't be read is owned up to" {
   tab = open_tab("/")
-  tab.store(:unsent, "sheet", "nonsense")
+  store_text(tab, "nonsense")
   tab.reload()
   expect tab.has_text(css("main > .alert"), "can't be read") and tab.count(css(".part")) == 20
 }
@@ -106,19 +96,19 @@ test "a blank sheet asks first, and she can cancel, or save and go ahead" {
   set_time_limit(2m)
   tab = open_tab("/")
   tab.click("Smoke fan (17) worked")
-  run(tab, "Start a blank sheet")
+  run_command(tab, "Start a blank sheet")
   expect question(tab) == "Alder Street Library will go, with its 20 parts and 5 results."
   tab.press("escape")
   tab.reload()
   expect tab.count(css(".part")) == 20
   expect stamps(tab) == "worked worked worked failed failed untested"
 
-  run(tab, "Start a blank sheet")
+  run_command(tab, "Start a blank sheet")
   tab.click("Save to a file")
   tab.click("Go ahead")
   expect tab.count(css(".part")) == 0
 
-  open(tab, tab.downloads()[0].text())
+  drop_file(tab, tab.downloads()[0].text())
   expect question(tab) is none and tab.count(css(".part")) == 20
   expect stamps(tab) == "worked worked worked failed failed untested"
 }
@@ -126,16 +116,16 @@ test "a blank sheet asks first, and she can cancel, or save and go ahead" {
 test "clearing the results counts the stale ones, and doesn't ask once there are none" {
   set_time_limit(2m)
   tab = open_tab("/")
-  run(tab, "Start a blank sheet")
+  run_command(tab, "Start a blank sheet")
   expect question(tab) is none and tab.count(css(".part")) == 0
   tab.click("Undo")
   tab.click(part(10))
   tab.click("Unlink Door relay (11)")
-  run(tab, "Clear all results")
+  run_command(tab, "Clear all results")
   expect question(tab) == "Alder Street Library will lose its 4 results, of which 2 are stale."
   tab.click("Go ahead")
   expect stamps(tab) == "untested untested untested untested untested untested"
-  run(tab, "Clear all results")
+  run_command(tab, "Clear all results")
   expect question(tab) is none
   tab.click("Undo")
   expect stamps(tab) == "worked worked untested stale stale untested"
@@ -151,7 +141,11 @@ const discarding_items: List<Text> = [
 fn on_file() -> Sheet { buildings.inspected(1) }
 
 fn choose(tab: BrowserTab, item: Str) {
-  if item == "Open a file…" { open(tab, saved.write(on_file())) } else { run(tab, item) }
+  if item == "Open a file…" {
+    drop_file(tab, saved.write(on_file()))
+  } else {
+    run_command(tab, item)
+  }
 }
 
 fn left_by(item: Str, drawn: Sheet) -> Sheet {
@@ -203,7 +197,7 @@ test "a command asks just when it would change a sheet of her own, and is one st
 
   tab = open_tab("/")
   for (drawn, asks) in sheets {
-    tab.store(:unsent, "sheet", saved.write(drawn))
+    store_sheet(tab, drawn)
     choose(tab, item)
     expect (question(tab) is not none) == asks
     if question(tab) is some(asked) {
@@ -240,7 +234,7 @@ test "saving leaves the question open, and Cancel has the focus and changes noth
 test "the question counts a result that another tab has only just saved" {
   set_time_limit(2m)
   tab = open_tab("/")
-  tab.store(:unsent, "sheet", saved.write(with_fan_marked()), is_heard: false)
+  store_sheet(tab, with_fan_marked(), is_heard: false)
   choose(tab, discarding_items[each(0..4)])
   expect question(tab) is some(asked) and asked.ends_with(" 5 results.")
   expect kept(tab) == with_fan_marked()
@@ -261,7 +255,7 @@ test "going ahead discards nothing that another tab did while she was being aske
       else => _ = theirs.add_part(:door, "Gate", Cell { column: 4, row: 6 })
     }
 
-    tab.store(:unsent, "sheet", saved.write(theirs), is_heard: is_heard)
+    store_sheet(tab, theirs, is_heard: is_heard)
     tab.click("Go ahead")
     expect kept(tab) == theirs and tab.has_text(css(".toasts"), "Another tab has changed")
     expect not tab.has_text(css(".toasts"), "Undo brings back")
@@ -278,7 +272,7 @@ test "a file with two results for one check is refused, with no question" {
   file.results.push(again)
   tab = open_tab("/")
   tab.click("Smoke fan (17) worked")
-  open(tab, json.encode(file))
+  drop_file(tab, json.encode(file))
   expect question(tab) is none and kept(tab) == with_fan_marked()
   expect tab.is_visible("That file isn't a sheet that this page can read.")
 }
@@ -287,7 +281,7 @@ test "a file can't hide a failure by giving one of its fields twice" {
   set_time_limit(2m)
   text = saved.write(with_fan_marked())
   tab = open_tab("/")
-  open(tab, match each("outcome", "results") {
+  drop_file(tab, match each("outcome", "results") {
     "outcome" => text.replace(`"outcome":"failed"`, `"outcome":"failed","outcome":"worked"`)
     else => text[..text.size - 1] + `,"results":[]}`
   })
@@ -301,7 +295,7 @@ test "a repair is protected even when every part has gone" {
   var drawn = sample.library()
   drawn.record_repair(day, :part(11), "")
   for number in 1..=20 { drawn.remove_part(number) }
-  tab = reading_back.opened(drawn)
+  tab = opened(drawn)
   choose(tab, discarding_items[each(0..4)])
   expect question(tab) is some(asked) and asked.ends_with(" 0 results and 1 repair.")
   expect kept(tab) == drawn

@@ -1,6 +1,7 @@
 import test_tabs { css, open_tab, role }
 import ./buildings
-import ./reading_back { failed_elsewhere, links_drawn, opened, part, repair_part, stamps }
+import ./reading_back { failed_elsewhere, links_drawn, stamps }
+import ./steps { opened, part, pick_from, repair_part }
 
 with test_tabs
 
@@ -10,8 +11,7 @@ test "a door that failed is stale after rewiring, until it's tried again for tha
   for step in ["Test Stair head (5)", "East fire door (18) worked", "Edit"] { tab.click(step) }
   tab.click(part(11))
   tab.click("Unlink Floor relay (10)")
-  tab.click("Link from…")
-  tab.click(css("[role=menuitem]", text: "7 First floor"))
+  pick_from(tab, "Link from…", "7 First floor")
   tab.click("Test")
   tab.click("Test Kitchen (1)")
   expect stamps(tab) == "untested untested untested stale stale untested"

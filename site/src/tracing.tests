@@ -1,7 +1,8 @@
 import random
 import test_tabs { BrowserTab, css, open_tab }
 import ./logbook { Check }
-import ./reading_back { kept, part, question }
+import ./reading_back { kept, question }
+import ./steps { part, remove_part, run_command }
 
 with test_tabs
 
@@ -24,7 +25,9 @@ test "each tab keeps its own detector through a reload, until that detector goes
   for tab in [first, second] { tab.reload() }
   expect (chosen_in(first), chosen_in(second)) == ("5 Stair head", "2 Lobby")
 
-  for step in ["Edit", part(5), "Remove part", "Go ahead"] { first.click(step) }
+  first.click("Edit")
+  remove_part(first, 5)
+  first.click("Go ahead")
   first.reload()
   expect chosen_in(first) == "1 Kitchen"
 }
@@ -34,7 +37,7 @@ test "choosing a detector leaves the example untouched" {
   tab.click("Test Kitchen (1)")
   tab.reload()
   expect chosen_in(tab) == "1 Kitchen"
-  for step in ["Sheet", "Start a blank sheet"] { tab.click(step) }
+  run_command(tab, "Start a blank sheet")
   expect question(tab) is none and kept(tab).parts.is_empty()
 }
 
@@ -53,12 +56,14 @@ test "however two tabs choose, remove and restore detectors, a reload changes ne
       2 => tab.click(css("#next button"))
       3 => tab.press_in(drawn.label(number), "enter")
       4 => {
-        for control in ["Edit", part(number), "Remove part"] { tab.click(control) }
+        tab.click("Edit")
+        remove_part(tab, number)
         if question(tab) is not none { tab.click("Go ahead") }
         tab.click("Test")
       }
       else => {
-        for control in ["Sheet", "Start from the example", "Go ahead"] { tab.click(control) }
+        run_command(tab, "Start from the example")
+        tab.click("Go ahead")
       }
     }
 

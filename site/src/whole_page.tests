@@ -7,10 +7,11 @@ import ./logbook { Check, Outcome, Reading }
 import ./model { all_ways }
 import ./paths { Link }
 import ./reading_back {
-  checklist, failed_elsewhere, links_drawn, links_traced, next_test, opened, progress,
-  same_as_listed, stamps, statuses,
+  checklist, failed_elsewhere, links_drawn, links_traced, next_test, progress, same_as_listed,
+  stamps, statuses,
 }
 import ./sheet { Sheet }
+import ./steps { opened }
 import ./wording
 
 with test_tabs

@@ -1,8 +1,6 @@
 import test_tabs { css, open_tab }
-import ./reading_back {
-  checklist, kept, links_drawn, part, question, repair_part, repairs_listed, stamps, statuses,
-}
-import ./saved
+import ./reading_back { checklist, kept, links_drawn, question, repairs_listed, stamps, statuses }
+import ./steps { part, pick_from, repair_part, store_sheet }
 
 with test_tabs
 
@@ -17,8 +15,7 @@ test "a repair touches stale results, and withdrawing it brings them back until 
   expect statuses(tab) == ["NOT PROVED"]
   expect repairs_listed(tab)[0][3]
     == "East fire door (18) and West fire door (19) failed for Corridor (3)."
-  tab.click("Link from…")
-  tab.click(css("[role=menuitem]", text: "10 Floor relay"))
+  pick_from(tab, "Link from…", "10 Floor relay")
   expect stamps(tab) == "worked worked untested retest retest untested"
   expect links_drawn(tab, "hatching").is_empty() and statuses(tab) == ["AWAITING RETEST"]
 
@@ -57,7 +54,7 @@ test "if another tab has withdrawn it meanwhile, the next repair doesn't go in i
   tab.click(withdraw_first)
   var theirs = kept(tab)
   theirs.withdraw_repair(0)
-  tab.store(:unsent, "sheet", saved.write(theirs), is_heard: each(false, true))
+  store_sheet(tab, theirs, is_heard: each(false, true))
   tab.click("Go ahead")
   expect kept(tab) == theirs and tab.has_text(css(".toasts"), "Another tab has changed")
 }
