@@ -71,25 +71,30 @@ pub fn repaired(seed: u32) -> Sheet {
   drawn
 }
 
-// The detectors are numbered from 1, and feed one zone, which feeds the doors. Every door worked
-// for the first detector, and the first door failed for the second.
-pub fn long_round(detectors: Int = 16, doors: Int = 10, name: Str = "Floor 1 head") -> Sheet {
+// The detectors all feed one zone, which feeds all the equipment. They're numbered from 1 in that
+// order, and there are no results.
+pub fn one_zone(detectors: [Text], kind: Kind, equipment: [Text]) -> Sheet {
   var drawn = Sheet("Tower")
-  zone = detectors + 1
-  for row in 0..detectors {
-    _ = drawn.add_part(:detector, "{name} {row + 1}", Cell { column: 0, row })
+  for row, name in detectors { _ = drawn.add_part(:detector, name, Cell { column: 0, row }) }
+  zone = drawn.add_part(:zone, "Floor 1", Cell { column: 1, row: 0 }) else panic("there's room")
+  for from in 1..zone { _ = drawn.connect(Link { from, to: zone }) }
+  for row, name in equipment {
+    to = drawn.add_part(kind, name, Cell { column: 4, row }) else panic("there's room")
+    _ = drawn.connect(Link { from: zone, to })
   }
 
-  _ = drawn.add_part(:zone, "Floor 1", Cell { column: 1, row: 0 })
-  for from in 1..=detectors { _ = drawn.connect(Link { from, to: zone }) }
-  for row in 0..doors {
-    door =
-      drawn.add_part(:door, "Door {row + 1}", Cell { column: 4, row }) else panic("there's room")
-    _ = drawn.connect(Link { from: zone, to: door })
-    drawn.mark(Check { detector: 1, equipment: door }, :worked)
-  }
+  drawn
+}
 
-  drawn.mark(Check { detector: 2, equipment: zone + 1 }, :failed)
+// Every door worked for the first detector, and the first door failed for the second.
+pub fn long_round(detectors: Int = 16, doors: Int = 10, name: Str = "Floor 1 head") -> Sheet {
+  var drawn = one_zone(
+    List.filled_by(detectors, i => "{name} {i + 1}"),
+    :door,
+    List.filled_by(doors, i => "Door {i + 1}"),
+  )
+  for check in copy drawn.checks_for(1) { drawn.mark(check, :worked) }
+  drawn.mark(Check { detector: 2, equipment: detectors + 2 }, :failed)
   drawn
 }
 

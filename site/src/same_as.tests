@@ -1,7 +1,6 @@
 import test_tabs { BrowserTab, css, open_tab }
+import ./buildings
 import ./logbook { Check }
-import ./parts { Cell }
-import ./paths { Link }
 import ./reading_back { checklist, kept, links_drawn, progress, same_as_listed }
 import ./sample
 import ./sheet { Sheet }
@@ -154,12 +153,7 @@ test "the menu closes if another tab removes the chosen detector, so no other ta
 // Thirty detectors feed one zone and one bell, which worked for the first 28 and failed for the
 // next.
 fn thirty_heads(name: Str) -> Sheet {
-  var drawn = Sheet("Office")
-  for row in 0..30 { _ = drawn.add_part(:detector, name, Cell { column: 0, row }) }
-  _ = drawn.add_part(:zone, "Zone", Cell { column: 1, row: 0 })
-  _ = drawn.add_part(:bell, "Bell", Cell { column: 4, row: 0 })
-  for from in 1..=30 { _ = drawn.connect(Link { from, to: 31 }) }
-  _ = drawn.connect(Link { from: 31, to: 32 })
+  var drawn = buildings.one_zone(List.filled_by(30, _ => "{name}"), :bell, ["Bell"])
   for detector in 1..=29 {
     drawn.mark(Check { detector, equipment: 32 }, if detector == 29 { :failed } else { :worked })
   }

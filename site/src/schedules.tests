@@ -1,7 +1,6 @@
 import test_tabs { BrowserTab, css, open_tab }
+import ./buildings
 import ./model { day }
-import ./parts { Cell }
-import ./paths { Link }
 import ./sheet { Sheet }
 import ./steps { opened }
 
@@ -42,20 +41,9 @@ test "the key calls equipment that's wired to nothing untested" {
 // Upright A4 with margins of 10 mm.
 const paper_width = 718
 
-// Each detector feeds one zone, which feeds the doors. The last door failed, and the rest worked.
+// For every detector, the last door failed and the rest worked.
 fn tower(detectors: [Text], doors: [Text]) -> Sheet {
-  var drawn = Sheet("Tower")
-  zone = drawn.add_part(:zone, "Zone", Cell { column: 1, row: 0 }) else panic("there's room")
-  for row, name in detectors {
-    from = drawn.add_part(:detector, name, Cell { column: 0, row }) else panic("there's room")
-    _ = drawn.connect(Link { from, to: zone })
-  }
-
-  for row, name in doors {
-    to = drawn.add_part(:door, name, Cell { column: 4, row }) else panic("there's room")
-    _ = drawn.connect(Link { from: zone, to })
-  }
-
+  var drawn = buildings.one_zone(detectors, :door, doors)
   for check in copy drawn.all_checks() {
     drawn.mark(check, if check.equipment == drawn.parts.size { :failed } else { :worked })
   }
