@@ -87,6 +87,33 @@ test "a new change leaves nothing to redo, and a reload nothing to undo" {
   expect tab.is_disabled("Undo") and stamps(tab) == "failed worked untested failed failed untested"
 }
 
+test "a result outlasts a reload, and one that was undone doesn't" {
+  tab = open_tab("/")
+  tab.click("Smoke fan (17) worked")
+  tab.click("Lobby bell (15) failed")
+  tab.click("Undo")
+  tab.reload()
+  expect stamps(tab) == "worked worked worked failed failed untested"
+}
+
+test "a result that was redone outlasts a reload" {
+  tab = open_tab("/")
+  tab.click("Smoke fan (17) worked")
+  tab.click("Undo")
+  tab.click("Redo")
+  tab.reload()
+  expect checklist(tab)[2] == "17 Smoke fan: worked"
+}
+
+test "two tabs keep each other's results, and neither can undo the other's" {
+  (first, second) = (open_tab("/"), open_tab("/"))
+  first.click("Smoke fan (17) worked")
+  expect test_tabs.becomes_true(5s, () => checklist(second)[2] == "17 Smoke fan: worked")
+  second.click("Lobby bell (15) failed")
+  expect test_tabs.becomes_true(5s, () => first.is_disabled("Undo"))
+  expect stamps(first) == "failed worked worked failed failed untested"
+}
+
 test "two tabs that mark in turn, without waiting, lose nothing" {
   (first, second) = (open_tab("/"), open_tab("/"))
   first.click("Smoke fan (17) worked")
@@ -135,6 +162,13 @@ test "the open sheet outlasts the clearing of the browser's data" {
   expect stamps(tab) == "worked worked worked failed failed untested"
   tab.reload()
   expect stamps(tab) == "worked worked worked failed failed untested"
+}
+
+test "a stored sheet that can't be read is owned up to" {
+  tab = open_tab("/")
+  store_text(tab, "nonsense")
+  tab.reload()
+  expect tab.has_text(css("main > .alert"), "can't be read") and tab.count(css(".part")) == 20
 }
 
 test "whatever spoils the browser's copy, the next step starts from the sheet on show" {

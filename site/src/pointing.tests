@@ -1,5 +1,5 @@
 import random
-import test_tabs { css }
+import test_tabs { css, open_tab }
 import ./buildings
 import ./layout { Point }
 import ./paths { Link }
@@ -10,6 +10,14 @@ import ./steps { part }
 import ./wires { Wire }
 
 with test_tabs
+
+test "a click on a wire selects it" {
+  tab = open_tab("/")
+  tab.point_at(css("[data-link='11-19'] .reach"), 10.0, 8.0)
+  tab.pointer_down()
+  tab.pointer_up()
+  expect tab.attribute(css(".wire.selected"), "data-link") == "11-19"
+}
 
 fn middle_of_upright(laid: [Wire], from: Int, to: Int) -> Point {
   wire = laid.first_where(it => it.link == Link { from, to }) else panic("it's on the sheet")

@@ -4,37 +4,10 @@ import ./buildings
 import ./logbook { Check }
 import ./model { day }
 import ./parts { Cell }
-import ./reading_back { checklist, kept, links_drawn, next_test, question, stamps }
-import ./steps { drop_file, opened, part, run_command, store_sheet, store_text }
+import ./reading_back { kept, links_drawn, next_test, question, stamps }
+import ./steps { drop_file, opened, part, run_command, store_sheet }
 
 with test_tabs
-
-test "a result outlasts a reload, and one that was undone doesn't" {
-  tab = open_tab("/")
-  tab.click("Smoke fan (17) worked")
-  tab.click("Lobby bell (15) failed")
-  tab.click("Undo")
-  tab.reload()
-  expect stamps(tab) == "worked worked worked failed failed untested"
-}
-
-test "a result that was redone outlasts a reload" {
-  tab = open_tab("/")
-  tab.click("Smoke fan (17) worked")
-  tab.click("Undo")
-  tab.click("Redo")
-  tab.reload()
-  expect checklist(tab)[2] == "17 Smoke fan: worked"
-}
-
-test "two tabs keep each other's results, and neither can undo the other's" {
-  (first, second) = (open_tab("/"), open_tab("/"))
-  first.click("Smoke fan (17) worked")
-  expect test_tabs.becomes_true(5s, () => checklist(second)[2] == "17 Smoke fan: worked")
-  second.click("Lobby bell (15) failed")
-  expect test_tabs.becomes_true(5s, () => first.is_disabled("Undo"))
-  expect stamps(first) == "failed worked worked failed failed untested"
-}
 
 test "with the results cleared, all is untested and the widest test comes first" {
   tab = open_tab("/")
@@ -83,13 +56,6 @@ test "a made-up building outlasts a reload, and a trip through a file" {
   tab.reload()
   run_command(tab, "Save to a file")
   expect saved.read(tab.downloads()[0].text()) == drawn
-}
-
-test "a stored sheet that can't be read is owned up to" {
-  tab = open_tab("/")
-  store_text(tab, "nonsense")
-  tab.reload()
-  expect tab.has_text(css("main > .alert"), "can't be read") and tab.count(css(".part")) == 20
 }
 
 test "a blank sheet asks first, and she can cancel, or save and go ahead" {
