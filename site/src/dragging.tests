@@ -1,6 +1,6 @@
 import random
 import test_tabs { BrowserTab, css, open_blank_tab, open_tab }
-import ./pressing { Screen, small_laptop, upright_phone }
+import ./pressing { Screen, desktop, small_laptop, upright_phone }
 import ./reading_back { kept, links_drawn, stamps }
 import ./sample
 import ./steps { part, store_sheet }
@@ -197,4 +197,17 @@ test "any real drag ends where it's let go, whatever was selected before" {
     // A refused link leaves a notice, which could cover the next part.
     test_tabs.wait(10s)
   }
+}
+
+test "a link is made by letting go near a part, and not in the channel beside it" {
+  set_time_limit(2m)
+  (screen, drawn) = (desktop.open("Edit"), sample.library())
+  (tab, from, relay) =
+    (screen.tab, layout.outlet(drawn.parts[6].cell), layout.center(drawn.parts[10].cell))
+  screen.slide(screen.place_of(from), screen.place_of(Point { ..relay, x: relay.x + 65.0 }))
+  expect kept(tab).wiring.links == drawn.wiring.links + [Link { from: 6, to: 10 }]
+  tab.click("Undo")
+  screen.slide(screen.place_of(from), screen.place_of(Point { ..relay, x: relay.x + 80.0 }))
+  expect kept(tab) == drawn and tab.count(css(".toast")) == 0
+  expect screen.selected() == "part-6" and tab.is_disabled("Undo")
 }

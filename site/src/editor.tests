@@ -125,3 +125,18 @@ test "each visit to a name is a step to undo, however the last one ended" {
 
   expect tab.value("Name") == "Floor relay" and tab.is_disabled("Undo")
 }
+
+test "a new part that's undone can't be removed or repaired, and is selected again by Redo" {
+  tab = open_tab("/")
+  for step in ["Edit", "Add a relay", "Undo"] { tab.click(step) }
+  expect tab.count(css("#details h2")) == 0 and tab.is_visible("Building")
+  before = tab.screen()
+  for key in ["delete", "r"] {
+    tab.press(key)
+    expect tab.screen() == before and tab.is_enabled("Redo")
+  }
+
+  tab.click("Redo")
+  expect tab.texts(css(".part.selected .balloon")) == ["21"]
+  expect tab.texts(css("#details h2")) == ["Part 21 · Relay"]
+}

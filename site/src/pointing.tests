@@ -135,6 +135,22 @@ test "a click or tap on bare paper lets go of the link" {
   expect screen.selected() is none
 }
 
+test "so does a click on a heading, on the key's hatched sample or on the title block" {
+  set_time_limit(2m)
+  screen = desktop.open("Test")
+  for at in [
+    Point { x: 540.0, y: 32.0 },
+    Point { x: 58.0, y: 762.0 },
+    Point { x: 880.0, y: 772.0 },
+  ] {
+    screen.press(Point { x: 213.0, y: 328.0 })
+    expect screen.selected() == "link-3-7"
+    screen.press(at)
+    expect screen.selected() is none and screen.tab.is_disabled("Undo")
+    expect screen.tab.texts(css(".note mark")) == ["Tracing Corridor (3)."]
+  }
+}
+
 test "the mouse lights up the link that a click would select, until it leaves" {
   drawn = buildings.long_round()
   tab = desktop.open("Test", drawn).tab

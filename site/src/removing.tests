@@ -105,3 +105,33 @@ test "for every part, the question counts just what going ahead takes, STALE and
     tab.click("Undo")
   }
 }
+
+test "a renaming in another tab leaves the question as it was, and calls off the removal" {
+  set_time_limit(2m)
+  tab = open_tab("/")
+  tab.click("Edit")
+  remove_part(tab, 3)
+  second = open_tab("/")
+  for step in ["Edit", part(3)] { second.click(step) }
+  second.type("Name", "Hall")
+  expect test_tabs.becomes_true(5s, () => tab.texts(css(".part.selected .name")) == ["Hall"])
+  expect question(tab) == "Corridor (3) will go, with its 4 results, including 2 failures."
+  tab.click("Go ahead")
+  expect question(tab) is none and kept(tab).parts.has(3)
+  expect tab.is_visible("Another tab has changed the sheet. Check it, and try again.")
+  tab.click("Remove part")
+  expect question(tab) == "Hall (3) will go, with its 4 results, including 2 failures."
+}
+
+test "so does a renaming that this tab hasn't heard of, which is a change to the drawing" {
+  tab = open_tab("/")
+  tab.click("Edit")
+  remove_part(tab, 3)
+  var theirs = sample.library()
+  theirs.rename(3, "Hall")
+  store_sheet(tab, theirs, is_heard: false)
+  tab.click("Go ahead")
+  expect question(tab) is none and kept(tab) == theirs
+  expect tab.is_visible("Another tab has changed the drawing. Check it, and try again.")
+  expect not tab.has_text(css(".toasts"), "Another tab has changed the sheet")
+}

@@ -81,3 +81,14 @@ test "a detector can still be chosen while the browser's storage is full" {
   tab.click("Test Lobby (2)")
   expect chosen_in(tab) == "2 Lobby"
 }
+
+test "the first detector stands in for one that's removed, until that's undone" {
+  tab = open_tab("/")
+  for step in ["Test Stair head (5)", "Edit"] { tab.click(step) }
+  remove_part(tab, 5)
+  expect question(tab) is none and not kept(tab).parts.has(5)
+  tab.click("Test")
+  expect chosen_in(tab) == "1 Kitchen"
+  tab.click("Undo")
+  expect chosen_in(tab) == "5 Stair head"
+}

@@ -58,3 +58,34 @@ test "if another tab has withdrawn it meanwhile, the next repair doesn't go in i
   tab.click("Go ahead")
   expect kept(tab) == theirs and tab.has_text(css(".toasts"), "Another tab has changed")
 }
+
+test "cancelling gives Withdraw the focus, and a mark in another tab calls off the withdrawal" {
+  set_time_limit(2m)
+  (tab, withdraw) = (open_tab("/"), "Withdraw repair 1, of Kitchen (1)")
+  repair_part(tab, 1)
+  tab.click(withdraw)
+  expect question(tab)
+    == "The repair of Kitchen (1) will go. "
+      + "Results will read as if it had never been recorded, and later marks will stay."
+  tab.click("Cancel")
+  expect tab.is_focused(withdraw)
+
+  tab.click(withdraw)
+  open_tab("/").click("Smoke fan (17) worked")
+  tab.click("Go ahead")
+  expect question(tab) is none and statuses(tab) == ["NOT PROVED"]
+  expect tab.is_visible("Another tab has changed the sheet. Check it, and try again.")
+}
+
+test "the question is about the row that she chose, even if this tab is behind" {
+  set_time_limit(2m)
+  tab = open_tab("/")
+  for number in [11, 9] { repair_part(tab, number) }
+  var theirs = kept(tab)
+  theirs.withdraw_repair(0)
+  store_sheet(tab, theirs, is_heard: false)
+  tab.click(withdraw_first)
+  expect question(tab) is some(asked) and asked.starts_with("The repair of Door relay (11) will go")
+  tab.click("Go ahead")
+  expect kept(tab) == theirs and tab.has_text(css(".toasts"), "Another tab has changed the sheet")
+}

@@ -38,3 +38,25 @@ test "the question counts the repairs too" {
   expect loss(drawn, :clear_results)
     == "Alder Street Library will lose its 4 results, of which 1 is stale, and 2 repairs."
 }
+
+test "the question has its commas in the right places, whatever it has to count" {
+  cases: List<(Bool, Bool, Text, Text)> = [
+    (false, false, "4 results", "20 parts and 4 results"),
+    (false, true, "4 results and 1 repair", "20 parts, 4 results and 1 repair"),
+    (true, false, "4 results, of which 1 is stale", "20 parts and 4 results, of which 1 is stale"),
+    (
+      true,
+      true,
+      "4 results, of which 1 is stale, and 1 repair",
+      "20 parts, 4 results, of which 1 is stale, and 1 repair",
+    ),
+  ]
+  for (has_stale, has_repair, cleared, discarded) in cases {
+    var drawn = sample.library()
+    drawn.building = "Baths, east"
+    if has_stale { drawn.disconnect(Link { from: 11, to: 18 }) }
+    if has_repair { drawn.record_repair(day, :part(1), "") }
+    expect loss(drawn, :clear_results) == "Baths, east will lose its {cleared}."
+    expect loss(drawn, :start_blank) == "Baths, east will go, with its {discarded}."
+  }
+}
