@@ -4,6 +4,7 @@ import widgets/toasts
 import widgets/tooltips
 import ./schedules { Matrix, PartsList, RepairsList }
 import ./sheet_menu { SheetMenu }
+import ./asking { QuestionDialog }
 import ./checklist { Checklist, DetectorPicker }
 import ./commands { Help }
 import ./discarding
@@ -13,12 +14,12 @@ import ./editor { Editor }
 import ./findings { Findings, NextTest }
 import ./job
 import ./recording { Recorder }
-import ./removing { RemoveQuestion }
 import ./sheet { Sheet }
-import ./withdrawing { WithdrawQuestion }
 
-// Any key or button that removes a part, now or later, has to go by the rule on consent.
+// Any key or button that removes a part or a repair, now or later, has to go by its rule on
+// consent.
 claim never uses Sheet.remove_part except [discarding.remove_part]
+claim never uses Sheet.withdraw_repair except [discarding.withdraw_repair]
 
 view Page() {
   <div class="manual" on.keydown={commands.press(event)}>
@@ -61,8 +62,7 @@ view Page() {
       if not job.log.repairs.is_empty() { <RepairsList/> }
     </main>
     <Recorder/>
-    <RemoveQuestion/>
-    <WithdrawQuestion/>
+    <QuestionDialog/>
     <toasts.ToastList/>
     <tooltips.Tooltips/>
   </div>

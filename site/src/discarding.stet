@@ -1,11 +1,22 @@
-// The commands that discard a sheet, a part, results or repairs, and when she has to agree first.
+// Discarding a sheet, its results, a part or a repair, and when she has to agree first. In each
+// rule, `agreed` is the sheet that she was asked about, once she has said to go ahead.
 import ./sample
 import ./sheet { Sheet }
+
+pub type Loss = sheet(Command) | part(number: Int) | repair(at: Int)
 
 pub type Command = clear_results | start_blank | start_example | open(Sheet)
 
 // It's `outdated` if the sheet has changed since she was asked.
 pub type Ending = done | needs_consent | outdated
+
+pub fn attempt(edit drawn: Sheet, loss: Loss, agreed: read Sheet?) -> Ending {
+  match loss {
+    :sheet(command) => carry_out(edit drawn, command, agreed)
+    :part(number) => remove_part(edit drawn, number, agreed)
+    :repair(at) => withdraw_repair(edit drawn, at, agreed)
+  }
+}
 
 // The sheet that the command leaves in the place of `drawn`.
 fn Command.leaves(self, take drawn: Sheet) -> Sheet {
@@ -20,7 +31,6 @@ fn Command.leaves(self, take drawn: Sheet) -> Sheet {
   }
 }
 
-// `agreed` is the sheet that she was asked about, once she has said to go ahead.
 pub fn carry_out(edit drawn: Sheet, command: Command, agreed: read Sheet?) -> Ending {
   claim if result is :done {
     drawn == command.leaves(old drawn)
@@ -80,6 +90,25 @@ pub fn remove_part(edit drawn: Sheet, number: Int, agreed: read Sheet?) -> Endin
   }
 
   drawn.remove_part(number)
+  :done
+}
+
+// A withdrawal always needs her consent. Only in the sheet that she was asked about is `at` sure to
+// be the place of the repair that she meant.
+pub fn withdraw_repair(edit drawn: Sheet, at: Int, agreed: read Sheet?) -> Ending {
+  require agreed != drawn or 0 <= at < drawn.log.repairs.size
+  spec before = old drawn
+  claim (result is :outdated) == (agreed is not none and agreed != before)
+  claim (result is :needs_consent) == (agreed is none)
+  claim if result is :done {
+    drawn.log.repairs == before.log.repairs[..at] + before.log.repairs[at + 1..]
+  } else {
+    identical(drawn, before)
+  }
+
+  told = agreed else return :needs_consent
+  if told != drawn { return :outdated }
+  drawn.withdraw_repair(at)
   :done
 }
 

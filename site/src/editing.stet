@@ -1,11 +1,11 @@
 // Whether the drawing is being tested or edited, and what's selected on it.
 import browser
 import widgets/toasts
+import ./asking
 import ./job
 import ./parts { Kind, Part }
 import ./paths { Link }
 import ./placing
-import ./removing
 import ./repairs { Subject }
 import ./wording
 
@@ -72,7 +72,7 @@ pub fn connect(wanted: Link) {
 
 pub fn remove_selected() {
   match @selection {
-    :part(number) => removing.attempt(number)
+    :part(number) => asking.attempt(:part(number))
     :link(selected) => job.disconnect(selected)
     :nothing => {}
   }

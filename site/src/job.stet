@@ -6,7 +6,7 @@ import extra/undo
 import widgets/toasts
 import ./copying { Offer }
 import ./diagnosis
-import ./discarding { Command, Ending }
+import ./discarding { Ending, Loss }
 import ./logbook { Check, Outcome }
 import ./results
 import ./sample
@@ -51,18 +51,25 @@ pub live lines = results.lines(@drawn)
 type Field = building | part(Int)
 var typing_in: Field? = none
 
-// Each change is one step for Undo. Returns false, and makes no step, if it changed nothing.
+// Returns false if the change was refused, or changed nothing.
 fn change(make_change: fn(edit Sheet), field: Field? = none) -> ignorable Bool {
-  // She meant it for the drawing that she could see, though another tab's results do no harm.
+  var next = draft() else return false
+  make_change(edit next)
+  adopt(next, field: field)
+}
+
+// A copy of the newest sheet, to make a change in. It's none if that change has to be refused.
+fn draft() -> Sheet? {
+  // She meant it for the drawing that she could see. Another tab's results and repairs do no harm.
   seen = copy @drawn
   catch_up()
-  if not @drawn.has_same_drawing(seen) {
-    toasts.show(wording.drawing_changed, kind: :warning)
-    return false
-  }
+  if @drawn.has_same_drawing(seen) { return @drawn }
+  toasts.show(wording.drawing_changed, kind: :warning)
+  none
+}
 
-  var next = copy @drawn
-  make_change(edit next)
+// Each change is one step for Undo. Returns false, and makes no step, if the draft has no change.
+fn adopt(take next: Sheet, field: Field? = none) -> ignorable Bool {
   if next == @drawn { return false }
   if field is none or field != @typing_in { @history.record(@drawn) }
   @typing_in = field
@@ -70,6 +77,8 @@ fn change(make_change: fn(edit Sheet), field: Field? = none) -> ignorable Bool {
   store()
   true
 }
+
+fn warn_of_other_tab() { toasts.show(wording.sheet_changed, kind: :warning) }
 
 fn stored() -> Sheet {
   @slot.value.to_sheet() else panic("the slot only takes what can be drawn")
@@ -107,10 +116,12 @@ pub fn step_forward() {
   if @history.redo(edit @drawn) { store() }
 }
 
-// Returns none if the change was refused before the command could be tried.
-pub fn discard(command: Command, agreed: read Sheet?) -> Ending? {
-  var ending: Ending? = none
-  change(it => ending = discarding.carry_out(edit it, command, agreed))
+// Returns none if it was refused before the rule on consent could be tried.
+pub fn discard(loss: Loss, agreed: read Sheet?) -> Ending? {
+  var next = try draft()
+  ending = discarding.attempt(edit next, loss, agreed)
+  adopt(next)
+  if ending is :outdated { warn_of_other_tab() }
   ending
 }
 
@@ -119,26 +130,13 @@ pub fn unmark(check: Check) { change(it => it.unmark(check)) }
 pub fn connect(link: Link) { change(it => _ = it.connect(link)) }
 pub fn disconnect(link: Link) { change(it => it.disconnect(link)) }
 
-// Returns none as `discard` does.
-pub fn fill_in(offer: Offer) -> Ending? {
-  var ending: Ending? = none
-  change(it => ending = if copying.fill_in(edit it, offer) { :done } else { :outdated })
-  ending
+// Returns whether the marks were made.
+pub fn fill_in(offer: Offer) -> Bool {
+  change(it => if not copying.fill_in(edit it, offer) { warn_of_other_tab() })
 }
 
 pub fn record_repair(day: Date, subject: Subject, note: Str) -> Bool {
   change(it => it.record_repair(day, subject, note))
-}
-
-// `agreed` is the sheet that she was asked about. Returns none as `discard` does.
-pub fn withdraw_repair(at: Int, agreed: Sheet) -> Ending? {
-  var ending: Ending? = none
-  change(it => {
-    ending = if it == agreed { :done } else { :outdated }
-    if ending == :done { it.withdraw_repair(at) }
-  })
-
-  ending
 }
 
 pub fn add_part(kind: Kind, cell: Cell) -> Bool {
@@ -146,13 +144,6 @@ pub fn add_part(kind: Kind, cell: Cell) -> Bool {
 }
 
 pub fn move_part(number: Int, cell: Cell) { change(it => it.move_part(number, cell)) }
-
-// Returns none as `discard` does.
-pub fn remove_part(number: Int, agreed: read Sheet?) -> Ending? {
-  var ending: Ending? = none
-  change(it => ending = discarding.remove_part(edit it, number, agreed))
-  ending
-}
 
 pub fn rename(number: Int, name: Str) {
   change(it => it.rename(number, name), field: :part(number))

@@ -3,7 +3,7 @@ import test_tabs { BrowserTab, css, open_tab }
 import ./buildings
 import ./parts { Part }
 import ./reading_back { checklist, kept, stamps }
-import ./steps { part, pick_from, run_command, store_sheet, store_text }
+import ./steps { part, pick_from, remove_part, run_command, store_sheet, store_text }
 
 with test_tabs
 
@@ -37,7 +37,7 @@ test "each kind of change is kept, and is just one step to undo and to redo" {
       5 => pick_from(tab, "Link to…", "11 Door relay")
       6 => tab.press_in("Spare (21)", "right")
       7 => tab.click("Unlink Door relay (11)")
-      8 => steps.remove_part(tab, 10)
+      8 => remove_part(tab, 10)
       9 => {
         run_command(tab, "Clear all results")
         tab.click("Go ahead")

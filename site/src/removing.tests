@@ -1,3 +1,4 @@
+// Removing a part on the page, and the question first if it has results of its own.
 import test_tabs { BrowserTab, css, open_tab }
 import ./buildings
 import ./logbook { Check }

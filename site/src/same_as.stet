@@ -11,9 +11,7 @@ pub view SameAsMenu(detector: Int) {
   live offers = copying.offers(job.lines, detector)
 
   fn pick(offer: Offer) {
-    ending = job.fill_in(offer)
-    if ending == :done { toasts.show(wording.filled_in(offer)) }
-    if ending == :outdated { toasts.show(wording.sheet_changed, kind: :warning) }
+    if job.fill_in(offer) { toasts.show(wording.filled_in(offer)) }
   }
 
   // A disabled button would drop the focus, and leave its menu open. So the key replaces it, which

@@ -2,6 +2,7 @@
 import fields
 import locale
 import extra/data_table
+import ./asking
 import ./job
 import ./labels { PartName, ReadingWord }
 import ./logbook { Check, Reading }
@@ -9,7 +10,6 @@ import ./parts { Part }
 import ./repairs { Repair }
 import ./tracing
 import ./verifying { Status }
-import ./withdrawing { WithdrawButton }
 import ./wording
 
 data Row { number: Int, name: Text, kind: Text, feeds: Text }
@@ -164,6 +164,18 @@ pub view RepairsList() {
       }
     </data_table.Table>
   </section>
+}
+
+// It asks at once, and doesn't attempt the loss, since in a newer sheet `at` could be another
+// repair.
+view WithdrawButton(at: Int, repair: Repair) {
+  <button
+    class="small"
+    aria-label="Withdraw repair {at + 1}, of {wording.repaired(repair)}"
+    on.click={asking.ask(:repair(at))}
+  >
+    "Withdraw"
+  </button>
 }
 
 view Failures(repair: Repair) {

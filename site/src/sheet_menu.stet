@@ -1,10 +1,11 @@
-// Commands for the sheet as a whole. Undo doesn't outlast the tab, so those that discard ask first.
+// Commands for the sheet as a whole. Those that discard it go by way of asking.stet.
 import browser
 import icons { Icon }
 import uploads
 import widgets/dialog
 import widgets/menus
 import widgets/toasts
+import ./asking
 import ./discarding { Command }
 import ./editing
 import ./job
@@ -12,13 +13,8 @@ import ./sample
 import ./saved
 import ./sheet { Sheet }
 import ./tracing
-import ./wording
-
-// It keeps the sheet as it was when she was asked, so another tab can't change what she agrees to.
-data Question { command: Command, about: Sheet }
 
 var is_opening = false
-var question: Question? = none
 
 action open_file(file: File) {
   restart if running
@@ -36,24 +32,18 @@ fn cancel_opening() {
   @is_opening = false
 }
 
-fn save_file() {
+pub fn save_file() {
   Files.download(File([saved.write(job.drawn)], "cause-and-effect.json"))
 }
 
-fn attempt(command: Command, agreed: read Sheet? = none) {
-  @question = none
-  before = copy job.drawn
-  ending = job.discard(command, agreed) else return
-  match ending {
-    :needs_consent => @question = Question { command, about: job.drawn }
-    :outdated => toasts.show(wording.sheet_changed, kind: :warning)
-    :done => {
-      if command is :clear_results { return }
-      if job.drawn != before { toasts.show("Undo brings back the sheet that you had.") }
-      editing.switch_to(if command is :start_blank { :drawing } else { :testing })
-      if command is :start_example { tracing.choose(sample.corridor) }
-    }
-  }
+fn attempt(command: Command) { asking.attempt(:sheet(command)) }
+
+// Once a command has been carried out, this sets the page up for the sheet that it left.
+pub fn follow_up(command: Command, before: Sheet) {
+  if command is :clear_results { return }
+  if job.drawn != before { toasts.show("Undo brings back the sheet that you had.") }
+  editing.switch_to(if command is :start_blank { :drawing } else { :testing })
+  if command is :start_example { tracing.choose(sample.corridor) }
 }
 
 pub view SheetMenu() {
@@ -85,21 +75,4 @@ pub view SheetMenu() {
       <footer><button on.click={cancel_opening()}>"Cancel"</button></footer>
     </dialog.Dialog>
   }
-  if @question is some(asked) { <Ask asked={asked}/> }
-}
-
-view Ask(asked: Question) {
-  title = wording.question(asked.command)
-
-  <dialog.AlertDialog aria-label={title} aria-describedby="loss" on.close={@question = none}>
-    <h2>{title}</h2>
-    <p id="loss">{wording.loss(asked.about, asked.command)}</p>
-    <footer>
-      <button autofocus on.click={@question = none}>"Cancel"</button>
-      <button on.click={save_file()}>"Save to a file"</button>
-      <button class="danger" on.click={attempt(asked.command, agreed: asked.about)}>
-        "Go ahead"
-      </button>
-    </footer>
-  </dialog.AlertDialog>
 }

@@ -1,3 +1,4 @@
+// Withdrawing a repair on the page, and the question that always comes first.
 import test_tabs { css, open_tab }
 import ./reading_back { checklist, kept, links_drawn, question, repairs_listed, stamps, statuses }
 import ./steps { part, pick_from, repair_part, store_sheet }

@@ -1,7 +1,7 @@
 // The sentences that the page says about a sheet.
 import ./advice { Lead, Suggestion }
 import ./copying { Offer }
-import ./discarding { Command }
+import ./discarding { Command, Loss }
 import ./logbook { Check }
 import ./paths { Link }
 import ./repairs { Repair, Subject }
@@ -117,7 +117,25 @@ fn part_beside(route: [Link], chosen: Subject) -> Int? {
   route.map(link => link.to).first_where(part => not before.has(part) and not after.has(part))
 }
 
-pub fn withdrawal(repair: Repair) -> Text {
+pub table question(lost: Loss) -> Str {
+  :sheet(:clear_results) => "Clear all results?"
+  :sheet(:start_blank)   => "Start a blank sheet?"
+  :sheet(:start_example) => "Start from the example?"
+  :sheet(:open(_))       => "Open this file?"
+  :part(_)               => "Remove this part?"
+  :repair(_)             => "Withdraw this repair?"
+}
+
+// What will go, if she goes ahead.
+pub fn loss(drawn: Sheet, lost: Loss) -> Text {
+  match lost {
+    :sheet(command) => discarded(drawn, command)
+    :part(number) => removal(drawn, number)
+    :repair(at) => withdrawal(drawn.log.repairs[at])
+  }
+}
+
+fn withdrawal(repair: Repair) -> Text {
   count = repair.touched.count((_, outcome) => outcome is :failed)
   record = if count == 0 {
     ""
@@ -129,20 +147,13 @@ pub fn withdrawal(repair: Repair) -> Text {
     + "Results will read as if it had never been recorded, and later marks will stay."
 }
 
-pub fn removal(drawn: Sheet, number: Int) -> Text {
+fn removal(drawn: Sheet, number: Int) -> Text {
   lost = discarding.results_of(drawn, number)
   "{drawn.label(number)} will go, with its {lost.results.with_noun("result", "results")}, "
     + "including {lost.failures.with_noun("failure", "failures")}."
 }
 
-pub table question(command: Command) -> Str {
-  :clear_results => "Clear all results?"
-  :start_blank   => "Start a blank sheet?"
-  :start_example => "Start from the example?"
-  :open(_)       => "Open this file?"
-}
-
-pub fn loss(drawn: Sheet, command: Command) -> Text {
+fn discarded(drawn: Sheet, command: Command) -> Text {
   building = if drawn.building.is_blank() { "This unnamed building" } else { drawn.building }
   stale = drawn.log.observations.count((check, _) => drawn.reading(check) is :stale)
   var results = drawn.log.observations.size.with_noun("result", "results")

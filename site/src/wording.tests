@@ -24,18 +24,18 @@ test "the question says what will go, even from a building with no name" {
   drawn.building = ""
   for number in [15, 16] { drawn.remove_part(number) }
   drawn.disconnect(Link { from: 11, to: 18 })
-  expect loss(drawn, :start_example)
+  expect loss(drawn, :sheet(:start_example))
     == "This unnamed building will go, with its 18 parts and 2 results, of which 1 is stale."
 }
 
 test "the question counts the repairs too" {
   var drawn = sample.library()
   drawn.record_repair(day, :part(11), "")
-  expect loss(drawn, :start_blank)
+  expect loss(drawn, :sheet(:start_blank))
     == "Alder Street Library will go, with its 20 parts, 4 results and 1 repair."
   drawn.record_repair(day, :part(1), "")
   drawn.disconnect(Link { from: 11, to: 18 })
-  expect loss(drawn, :clear_results)
+  expect loss(drawn, :sheet(:clear_results))
     == "Alder Street Library will lose its 4 results, of which 1 is stale, and 2 repairs."
 }
 
@@ -56,7 +56,7 @@ test "the question has its commas in the right places, whatever it has to count"
     drawn.building = "Baths, east"
     if has_stale { drawn.disconnect(Link { from: 11, to: 18 }) }
     if has_repair { drawn.record_repair(day, :part(1), "") }
-    expect loss(drawn, :clear_results) == "Baths, east will lose its {cleared}."
-    expect loss(drawn, :start_blank) == "Baths, east will go, with its {discarded}."
+    expect loss(drawn, :sheet(:clear_results)) == "Baths, east will lose its {cleared}."
+    expect loss(drawn, :sheet(:start_blank)) == "Baths, east will go, with its {discarded}."
   }
 }

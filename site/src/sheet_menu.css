@@ -1,1 +1,0 @@
-#loss { overflow-wrap: anywhere }
