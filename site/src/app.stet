@@ -84,10 +84,10 @@ view SidePanel() {
     </tabs.Tabs>
     <tabs.Panel id="mode">
       <div class="work">
-        if editing.is_on { <Editor/> } else { <DetectorPicker/> <Checklist/> }
+        if editing.mode is :editing { <Editor/> } else { <DetectorPicker/> <Checklist/> }
       </div>
       <Findings/>
-      if not editing.is_on { <NextTest/> }
+      if editing.mode is :testing { <NextTest/> }
     </tabs.Panel>
   </aside>
 }

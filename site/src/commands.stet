@@ -7,6 +7,7 @@ import ./dragging
 import ./editing
 import ./job
 import ./recording
+import ./selection
 
 type Action = undo | redo | switch_mode | repair | remove | cancel | help
 
@@ -33,10 +34,10 @@ pub fn press(event: KeyEvent) {
   match pressed {
     :undo => job.step_back()
     :redo => job.step_forward()
-    :switch_mode => editing.switch_to(if editing.is_on { :testing } else { :drawing })
-    :repair => if editing.subject is some(subject) { recording.begin(subject) }
-    :remove => if editing.is_on { editing.remove_selected() }
-    :cancel => editing.select(:nothing)
+    :switch_mode => editing.switch_to(if editing.mode is :editing { :testing } else { :editing })
+    :repair => if selection.subject is some(subject) { recording.begin(subject) }
+    :remove => if editing.mode is :editing { editing.remove_selected() }
+    :cancel => selection.clear()
     :help => @shows_help = true
   }
 

@@ -7,6 +7,7 @@ import ./layout { Point }
 import ./parts { Cell }
 import ./paths { Link }
 import ./pointing { point_under }
+import ./selection
 import ./symbols { Symbol }
 
 pub type Purpose = move | link
@@ -37,7 +38,7 @@ task cancel_on_leaving {
 }
 
 pub fn grab(purpose: Purpose, part: Int, event: PointerEvent) {
-  if not editing.is_on or event.button != 0 { return }
+  if editing.mode is :testing or event.button != 0 { return }
 
   // The frame would otherwise pan the drawing.
   event.stop_propagation()
@@ -47,7 +48,7 @@ pub fn grab(purpose: Purpose, part: Int, event: PointerEvent) {
 // Under Edit, a finger on a part or a ⊕ is the page's, and any other is left to the browser. That
 // would scroll, or follow a tap with a click on whatever had shifted under the finger by then.
 pub fn keep_finger(event: BasicEvent) {
-  if editing.is_on { event.prevent_default() }
+  if editing.mode is :editing { event.prevent_default() }
 }
 
 pub fn follow(event: PointerEvent) {
@@ -61,7 +62,9 @@ pub fn release(event: PointerEvent) {
   held = copy (@drag else return)
   if held.press.id != event.id { return }
   cancel()
-  editing.pick(if link_past_ring(held) is some(link) { :link(link) } else { :part(held.part) })
+  selection.select_and_focus(
+    if link_past_ring(held) is some(link) { :link(link) } else { :part(held.part) }
+  )
   cell = target(held) else return
   match held.purpose {
     :move => job.move_part(held.part, cell)

@@ -22,7 +22,7 @@ pub view Drawing() {
           on.pointermove={dragging.follow(event)}
           on.pointerup={dragging.release(event)}
           on.pointercancel={dragging.cancel()}
-          class.editing={editing.is_on}
+          class.editing={editing.mode is :editing}
           role="group"
           aria-label="Parts and links"
         >

@@ -1,55 +1,25 @@
-// Whether the drawing is being tested or edited, and what's selected on it.
+// Whether the drawing is being tested or edited, and the edits that take more than a change to the
+// sheet.
 import browser
 import widgets/toasts
 import ./asking
 import ./job
-import ./parts { Kind, Part }
+import ./parts { Kind }
 import ./paths { Link }
 import ./placing
-import ./repairs { Subject }
+import ./selection
 import ./wording
 
 pub table Mode | title: Str {
   testing      | "Test"
-  drawing      | "Edit"
+  editing      | "Edit"
 }
-
-pub type Selection = nothing | part(Int) | link(Link)
 
 pub var mode = Mode.testing
-var selection = Selection.nothing
-
-pub live is_on = @mode is :drawing
-
-// An Undo can take away what's selected, so these look it up afresh.
-pub live part: Part? = if @selection is :part(number) { job.drawn.parts.get(number) } else { none }
-pub live link: Link? = job.links.first_where(it => @selection == :link(it))
-
-pub live subject: Subject? = if @link is some(link) {
-  :link(link)
-} else {
-  @part.map(it => Subject.part(it.number))
-}
 
 pub fn switch_to(next: Mode) {
   @mode = next
-  select(:nothing)
-}
-
-pub fn select(next: Selection) { @selection = next }
-
-// Selects what a pointer chose. It takes the focus too, so that the keys go on from there.
-pub fn pick(next: Selection) {
-  select(next)
-  selector = match next {
-    :part(number) => "#part-{number} .body"
-    :link(picked) => "#link-{picked.from}-{picked.to}"
-    :nothing => return
-  }
-
-  if document.query_selector(selector) is some(drawn) {
-    drawn.focus(focus_visible: false, prevent_scroll: true)
-  }
+  selection.clear()
 }
 
 pub fn add(kind: Kind) {
@@ -58,7 +28,7 @@ pub fn add(kind: Kind) {
 
   number = job.drawn.next_number
   if not job.add_part(kind, cell) { return }
-  select(:part(number))
+  selection.select(:part(number))
   Window.scroll_into_view("part-{number}")
 }
 
@@ -71,9 +41,9 @@ pub fn connect(wanted: Link) {
 }
 
 pub fn remove_selected() {
-  match @selection {
+  selected = selection.remembered else return
+  match selected {
     :part(number) => asking.attempt(:part(number))
-    :link(selected) => job.disconnect(selected)
-    :nothing => {}
+    :link(link) => job.disconnect(link)
   }
 }

@@ -7,6 +7,7 @@ import ./labels { PartName }
 import ./parts { Kind, Part }
 import ./paths { Link }
 import ./recording { RepairButton }
+import ./selection
 import ./symbols { Symbol }
 
 pub view Editor() {
@@ -22,7 +23,7 @@ pub view Editor() {
     </div>
   </section>
   <section class="step" id="details" tabindex="-1">
-    if editing.part is some(part) {
+    if selection.part is some(part) {
       <PartDetails part={part} key={part.number}/>
     } else {
       <NameField label="Building" name={job.drawn.building} on.rename={job.rename_building(value)}/>

@@ -2,10 +2,10 @@
 import icons { Icon }
 import ./advice { Suggestion }
 import ./clashes
-import ./editing
 import ./job
 import ./labels { PartName }
 import ./recording { RepairButton }
+import ./selection
 import ./tracing
 import ./wording
 
@@ -44,8 +44,8 @@ pub view Findings() {
           <li class.likely={lead.explains == @failures.size}>
             <button
               class="plain lead"
-              aria-pressed={editing.link == lead.link}
-              on.click={editing.select(:link(lead.link))}
+              aria-pressed={selection.link == lead.link}
+              on.click={selection.select(:link(lead.link))}
             >
               <PartName number={lead.link.from}/>" → "<PartName number={lead.link.to}/>
             </button>

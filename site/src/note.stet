@@ -5,19 +5,20 @@ import ./evidence
 import ./job
 import ./paths { Link }
 import ./recording { RepairButton }
+import ./selection
 import ./tracing
 
 pub view Note() {
   <div class="note" role="status">
-    if editing.link is some(link) {
+    if selection.link is some(link) {
       <LinkNote link={link}/>
     } else if job.drawn.parts.is_empty() {
       <p>"The sheet is blank. Under Edit, add a detector and something for it to operate."</p>
-    } else if editing.is_on {
+    } else if editing.mode is :editing {
       <p>
         "Drag from a ⊕ to another part to link them. Drag a part to move it. Select a link to remove it."
       </p>
-    } else if editing.part is some(part) {
+    } else if selection.part is some(part) {
       <PartNote number={part.number}/>
     } else if tracing.detector is some(detector) {
       <p>
@@ -49,7 +50,7 @@ view LinkNote(link: Link) {
     " {evidence.explain(job.drawn, link, standing)}"
   </p>
   <RepairButton subject={:link(link)}/>
-  if editing.is_on {
+  if editing.mode is :editing {
     <button class="small" on.click={editing.remove_selected()}>
       <Icon name={icons.unlink}/>"Remove link"
     </button>

@@ -5,6 +5,7 @@ import ./findings
 import ./job
 import ./layout
 import ./parts { Cell, Kind, Part }
+import ./selection
 import ./stamp { FailedElsewhere, Stamp, TickBoxes }
 import ./symbols { Symbol }
 import ./tracing
@@ -23,14 +24,14 @@ pub view PartView(part: Part) {
   )
 
   fn activate() {
-    if not editing.is_on and part.kind is :detector { tracing.choose(part.number) }
-    editing.select(:part(part.number))
+    if editing.mode is :testing and part.kind is :detector { tracing.choose(part.number) }
+    selection.select(:part(part.number))
   }
 
   <g
     id="part-{part.number}"
     class="part"
-    class.selected={editing.part?.number == part.number}
+    class.selected={selection.part?.number == part.number}
     class.traced={@is_traced}
     data-part={part.number}
     transform="translate({@at.x} {@at.y})"
@@ -55,13 +56,13 @@ pub view PartView(part: Part) {
       </g>
       if @has_operated { <g class="paper-only"><Symbol kind={part.kind}/></g> }
       <Balloon number={part.number}/>
-      if not editing.is_on and findings.suggestion?.detector == part.number { <NextFlag/> }
+      if editing.mode is :testing and findings.suggestion?.detector == part.number { <NextFlag/> }
       <text class="name" y="46">{layout.clipped(part.name, 20)}</text>
     </g>
     if part.kind.role is :effect {
       <g class.paper-only={@line is not none}><Stamp reading={@overall} y={0}/></g>
     }
-    if editing.is_on and part.kind.sends() { <LinkHandle number={part.number}/> }
+    if editing.mode is :editing and part.kind.sends() { <LinkHandle number={part.number}/> }
     if @line is some(line) {
       <g class="screen-only">
         <Stamp reading={line.reading} y={-16}/>
@@ -73,7 +74,7 @@ pub view PartView(part: Part) {
 }
 
 fn nudge(part: Part, event: KeyEvent) {
-  if not editing.is_on { return }
+  if editing.mode is :testing { return }
   (across, down) = match event.key {
     "ArrowLeft" => (-1, 0)
     "ArrowRight" => (1, 0)
@@ -84,7 +85,7 @@ fn nudge(part: Part, event: KeyEvent) {
 
   event.prevent_default()
   event.stop_propagation()
-  editing.select(:part(part.number))
+  selection.select(:part(part.number))
   job.move_part(part.number, Cell { column: part.cell.column + across, row: part.cell.row + down })
 }
 

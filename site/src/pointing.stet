@@ -1,10 +1,10 @@
 // Which link a pointer is at. Crowded links overlap, and the browser would give a click to the one
 // that's drawn last, so this goes by the distance to each line.
 import page
-import ./editing
 import ./job
 import ./layout { Point }
 import ./paths { Link }
+import ./selection
 import ./wires
 
 // A link can be picked from this far on the paper, or this many pixels if that's further.
@@ -46,5 +46,5 @@ pub fn press(event: PointerEvent) { @near_press = links_near(event) }
 pub fn click(target: Link? = none) {
   near = replace(edit @near_press, [])
   picked = if target is some(link) and not near.has(link) { target } else { near.first() }
-  editing.pick(if picked is some(link) { :link(link) } else { :nothing })
+  if picked is some(link) { selection.select_and_focus(:link(link)) } else { selection.clear() }
 }

@@ -3,6 +3,7 @@ import time { Date }
 import ./logbook { Check, Outcome }
 import ./paths { Link, touches }
 
+// A part or a link: what a repair is of, and what she can select on the drawing.
 pub type Subject = part(Int) | link(Link)
 
 pub data Repair {

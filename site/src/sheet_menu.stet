@@ -42,7 +42,7 @@ fn attempt(command: Command) { asking.attempt(:sheet(command)) }
 pub fn follow_up(command: Command, before: Sheet) {
   if command is :clear_results { return }
   if job.drawn != before { toasts.show("Undo brings back the sheet that you had.") }
-  editing.switch_to(if command is :start_blank { :drawing } else { :testing })
+  editing.switch_to(if command is :start_blank { :editing } else { :testing })
   if command is :start_example { tracing.choose(sample.corridor) }
 }
 

@@ -5,6 +5,7 @@ import ./job
 import ./parts { Part }
 import ./routes
 import ./sample
+import ./selection
 
 // It's this tab's alone, and no part of the sheet. The page's notice about saving is for the sheet.
 live chosen = storage.slot("detector", sample.corridor, area: :session, shows_notice: false)
@@ -15,7 +16,7 @@ pub live detector: Part? = @detectors.min_by(part => (part.number != @chosen.val
 
 pub live lines = job.lines.filter(line => line.check.detector == @detector?.number)
 
-pub live reached = if not editing.is_on and @detector is some(detector) {
+pub live reached = if editing.mode is :testing and @detector is some(detector) {
   routes.downstream(job.links, detector.number)
 } else {
   Set<Int>()
@@ -23,5 +24,5 @@ pub live reached = if not editing.is_on and @detector is some(detector) {
 
 pub fn choose(number: Int) {
   @chosen.set(number)
-  editing.select(:nothing)
+  selection.clear()
 }

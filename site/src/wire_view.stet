@@ -1,21 +1,21 @@
 // One link on the drawing, and the key to how links are drawn.
 import ./diagnosis { Standing }
-import ./editing
 import ./job
 import ./paths { Link }
 import ./pointing
+import ./selection
 import ./tracing
 import ./wires { Wire }
 
 // The links are one stop for Tab, and the arrow keys go round them in this order.
 live in_order = job.links.sorted_by(link => (link.from, link.to))
-live tab_stop: Link? = if editing.link is none { @in_order.first() } else { editing.link }
+live tab_stop: Link? = if selection.link is none { @in_order.first() } else { selection.link }
 
 pub view WireView(wire: Wire) {
   <g
     id="link-{wire.link.from}-{wire.link.to}"
     class="wire"
-    class.selected={editing.link == wire.link}
+    class.selected={selection.link == wire.link}
     class.hovered={pointing.hovered == wire.link}
     data-link="{wire.link.from}-{wire.link.to}"
     role="button"
@@ -26,8 +26,8 @@ pub view WireView(wire: Wire) {
       pointing.click(target: wire.link)
     }
     on.keydown={step_from(wire.link, event)}
-    on.keydown.enter={editing.select(:link(wire.link))}
-    on.keydown.space.prevent={editing.select(:link(wire.link))}
+    on.keydown.enter={selection.select(:link(wire.link))}
+    on.keydown.space.prevent={selection.select(:link(wire.link))}
   >
     <path class="reach" d={wire.path()}/>
     <Stroke path={wire.path()} standing={job.found.standing(wire.link)}/>
@@ -45,7 +45,7 @@ fn step_from(link: Link, event: KeyEvent) {
   event.stop_propagation()
   at = @in_order.find(link) else panic("a link that's drawn is on the sheet")
   next = @in_order[(at + step).floor_mod(@in_order.size)]
-  editing.select(:link(next))
+  selection.select(:link(next))
   Window.focus("link-{next.from}-{next.to}")
 }
 
