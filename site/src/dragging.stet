@@ -1,6 +1,7 @@
-// Dragging a part to another cell, or a new link out of one. Nothing changes until the pointer is
-// let go, so a drag that's interrupted leaves nothing behind. That includes the selection, since a
-// new one can resize the note and shift the drawing under the pointer.
+// Each press on a part or a ⊕ under Edit: a click, or a drag that moves the part or links it.
+// Nothing changes until the pointer is let go, so a drag that's interrupted leaves nothing behind.
+// That includes the selection, since a new one can resize the note and shift the drawing under the
+// pointer.
 import ./editing
 import ./job
 import ./layout { Point }
@@ -18,9 +19,6 @@ data Drag { purpose: Purpose, part: Int, press: PointerEvent, at: Point? = none 
 // A press that wanders no more than this many pixels on the screen is still a click.
 const mouse_slack = 8.0
 const finger_slack = 15.0
-
-// This far along from a terminal is just clear of its ⊕.
-const past_ring = 14.0
 
 fn Drag.is_click(self, now: PointerEvent) -> Bool {
   slack = if now.touch or now.pen { finger_slack } else { mouse_slack }
@@ -77,8 +75,8 @@ pub fn cancel() { @drag = none }
 // A ⊕ can be dragged from well outside its ring, but a click out there is for the link that shows.
 fn link_past_ring(held: Drag) -> Link? {
   if held.purpose is :move or held.at is not none { return none }
-  outlet = layout.outlet((try job.drawn.parts.get(held.part)).cell)
-  if (try point_under(held.press)).x <= outlet.x + past_ring { return none }
+  part = try job.drawn.parts.get(held.part)
+  if not layout.is_past_ring(try point_under(held.press), part.cell) { return none }
   pointing.links_near(held.press).first()
 }
 
@@ -102,8 +100,8 @@ pub view Ghost() {
 
   <g class="dragged">
     if target(held) is some(cell) {
-      at = layout.center(cell)
-      <rect class="target" x={at.x - 70.0} y={at.y - 52.0} width="140" height="106" rx="4"/>
+      (at, half) = (layout.center(cell), layout.part_half_width)
+      <rect class="target" x={at.x - half} y={at.y - 52.0} width={2.0 * half} height="106" rx="4"/>
     }
     if held.purpose is :move {
       <g transform="translate({pointer.x} {pointer.y})"><Symbol kind={part.kind}/></g>

@@ -170,7 +170,7 @@ test "any press that barely moves selects the part that it began on, and changes
       across: distance * angle.cos(),
       down: distance * angle.sin(),
     )
-    expect screen.selected() == "part-{number}"
+    expect screen.selected() == "part-{number}" and screen.tab.is_focused(drawn.label(number))
     expect screen.tab.is_disabled("Undo")
   }
 }

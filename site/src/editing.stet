@@ -3,6 +3,7 @@
 import browser
 import widgets/toasts
 import ./asking
+import ./elements
 import ./job
 import ./parts { Kind }
 import ./paths { Link }
@@ -29,7 +30,7 @@ pub fn add(kind: Kind) {
   number = job.drawn.next_number
   if not job.add_part(kind, cell) { return }
   selection.select(:part(number))
-  Window.scroll_into_view("part-{number}")
+  Window.scroll_into_view(elements.id_of(:part(number)))
 }
 
 pub fn connect(wanted: Link) {

@@ -13,6 +13,13 @@ pub const margin = 12.0
 // Wires end this far to each side of a part's center.
 pub const terminal = 40.0
 
+// A part takes up this much of its cell to each side of its center. The rest is for the wires.
+pub const part_half_width = 70.0
+
+// The ring of a ⊕ has its center this far to the right of its part's.
+pub const ring_offset = terminal + 2.0
+pub const ring_radius = 10.0
+
 const first_center = Point { x: 104.0, y: 108.0 }
 const least_rows = 6
 
@@ -33,7 +40,14 @@ pub fn cell_at(point: Point, rows: Int) -> Cell? {
 }
 
 // Whether a point in the cell is over its part, and not in the channels to each side.
-pub fn is_on_part(point: Point, cell: Cell) -> Bool { (point.x - center(cell).x).abs() <= 70.0 }
+pub fn is_on_part(point: Point, cell: Cell) -> Bool {
+  (point.x - center(cell).x).abs() <= part_half_width
+}
+
+// Whether a point is to the right of the ⊕ of the part in this cell, and just clear of its ring.
+pub fn is_past_ring(point: Point, cell: Cell) -> Bool {
+  point.x > center(cell).x + ring_offset + ring_radius + 2.0
+}
 
 pub fn row_count(drawn: Sheet) -> Int {
   max(least_rows, drawn.parts.map((_, part) => part.cell.row + 1).max() else 0)

@@ -1,6 +1,7 @@
-// One part on the drawing.
+// One part on the drawing. drawing.stet says what each press on it does.
 import ./dragging
 import ./editing
+import ./elements
 import ./findings
 import ./job
 import ./layout
@@ -23,19 +24,22 @@ pub view PartView(part: Part) {
     check => check.equipment == part.number and check.detector != tracing.detector?.number
   )
 
-  fn activate() {
+  // Under Edit it only selects, as dragging.stet has already done if this is a pointer's click.
+  fn select_and_trace() {
     if editing.mode is :testing and part.kind is :detector { tracing.choose(part.number) }
     selection.select(:part(part.number))
   }
 
   <g
-    id="part-{part.number}"
+    id={elements.id_of(:part(part.number))}
     class="part"
     class.selected={selection.part?.number == part.number}
     class.traced={@is_traced}
     data-part={part.number}
     transform="translate({@at.x} {@at.y})"
   >
+    // The empty on.pointermove makes it keep hold of the pointer, whose moves then bubble up to the
+    // drawing even from outside it.
     <g
       class="body"
       role="button"
@@ -44,10 +48,10 @@ pub view PartView(part: Part) {
       on.pointerdown={dragging.grab(:move, part.number, event)}
       on.touchstart={dragging.keep_finger(event)}
       on.pointermove={}
-      on.click={activate()}
+      on.click={select_and_trace()}
       on.keydown={nudge(part, event)}
-      on.keydown.enter={activate()}
-      on.keydown.space.prevent={activate()}
+      on.keydown.enter={select_and_trace()}
+      on.keydown.space.prevent={select_and_trace()}
     >
       <circle class="halo" cy="-3" r="37"/>
       <Terminals kind={part.kind}/>
@@ -89,18 +93,18 @@ fn nudge(part: Part, event: KeyEvent) {
   job.move_part(part.number, Cell { column: part.cell.column + across, row: part.cell.row + down })
 }
 
-// The empty handler makes it keep hold of the pointer, whose moves then bubble up to the drawing.
+// The ⊕ that a link is dragged from. Its empty handler keeps hold of the pointer, as above.
 view LinkHandle(number: Int) {
   <g
     class="handle"
-    transform="translate({layout.terminal + 2.0} 0)"
+    transform="translate({layout.ring_offset} 0)"
     aria-hidden="true"
     on.pointerdown={dragging.grab(:link, number, event)}
     on.touchstart={dragging.keep_finger(event)}
     on.pointermove={}
   >
     <circle class="reach" cx="8" r="22"/>
-    <circle class="ring" r="10"/>
+    <circle class="ring" r={layout.ring_radius}/>
     <path d="M-5 0 h10 M0 -5 v10"/>
   </g>
 }

@@ -7,7 +7,7 @@ import ./paths { Link }
 import ./selection
 import ./wires
 
-// A link can be picked from this far on the paper, or this many pixels if that's further.
+// A link can be chosen from this far on the paper, or this many pixels if that's further.
 const reach_on_paper = 13.0
 const reach_on_screen = 8.0
 
@@ -39,12 +39,13 @@ pub fn hover(event: PointerEvent) {
 
 pub fn leave() { @hovered = none }
 
-pub fn press(event: PointerEvent) { @near_press = links_near(event) }
+pub fn note_press(event: PointerEvent) { @near_press = links_near(event) }
 
+// Selects the link that was nearest to the press, or clears the selection if none was near.
 // `target` is the link that the browser gave the click to. If the press was nowhere near that, the
 // click came from a screen reader, which means that very link.
-pub fn click(target: Link? = none) {
+pub fn select_nearest(target: Link? = none) {
   near = replace(edit @near_press, [])
-  picked = if target is some(link) and not near.has(link) { target } else { near.first() }
-  if picked is some(link) { selection.select_and_focus(:link(link)) } else { selection.clear() }
+  chosen = if target is some(link) and not near.has(link) { target } else { near.first() }
+  if chosen is some(link) { selection.select_and_focus(:link(link)) } else { selection.clear() }
 }

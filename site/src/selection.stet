@@ -1,5 +1,5 @@
 // The part or link that's selected on the drawing, under Test or Edit.
-import browser
+import ./elements
 import ./job
 import ./parts { Part }
 import ./paths { Link }
@@ -15,15 +15,8 @@ pub live link: Link? = if @subject is some(:link(it)) { it } else { none }
 pub fn select(next: Subject) { @remembered = next }
 pub fn clear() { @remembered = none }
 
-// For what a pointer chose. It takes the focus too, so that the keys go on from there.
+// The browser may have focused something else for the press, and the keys should go on from here.
 pub fn select_and_focus(next: Subject) {
   select(next)
-  selector = match next {
-    :part(number) => "#part-{number} .body"
-    :link(picked) => "#link-{picked.from}-{picked.to}"
-  }
-
-  if document.query_selector(selector) is some(drawn) {
-    drawn.focus(focus_visible: false, prevent_scroll: true)
-  }
+  elements.focus_quietly(next)
 }

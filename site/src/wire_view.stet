@@ -1,5 +1,7 @@
-// One link on the drawing, and the key to how links are drawn.
+// One link on the drawing, the trace, and the key to how links are drawn. pointing.stet decides
+// which link a click is for.
 import ./diagnosis { Standing }
+import ./elements
 import ./job
 import ./paths { Link }
 import ./pointing
@@ -13,7 +15,7 @@ live tab_stop: Link? = if selection.link is none { @in_order.first() } else { se
 
 pub view WireView(wire: Wire) {
   <g
-    id="link-{wire.link.from}-{wire.link.to}"
+    id={elements.id_of(:link(wire.link))}
     class="wire"
     class.selected={selection.link == wire.link}
     class.hovered={pointing.hovered == wire.link}
@@ -23,7 +25,7 @@ pub view WireView(wire: Wire) {
     aria-label="Link from {wire.link.from} to {wire.link.to}"
     on.click={
       event.stop_propagation()
-      pointing.click(target: wire.link)
+      pointing.select_nearest(target: wire.link)
     }
     on.keydown={step_from(wire.link, event)}
     on.keydown.enter={selection.select(:link(wire.link))}
@@ -46,7 +48,7 @@ fn step_from(link: Link, event: KeyEvent) {
   at = @in_order.find(link) else panic("a link that's drawn is on the sheet")
   next = @in_order[(at + step).floor_mod(@in_order.size)]
   selection.select(:link(next))
-  Window.focus("link-{next.from}-{next.to}")
+  Window.focus(elements.id_of(:link(next)))
 }
 
 // A highlighter runs along everything that the chosen detector feeds, from left to right.
