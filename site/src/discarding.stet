@@ -116,8 +116,6 @@ pub data Tally { results: Int, failures: Int }
 
 // A part's own results, however they read now.
 pub fn results_of(drawn: Sheet, number: Int) -> Tally {
-  own = drawn.log.observations.filter(
-    (check, _) => check.detector == number or check.equipment == number
-  )
+  own = drawn.log.observations.filter((check, _) => check.has_end(number))
   Tally { results: own.size, failures: own.count((_, seen) => seen.outcome is :failed) }
 }

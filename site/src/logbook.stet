@@ -10,6 +10,9 @@ import ./routes
 // One thing to check: that tripping this detector operates this piece of equipment.
 pub data Check { detector: Int, equipment: Int }
 
+// A part's own results are those of the checks that it's an end of.
+pub fn Check.has_end(self, number: Int) -> Bool { @detector == number or @equipment == number }
+
 pub type Outcome = worked | failed
 pub data Observation { outcome: Outcome, route: List<Link>, repairs_before: Int = 0 }
 
@@ -215,7 +218,7 @@ pub fn Logbook.forget(edit self, check: Check) {
 }
 
 pub fn Logbook.forget_part(edit self, number: Int) {
-  @observations.retain((check, _) => check.detector != number and check.equipment != number)
+  @observations.retain((check, _) => not check.has_end(number))
 }
 
 pub fn Logbook.record_repair(

@@ -2,7 +2,7 @@ section { max-width: 72rem; margin: 2.5rem auto; padding: 0 1rem; break-inside: 
 h2 { margin-bottom: 0.5rem; padding-bottom: 0.35rem; border-bottom: 2px solid var(--ink); font-size: 1.1rem }
 p { margin-bottom: 0.5rem; color: var(--soft-ink); font: italic 1rem var(--font-serif) }
 section :global(:is(th, td)) { white-space: normal; overflow-wrap: anywhere }
-.tally { display: inline-block; margin-right: 1rem }
+.count { display: inline-block; margin-right: 1rem }
 
 #repairs :global(td) { padding-block: 0.4rem; vertical-align: baseline }
 #repairs :global(th:first-child) { width: 6.5rem }

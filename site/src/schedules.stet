@@ -105,7 +105,7 @@ pub view PartsList() {
     <data_table.Table table={@table} label="Parts" cards={false} empty="There are no parts yet.">
       view cell(row, field) {
         if field == "results" {
-          <Tally number={row.number}/>
+          <ReadingCounts number={row.number}/>
         } else {
           "{@table.cell_text(row, field)}"
         }
@@ -114,15 +114,14 @@ pub view PartsList() {
   </section>
 }
 
-view Tally(number: Int) {
-  live own =
-    job.lines.filter(line => line.check.detector == number or line.check.equipment == number)
+view ReadingCounts(number: Int) {
+  live own = job.lines.filter(line => line.check.has_end(number))
 
   if @own.is_empty() and job.drawn.has_role(number, :effect) { <ReadingWord reading={:untested}/> }
   for reading in Reading.all.reversed() {
     count = @own.count(line => line.reading == reading)
     if count > 0 {
-      <span class="tally">"{count} "<ReadingWord reading={reading}/></span>" "
+      <span class="count">"{count} "<ReadingWord reading={reading}/></span>" "
     }
   }
 }
