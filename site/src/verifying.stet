@@ -10,9 +10,13 @@ import ./sheet { Sheet }
 pub type Status = failed_retest | awaiting_retest | verified | not_proved(Doubt)
 
 pub type Doubt =
-  | cut_off(Check)    // This failure is no longer wired, so it can't be retested.
-  | way_round(Check)  // This success may have come by the repair, but needn't have.
-  | removed           // What was repaired has left the drawing.
+  // This failure is no longer wired, so it can't be retested.
+  | cut_off(Check)
+  // This success may have come by the repair, but needn't have. `beside` is a part on another way,
+  // if there is one.
+  | way_round(check: Check, beside: Int?)
+  // What was repaired has left the drawing.
+  | removed
   | no_success
 
 // Whether every way that the signal has goes by the subject.
@@ -93,8 +97,18 @@ fn status_of(drawn: Sheet, checks: Checks, repair: Repair) -> Status {
   }
 
   if any_relies_on(drawn.wiring.links, repair.subject, crossing) { return :verified }
-  if crossing.first() is some(check) { return :not_proved(:way_round(check)) }
+  if crossing.first() is some(check) {
+    return :not_proved(:way_round(check, part_beside(drawn.route(check), repair.subject)))
+  }
+
   :not_proved(if drawn.has(repair.subject) { :no_success } else { :removed })
+}
+
+// A part of the route that comes neither before the subject nor after it.
+fn part_beside(route: [Link], chosen: Subject) -> Int? {
+  (start, end) = chosen.ends()
+  (before, after) = (routes.upstream(route, start), routes.downstream(route, end))
+  route.map(link => link.to).first_where(part => not before.has(part) and not after.has(part))
 }
 
 fn any_relies_on(links: [Link], subject: Subject, checks: [Check]) -> Bool {

@@ -5,7 +5,6 @@ import ./discarding { Command, Loss }
 import ./logbook { Check }
 import ./paths { Link }
 import ./repairs { Repair, Subject }
-import ./routes
 import ./sheet { Refusal, Sheet }
 import ./verifying { Doubt }
 
@@ -99,22 +98,14 @@ pub fn doubt(drawn: Sheet, repair: Repair, reason: Doubt) -> Text {
     :cut_off(check) =>
       "{repair.label(check.equipment)} is no longer wired to {repair.label(check.detector)}, "
         + "so its failure can't be retested."
-    :way_round(check) => {
+    :way_round(check, beside) => {
       success = "{drawn.label(check.equipment)} worked for {drawn.label(check.detector)}"
-      other = part_beside(drawn.route(check), repair.subject)
-        else return "{success}, but the signal had another route."
+      other = beside else return "{success}, but the signal had another route."
       "{success}, but the signal could have gone by {drawn.label(other)}."
     }
     :removed => "What was repaired is no longer on the drawing."
     :no_success => "No current success has come this way."
   }
-}
-
-// A part of the route that comes neither before the subject nor after it.
-fn part_beside(route: [Link], chosen: Subject) -> Int? {
-  (start, end) = chosen.ends()
-  (before, after) = (routes.upstream(route, start), routes.downstream(route, end))
-  route.map(link => link.to).first_where(part => not before.has(part) and not after.has(part))
 }
 
 pub table question(lost: Loss) -> Str {
@@ -156,17 +147,19 @@ fn removal(drawn: Sheet, number: Int) -> Text {
 fn discarded(drawn: Sheet, command: Command) -> Text {
   building = if drawn.building.is_blank() { "This unnamed building" } else { drawn.building }
   stale = drawn.log.observations.count((check, _) => drawn.reading(check) is :stale)
-  var results = drawn.log.observations.size.with_noun("result", "results")
-  if stale > 0 { results += ", of which {stale.with_noun("is", "are")} stale" }
-  repair_count = drawn.log.repairs.size
-  if repair_count > 0 {
-    results += "{if stale > 0 { "," } else { "" }} and {repair_count.with_noun("repair", "repairs")}"
+  aside = if stale > 0 { ", of which {stale.with_noun("is", "are")} stale," } else { "" }
+  var counts: List<Text> = [drawn.log.observations.size.with_noun("result", "results") + aside]
+  if not drawn.log.repairs.is_empty() {
+    counts.push(drawn.log.repairs.size.with_noun("repair", "repairs"))
   }
 
-  if command is :clear_results { return "{building} will lose its {results}." }
-  joint = if repair_count > 0 { "," } else { " and" }
-  "{building} will go, with its {drawn.parts.size.with_noun("part", "parts")}{joint} {results}."
+  if command is :clear_results { return sentence("{building} will lose its {joined(counts)}") }
+  counts.insert(0, drawn.parts.size.with_noun("part", "parts"))
+  sentence("{building} will go, with its {joined(counts)}")
 }
+
+// The full stop takes the place of the comma that closes a last aside.
+fn sentence(words: Str) -> Text { "{words.strip_suffix(",") else words}." }
 
 fn listed(drawn: Sheet, numbers: [Int]) -> Text {
   joined(numbers.map(number => drawn.label(number)))
