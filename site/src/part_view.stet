@@ -1,8 +1,8 @@
 // One part on the drawing. drawing.stet says what each press on it does.
+import ./conclusions
 import ./dragging
 import ./editing
 import ./elements
-import ./findings
 import ./job
 import ./layout
 import ./parts { Cell, Kind, Part }
@@ -20,7 +20,7 @@ pub view PartView(part: Part) {
   live line = tracing.lines.first_where(it => @is_traced and it.check.equipment == part.number)
   live has_operated = @line?.reading == :worked
   live overall = job.log.overall(job.links, part.number)
-  live has_failed_elsewhere = findings.failures.any(
+  live has_failed_elsewhere = conclusions.failures.any(
     check => check.equipment == part.number and check.detector != tracing.detector?.number
   )
 
@@ -60,7 +60,9 @@ pub view PartView(part: Part) {
       </g>
       if @has_operated { <g class="paper-only"><Symbol kind={part.kind}/></g> }
       <Balloon number={part.number}/>
-      if editing.mode is :testing and findings.suggestion?.detector == part.number { <NextFlag/> }
+      if editing.mode is :testing and conclusions.suggestion?.detector == part.number {
+        <NextFlag/>
+      }
       <text class="name" y="46">{layout.clipped(part.name, 20)}</text>
     </g>
     if part.kind.role is :effect {
