@@ -54,3 +54,11 @@ h1, h2, h3 { font-family: var(--font-narrow); font-weight: 700; letter-spacing: 
 .step li { display: flex; align-items: center; gap: 0.3rem; margin: 0; padding-block: 0.15rem }
 .step li > :first-child { flex: 1; min-width: 0 }
 .step li + li { border-top: 1px dotted var(--border) }
+
+/* Each table under the drawing is a schedule. */
+.schedule { max-width: 72rem; margin: 2.5rem auto; padding: 0 1rem; break-inside: avoid }
+.schedule h2 { margin-bottom: 0.5rem; padding-bottom: 0.35rem; border-bottom: 2px solid var(--ink); font-size: 1.1rem }
+.schedule :is(th, td) { white-space: normal; overflow-wrap: anywhere }
+
+/* Paper can't be scrolled, so the columns share its width. */
+@media print { .schedule table { width: 100%; table-layout: fixed } }

@@ -2,8 +2,6 @@ import icons { Icon }
 import widgets/tabs
 import widgets/toasts
 import widgets/tooltips
-import ./schedules { Matrix, PartsList, RepairsList }
-import ./sheet_menu { SheetMenu }
 import ./asking { QuestionDialog }
 import ./checklist { Checklist, DetectorPicker }
 import ./commands { Help }
@@ -13,8 +11,12 @@ import ./editing { Mode }
 import ./editor { Editor }
 import ./findings { Findings, NextTest }
 import ./job
+import ./matrix { Matrix }
+import ./parts_list { PartsList }
 import ./recording { Recorder }
+import ./repairs_list { RepairsList }
 import ./sheet { Sheet }
+import ./sheet_menu { SheetMenu }
 
 // Any key or button that removes a part or a repair, now or later, has to go by its rule on
 // consent.

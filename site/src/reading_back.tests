@@ -47,6 +47,11 @@ pub fn statuses(tab: BrowserTab) -> List<Text> {
   tab.texts(css("#repairs b")).map(status => status.upper_ascii())
 }
 
+// Each row of a table that has this many columns, with a bar between its cells.
+pub fn table_rows(tab: BrowserTab, table: Str, width: Int) -> List<Text> {
+  tab.texts(css("{table} tbody td")).chunks(width).map(cells => cells.join(" | ").lower_ascii())
+}
+
 // Each row of Table 3, as its date, subject, note and failures.
 pub fn repairs_listed(tab: BrowserTab) -> List<List<Text>> {
   tab.texts(css("#repairs tbody td:nth-child(-n+4)")).chunks(4).map(cells => cells.list())

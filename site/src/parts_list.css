@@ -1,0 +1,1 @@
+.count { display: inline-block; margin-right: 1rem }
