@@ -124,7 +124,9 @@ pub fn suggest_retest(due: [Check], failed: [Check]) -> Suggestion? {
   Suggestion { detector: best.detector, watch, purpose: :retest }
 }
 
-// `open` has the checks that are untested or stale. In a tie, the lowest detector wins.
+// `open` has the wired checks that are still to do: UNTESTED, STALE or RETEST. None of those counts
+// as evidence, so a RETEST is as good a test as any. It just isn't put first here, which is why the
+// page only comes here once `suggest_retest` has none left. In a tie, the lowest detector wins.
 pub fn suggest(
   links: [Link],
   found: Diagnosis,

@@ -54,7 +54,7 @@ pub fn diagnose(log: Logbook, links: [Link]) -> Diagnosis {
   }
 }
 
-// The checks that had this outcome, leaving out the stale ones.
+// The checks whose current result has this outcome. That leaves out both STALE and RETEST.
 pub fn checks_that(log: Logbook, links: [Link], outcome: Outcome) -> List<Check> {
   claim every check: Check { result.has(check) == shows(log, links, check, outcome) }
 

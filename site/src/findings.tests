@@ -49,7 +49,7 @@ test "the reading room isn't offered as narrowing when it's bound to fail as the
   expect next_test(tab).starts_with("No test that's left can tell the hatched links apart")
 }
 
-test "after the repair, a good test clears the hatching" {
+test "marking the failed doors as worked clears the hatching" {
   tab = open_tab("/")
   tab.click("East fire door (18) worked")
   tab.click("West fire door (19) worked")

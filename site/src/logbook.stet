@@ -1,7 +1,7 @@
-// What the inspector saw. Nothing here says "stale": each observation keeps the route that it was
-// made on, and is compared with the wiring whenever it's read. So an edit has nothing to update,
-// and undoing one has nothing to put back. Nor does anything say "retest": each observation keeps
-// its place among the repairs, and is compared with those that came after it.
+// What the inspector saw, and what was repaired. Nothing here says "stale": each observation keeps
+// the route that it was made on, and is compared with the wiring whenever it's read. So an edit has
+// nothing to update, and undoing one has nothing to put back. Nor does anything say "retest": each
+// observation keeps its place among the repairs, and is compared with those that came after it.
 import time { Date }
 import ./paths { Link, can_cross }
 import ./repairs { Repair, Subject }
@@ -121,7 +121,7 @@ pub proof fn stale_just_if_rerouted(log: Logbook, before: [Link], after: [Link],
   claim log.reading(after, check) == if is_rerouted { :stale } else { log.reading(before, check) }
 }
 
-// When links are only taken away, a result stays current just if all of its route is left.
+// When links are only taken away, a result avoids going stale just if all of its route is left.
 pub proof fn stale_just_if_cut(log: Logbook, before: [Link], after: [Link]) {
   require every link in after { before.has(link) }
   claim every check, seen in log.observations {

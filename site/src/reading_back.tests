@@ -40,7 +40,7 @@ pub fn checklist(tab: BrowserTab) -> List<Text> {
 pub fn verdict(tab: BrowserTab) -> Text { tab.texts(css(".verdict"))[0] }
 pub fn next_test(tab: BrowserTab) -> Text { tab.texts(css("#next p"))[0] }
 
-// What a Sheet command says that she'll lose, if it's asking.
+// What she's told that she'll lose, if she's being asked about a sheet, a part or a repair.
 pub fn question(tab: BrowserTab) -> Text? { tab.texts(css("#loss")).first() }
 
 pub fn statuses(tab: BrowserTab) -> List<Text> {

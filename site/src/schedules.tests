@@ -66,7 +66,7 @@ fn headed_cells(tab: BrowserTab, row_count: Int) -> List<Text> {
 
 const names: List<Text> = ["W".repeat(60), "Door", "Second floor east corridor, by the lift"]
 
-test "whatever the size and the names, both tables fit the paper, with each result in its place" {
+test "whatever the size and the names, Tables 1 and 2 fit the paper, with each result in its place" {
   set_time_limit(3m)
   (detector_count, door_count) = each((2, 0), (2, 6), (2, 7), (30, 16), (2, 30))
   drawn = tower(
@@ -94,7 +94,7 @@ test "a phone shows all twenty names whole in the key" {
   expect fits(tab, "#parts td:nth-child(2)", 390)
 }
 
-test "neither table cuts off any cell or heading, on a phone or a wide screen" {
+test "Tables 1 and 2 cut off no cell or heading, on a phone or a wide screen" {
   set_time_limit(2m)
   tab = opened(tower(names, names + names + names))
   for width in [320, 390, 1280] {

@@ -242,7 +242,8 @@ pub fn Sheet.mark(edit self, check: Check, outcome: Outcome) {
   })
 }
 
-// Enters a result with the route that it was seen on. Returns false if nobody could have seen it.
+// Enters a result with the route that it was seen on, and its place among the repairs. Returns
+// false if nobody could have seen it.
 pub fn Sheet.restore(edit self, check: Check, take seen: Observation) -> Bool {
   if not @has_role(check.detector, :cause) or not @has_role(check.equipment, :effect) {
     return false
@@ -342,6 +343,7 @@ pub fn Sheet.restore_repairs(edit self, recorded: List<Repair>) -> Bool {
   true
 }
 
+// The repairs go too.
 pub fn Sheet.clear_results(edit self) {
   claim identical(self, Sheet { ..old self, log: @log })
   claim @log.observations.is_empty() and @log.repairs.is_empty()
