@@ -1,6 +1,7 @@
 import test_tabs { BrowserTab, css, open_tab }
 import ./buildings
 import ./logbook { Check }
+import ./reading_back { checklist, links_drawn, next_test, repairs_listed, statuses, verdict }
 import ./steps { opened }
 
 with test_tabs
@@ -49,4 +50,34 @@ test "clicking and typing at random breaks nothing" {
   tab = open_tab("/")
   tab.click(each("Test", "Edit"))
   tab.run_random_steps(80)
+}
+
+test "the README's example runs as it's written" {
+  set_time_limit(2m)
+  tab = open_tab("/")
+  expect verdict(tab) == "4 links are in doubt after 2 failures."
+  expect next_test(tab)
+    .starts_with("Trip Stair head (5), and watch East fire door (18) and West fire door (19).")
+
+  tab.click("Trace 5 Stair head")
+  for door in ["East fire door (18)", "West fire door (19)"] { tab.click("{door} worked") }
+  expect verdict(tab) == "2 links are in doubt after 2 failures."
+  expect links_drawn(tab, "hatching") == ["10-11", "7-10"]
+  expect next_test(tab).starts_with("Trip Corridor (3), and watch Smoke fan (17).")
+
+  for step in ["Trace 3 Corridor", "Smoke fan (17) worked"] { tab.click(step) }
+  expect verdict(tab) == "One link is left. Check it, and the part at each end."
+  expect tab.texts(css(".lead")) == ["10 Floor relay → 11 Door relay"]
+
+  tab.click("Record a repair of Floor relay (10) → Door relay (11)")
+  tab.type("Note (optional)", "Loose terminal")
+  tab.click("Record")
+  expect links_drawn(tab, "hatching").is_empty() and statuses(tab) == ["AWAITING RETEST"]
+  expect checklist(tab)[3..] == ["18 East fire door: retest", "19 West fire door: retest"]
+  expect next_test(tab).starts_with("Retest after the repair. Trip Corridor (3)")
+
+  for door in ["East fire door (18)", "West fire door (19)"] { tab.click("{door} worked") }
+  expect statuses(tab) == ["VERIFIED"] and links_drawn(tab, "proved").has("10-11")
+  expect repairs_listed(tab)[0][2..]
+    == ["Loose terminal", "East fire door (18) and West fire door (19) failed for Corridor (3)."]
 }
