@@ -57,10 +57,10 @@ The other handlers, keys, wording and wire layout are tested in the .tests file 
 
 ## Marking results
 
-Under **Test**, she chooses a detector, and marks each bell, door and fan that it should operate as
-worked or failed. Zones and relays aren't marked. One detector and one piece of equipment make a
-*check*, and a new result for a check replaces the old one. A check's *route* is every link that the
-signal could cross between the two.
+Under **Test**, she chooses a detector, and all that it should operate is highlighted. She marks
+each bell, door and fan as worked or failed. Zones and relays aren't marked. One detector and one
+piece of equipment make a *check*, and a new result for a check replaces the old one. A check's
+*route* is every link that the signal could cross between the two.
 
 A check reads as UNTESTED until it's marked. Rewiring can then make its result STALE, and a repair
 can make it RETEST. Otherwise the result is *current*, and reads as WORKED or FAILED. A wired check
@@ -81,7 +81,7 @@ that has no current result is *still to do*.
 - Highlighted equipment is stamped with its result for the chosen detector, and says when it has a
   current failure for another. Other equipment is summed up.
 - A detector's button shows a cross if it has failed, a tick if it's done, and otherwise a dashed
-  circle if it has checks still to do.
+  circle if it has checks still to do. If it has none of those, it shows nothing.
 - Each tab keeps its chosen detector through a reload, unless the browser refuses it storage. If
   that detector has gone, the lowest-numbered takes its place. The choice is no part of the sheet,
   and no step for Undo.

@@ -106,6 +106,12 @@ pub fn withdraw_repair(edit drawn: Sheet, at: Int, agreed: read Sheet?) -> Endin
     identical(drawn, before)
   }
 
+  // The harm would be to lose a part, a link or a result along with it.
+  claim drawn.has_same_drawing(before)
+  claim every check, was in before.log.observations {
+    drawn.log.observations.get(check) is some(now) and now.outcome == was.outcome
+  }
+
   told = agreed else return :needs_consent
   if told != drawn { return :outdated }
   drawn.withdraw_repair(at)
